@@ -1,0 +1,58 @@
+import glob
+
+fn is_match(text: Str, path: Str) -> Bool { Pattern.parse(text).matches(path) }
+
+fn jobs(text: Str, path: Str) -> List<Text> {
+  Pattern.parse(text).bindings(path).filter_map(bound => copy bound.get("job"))
+}
+
+test "a star stays inside one name" {
+  expect is_match("maps/*.map", "maps/north.map")
+  expect is_match("maps/*.map", "maps/Süd.map")
+  expect not is_match("maps/*.map", "maps/old/north.map")
+  expect not is_match("maps/*.map", "maps/north.map.tmp")
+}
+
+test "a hidden name only matches a written dot" {
+  expect not is_match(each("*", `{job}`, "*.map"), ".north.map")
+  expect not is_match(`{job}/index`, ".staging/index")
+  expect is_match(".*", ".north.map")
+}
+
+test "a placeholder stands for the same text each time, and never for nothing" {
+  expect jobs(`{job}/{job}.xml`, "a/a.xml") == ["a"]
+  expect jobs(`{job}/{job}.xml`, "a/b.xml").is_empty()
+  expect jobs(`job{job}`, "job").is_empty()
+}
+
+test "every reading of an ambiguous name is found" {
+  expect jobs(`{job}-*.map`, "a-b-1.map") == ["a", "a-b"]
+}
+
+test "a pattern with no star names one path" {
+  bound = Map.of_pairs([(copy "job", copy "a")])
+  expect Pattern.parse(`{job}/soil.map`).fill(bound) == "a/soil.map"
+  expect Pattern.parse(`{job}/*.map`).fill(bound) is none
+}
+
+test "malformed patterns are refused" {
+  expect Pattern.parse(each("", "/a", "a/", "a//b", "./a", "a/../b")) fails :not_relative
+  expect Pattern.parse("maps/**") fails :double_star
+  expect Pattern.parse(each(`{job`, `job}`, `{}`, `{a b}`)) fails :bad_placeholder
+}
+
+table Piece | text: Str {
+  a         | "a"
+  accent    | "é"
+  dot       | "."
+  slash     | "/"
+  star      | "*"
+}
+
+test "stars match as a shell's do" (pattern_pieces: List<Piece>, path_pieces: List<Piece>) {
+  text = pattern_pieces.first_items(6).map(piece => piece.text).join("")
+  path = path_pieces.first_items(8).map(piece => piece.text).join("")
+  pattern = Pattern.parse(text) catch _ { return }
+  expect pattern.matches(path)
+    == glob.fnmatch(text, path, glob.Options { is_path: true, literal_leading_dot: true })
+}
