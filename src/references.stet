@@ -1,0 +1,125 @@
+// The developer's description of which files refer to which.
+//
+// Each line is `INDEX -> TARGET, TARGET`. An *index* is any file that refers to others, and a
+// *target* is a file that it refers to. A file can be both.
+import ./pattern { Bindings, Pattern }
+
+pub type Description { rules: List<Rule> }
+
+type Rule { index: Pattern, target: Pattern }
+
+// A rule with no `*` on its right names the target outright, so the index can't do without it. With
+// a `*`, the index may list any of the files that match.
+pub data Reference { target: Text, is_required: Bool }
+
+// What each index refers to.
+pub type References = Map<Text, List<Reference>>
+
+pub type DescriptionError = bad_line(number: Int, problem: Text) | no_rules
+
+pub fn Description.parse(text: Str) -> Description {
+  var rules = List<Rule>()
+  for at, whole_line in text.lines() {
+    line = whole_line.trim()
+    if line.is_empty() or line.starts_with("#") { continue }
+    rules.append(parse_line(line, at + 1))
+  }
+
+  if rules.is_empty() { fail DescriptionError.no_rules }
+  Description { rules }
+}
+
+fn parse_line(line: Str, number: Int) -> List<Rule> {
+  [left, right] = line.split_text("->").list()
+    else fail DescriptionError.bad_line(number, "expected INDEX -> TARGET, TARGET")
+
+  if left.has(',') {
+    fail DescriptionError.bad_line(number, "give each index a line of its own")
+  }
+
+  index = parse_pattern(left, number)
+  var rules = List<Rule>()
+  for text in right.split(',') {
+    target = parse_pattern(text, number)
+    for name in target.placeholders() {
+      if not index.placeholders().has(name) {
+        fail DescriptionError.bad_line(number, "\{{name}} has to be on the left of the arrow too")
+      }
+    }
+
+    rules.push(Rule { index, target })
+  }
+
+  rules
+}
+
+fn parse_pattern(text: Str, line_number: Int) -> Pattern {
+  Pattern.parse(text.trim()) catch e { fail DescriptionError.bad_line(line_number, e.message) }
+}
+
+// Returns whether readers use this name. Any other is the exporter's own business.
+pub fn Description.describes(self, path: Str) -> Bool {
+  @rules.any(rule => rule.index.matches(path) or rule.target.matches(path))
+}
+
+// Returns the patterns that match none of `paths`, which are likely to be mistyped.
+pub fn Description.unmatched_patterns(self, paths: [Text]) -> List<Text> {
+  var unmatched = List<Text>()
+  for rule in @rules {
+    if not paths.any(path => rule.index.matches(path)) { unmatched.push_unique(rule.index.text) }
+    if not paths.any(path => rule.target.matches(path)) { unmatched.push_unique(rule.target.text) }
+  }
+
+  unmatched
+}
+
+// Applies the rules to `paths`. A required target is included even if it isn't among them.
+pub fn Description.references(self, paths: [Text]) -> References {
+  var is_required = Map<(Text, Text), Bool>()
+  for rule in @rules {
+    for (index, reference) in rule.apply(paths) {
+      edit required = is_required.get_or_insert((index, reference.target), false)
+      required = required or reference.is_required
+    }
+  }
+
+  var references = References()
+  for (index, target), required in is_required {
+    if index == target { continue }
+    references.get_or_insert(index, []).push(Reference { target, is_required: required })
+  }
+
+  references
+}
+
+fn Rule.apply(self, paths: [Text]) -> List<(Text, Reference)> {
+  // Grouping the targets by their placeholders saves comparing each index with every file.
+  names = @target.placeholders()
+  var targets = Map<List<Text>, List<Text>>()
+  for path in paths {
+    for bound in @target.bindings(path) {
+      targets.get_or_insert(values_of(names, bound), []).push(path)
+    }
+  }
+
+  var found = List<(Text, Reference)>()
+  for index in paths {
+    readings = @index.bindings(index)
+    for bound in readings {
+      // If the index's name can be read in several ways, no one reading's target is certain.
+      if readings.size == 1 and @target.fill(bound) is some(target) {
+        found.push((index, Reference { target, is_required: true }))
+      } else if targets.get(values_of(names, bound)) is some(matching) {
+        for target in matching {
+          found.push((index, Reference { target, is_required: false }))
+        }
+      }
+    }
+  }
+
+  found
+}
+
+fn values_of(names: [Text], bound: Bindings) -> List<Text> {
+  names.map(name => copy (bound.get(name) else panic("every placeholder is bound")))
+}

@@ -1,0 +1,45 @@
+// Lists each reference as "index>target", with a ! after a required one.
+fn applied(rules: Str, paths: Str) -> Text {
+  var lines = List<Text>()
+  for index, references in Description.parse(rules)
+      .references(paths.words().map(word => copy word)) {
+    for reference in references {
+      lines.push("{index}>{reference.target}{if reference.is_required { "!" } else { "" }}")
+    }
+  }
+
+  lines.join(" ")
+}
+
+test "a placeholder keeps each job's files together" {
+  expect applied(`{job}/index -> {job}/*.map`, "a/index a/1.map b/index b/2.map c/3.map")
+    == "a/index>a/1.map b/index>b/2.map"
+}
+
+test "a target that's named outright is required, even if there's no such file" {
+  expect applied("index -> *.map, soil.map, border", "index soil.map yield.map")
+    == "index>soil.map! index>yield.map index>border!"
+}
+
+test "an ambiguous index requires none of its possible targets" {
+  expect applied(`{job}-*.xml -> {job}.map`, "a-b-1.xml a-b.map") == "a-b-1.xml>a-b.map"
+}
+
+test "a file doesn't refer to itself" { expect applied("index -> *", "index a") == "index>a" }
+
+test "comments, blank lines and spaces in names are allowed" {
+  description = Description.parse("# jobs\r\n\r\n  job list.xml ->  maps/* \r\n")
+  expect description.describes("job list.xml") and description.describes("maps/a")
+  expect not description.describes("job list.xml.tmp")
+  expect description.unmatched_patterns([copy "maps/a"]) == ["job list.xml"]
+}
+
+test "a mistake is reported with its line" {
+  line = each("index", "index ->", "-> a", "a -> b,", "a -> b -> c", "a, b -> c", `a -> {job}`)
+  expect Description.parse("a -> b\n{line}") fails :bad_line(2, _)
+  expect Description.parse("# nothing\n") fails :no_rules
+}
+
+test "any text is read or refused" (text: Text) {
+  _ = Description.parse(text) catch _ { return }
+}
