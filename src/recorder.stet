@@ -1,0 +1,214 @@
+// Turns the kernel's notifications into a trace.
+//
+// inotify watches one folder at a time, and names a file by its folder's watch. So the recorder
+// follows the shape of the tree, to know each watch's path at each point in the queue, and tells
+// its caller which folders still need one.
+import sorted { SortedMap }
+import system
+import unix
+import ./trace { Action, Cut, Event, EventNumber, Move, Trace, before_run }
+
+pub type Recorder {
+  pub readonly trace: Trace,
+  // Every name that's known to exist. A folder's path ends with a slash, and the top's is empty.
+  tree: SortedMap<Text, Node>,
+  watches: Map<WatchId, Text> = Map(),
+  // The folders that need a watch, each with the event that put it at that path.
+  unwatched: Map<Text, EventNumber>,
+  new_watches: Map<WatchId, NewWatch> = Map(),
+  // The first halves of renames, by the kernel's number for the pair.
+  departures: Map<Int, Departure> = Map(),
+  // The watches that reported something while their folders had no known path.
+  strays: Set<WatchId> = Set(),
+}
+
+pub type WatchId = Int
+
+type Node = file | watched_folder(WatchId) | unwatched_folder
+
+// A file, or a folder and all that's in it, by what follows its own path.
+type Subtree = List<(Text, Node)>
+
+type Departure { number: EventNumber, path: Text, subtree: Subtree }
+
+// A watch is added by path, and events that are still queued may have given that path to another
+// folder. So it isn't trusted until all of those have been read.
+type NewWatch { folder: Text, since: EventNumber, names: List<Text> }
+
+pub fn Recorder.new() -> Recorder {
+  var recorder = Recorder {
+    trace: Trace { files_before: [], events: [], cut: none },
+    tree: SortedMap.new(),
+    unwatched: Map(),
+  }
+
+  recorder.add_name("", before_run)
+  recorder
+}
+
+pub fn Recorder.unwatched_folders(self) -> List<Text> { @unwatched.keys() }
+
+// Notes a watch on one of `unwatched_folders`. `names` is a listing that was made after the watch
+// began, with a slash after each folder's name.
+pub fn Recorder.add_watch(edit self, folder: Str, id: WatchId, take names: List<Text>) {
+  // A folder that's known by another path has just been moved here, and that event is still queued.
+  if @watches.has(id) { return }
+  since = @unwatched.get(folder) else panic("the folder is one of unwatched_folders")
+  @new_watches[id] = NewWatch { folder, since, names }
+}
+
+// Call this when the queue is empty.
+pub fn Recorder.catch_up(edit self) {
+  for id in @new_watches.keys() { @trust_watch(id) }
+}
+
+fn Recorder.trust_watch(edit self, id: WatchId) {
+  NewWatch { folder, since, names } = @new_watches.swap_remove(id) else return
+  if @unwatched.get(folder) != since { return }
+
+  @unwatched.swap_remove(folder)
+  @strays.swap_remove(id)
+  @watches[id] = folder
+  _ = @tree.put(folder, :watched_folder(id))
+  for name in names {
+    path = folder + name
+    if not @tree.has(path) { @add_name(path, since) }
+    if is_folder(path) { continue }
+    if since == before_run {
+      @trace.files_before.push(path)
+    } else {
+      @trace.events[since - 1].found.push(path)
+    }
+  }
+}
+
+// Ends the recording. With some events missing, later ones would be misread.
+pub fn Recorder.stop(edit self, take cut: Cut) {
+  if @trace.cut is none { @trace.cut = cut }
+}
+
+pub fn Recorder.record(edit self, change: unix.Change, time: Duration) {
+  if change.kind is :events_lost { @stop(:overflow) }
+  if @trace.cut is none { @follow(change, time) }
+}
+
+fn Recorder.follow(edit self, change: unix.Change, time: Duration) {
+  // A watch can only report what happened after it began, so all earlier events have been read.
+  @trust_watch(change.id)
+
+  if change.name.is_empty() {
+    // Any other folder's fate is reported by the folder above it.
+    if change.kind is :watch_ended and @watches.get(change.id) == "" { @stop(:folder_gone) }
+    return
+  }
+
+  folder = @watches.get(change.id) else {
+    @strays.add(change.id)
+    return
+  }
+
+  path = folder + system.decode_file_name(change.name) + (if change.is_folder { "/" } else { "" })
+  match change.kind {
+    :created => {
+      number = @add_event(:created(path), time)
+      if not @tree.has(path) { @add_name(path, number) }
+    }
+    // The kernel merges a run of writes too, but only those that are in the queue together.
+    :written => if @trace.events.last()?.action != :wrote(path) {
+      _ = @add_event(:wrote(path), time)
+    }
+    :closed_after_write => _ = @add_event(:closed(path), time)
+    :removed => {
+      _ = @add_event(:removed(path), time)
+      _ = @detach(path)
+    }
+    :moved_away => @depart(path, change.move_id, time)
+    :moved_here => @arrive(path, change.move_id, time)
+    :metadata_changed | :watch_ended | :events_lost | :unreadable => {}
+  }
+}
+
+fn Recorder.add_event(
+  edit self,
+  take action: Action,
+  time: Duration,
+  take moves: List<Move> = [],
+) -> EventNumber {
+  @trace.events.push(Event { action, time, moves })
+  @trace.events.size
+}
+
+// Records a move out of the tree, which becomes a rename if its second half arrives.
+fn Recorder.depart(edit self, path: Str, move_id: Int, time: Duration) {
+  subtree = @detach(path)
+  number = @add_event(:moved_out(path), time, moves_of(subtree, path, none))
+  @departures[move_id] = Departure { number, path, subtree }
+}
+
+fn Recorder.arrive(edit self, path: Str, move_id: Int, time: Duration) {
+  _ = @detach(path)
+  departure = @departures.swap_remove(move_id) else {
+    subtree = unknown_subtree(path)
+    @attach(path, subtree, @add_event(:moved_in(path), time, moves_of(subtree, none, path)))
+    return
+  }
+
+  edit event = @trace.events[departure.number - 1]
+  event.action = :renamed(departure.path, path)
+  event.moves = moves_of(departure.subtree, departure.path, path)
+  @attach(path, departure.subtree, departure.number)
+}
+
+fn Recorder.add_name(edit self, path: Str, since: EventNumber) {
+  @attach(path, unknown_subtree(path), since)
+}
+
+fn Recorder.attach(edit self, top: Str, subtree: Subtree, since: EventNumber) {
+  for (rest, node) in subtree {
+    path = top + rest
+    if node is :watched_folder(id) and not @strays.has(id) {
+      @watches[id] = path
+      _ = @tree.put(path, node)
+    } else if node is :file {
+      _ = @tree.put(path, :file)
+    } else {
+      @unwatched[path] = since
+      _ = @tree.put(path, :unwatched_folder)
+    }
+  }
+}
+
+fn Recorder.detach(edit self, top: Str) -> Subtree {
+  if not is_folder(top) or not @tree.has(top) {
+    _ = @tree.remove(top)
+    return unknown_subtree(top)
+  }
+
+  subtree = sorted.with_prefix(@tree.iter(), top).map((path, node) => (copy path[top.size..], node))
+  for (rest, node) in subtree {
+    path = top + rest
+    _ = @tree.remove(path)
+    @unwatched.swap_remove(path)
+    if node is :watched_folder(id) { @watches.swap_remove(id) }
+  }
+
+  subtree
+}
+
+// What's known of a name that has just appeared.
+fn unknown_subtree(path: Str) -> Subtree {
+  [("", if is_folder(path) { :unwatched_folder } else { :file })]
+}
+
+fn moves_of(subtree: Subtree, from: Str?, to: Str?) -> List<Move> {
+  var moves = List<Move>()
+  for (rest, node) in subtree {
+    if node is :file {
+      moves.push(Move { from: from.map(top => top + rest), to: to.map(top => top + rest) })
+    }
+  }
+
+  moves
+}
+
+fn is_folder(path: Str) -> Bool { path.is_empty() or path.ends_with("/") }

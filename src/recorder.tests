@@ -1,0 +1,108 @@
+import unix
+
+// Starts with watch 1 on the top folder, which holds `index`, and watch 2 on `maps/`, which holds
+// `a`.
+fn started() -> Recorder {
+  var recorder = Recorder.new()
+  recorder.add_watch("", 1, ["index", "maps/"])
+  recorder.catch_up()
+  recorder.add_watch("maps/", 2, ["a"])
+  recorder.catch_up()
+  recorder
+}
+
+fn Recorder.hear(edit self, id: Int, kind: unix.ChangeKind, name: Str, move_id: Int = 0) {
+  is_folder = name.ends_with("/")
+  @record(unix.Change { id, kind, is_folder, move_id, name: copy name.trim_suffix("/").bytes }, 0s)
+}
+
+fn Recorder.rename(edit self, from: Str, to: Str) {
+  @hear(1, :moved_away, from, 7)
+  @hear(1, :moved_here, to, 7)
+}
+
+fn Recorder.actions(self) -> List<Action> { @trace.events.map(event => copy event.action) }
+
+test "events get whole paths, and a run of writes is one event" {
+  var recorder = started()
+  for kind in [
+    unix.ChangeKind.created,
+    :written,
+    :metadata_changed,
+    :written,
+    :closed_after_write,
+  ] {
+    recorder.hear(2, kind, "b")
+  }
+
+  expect recorder.trace.files_before == ["index", "maps/a"]
+  expect recorder.actions() == [:created("maps/b"), :wrote("maps/b"), :closed("maps/b")]
+}
+
+test "the halves of a rename are joined, even with an event between them" {
+  var recorder = started()
+  recorder.hear(1, :moved_away, "index", 7)
+  recorder.hear(2, :moved_here, "b", 8)
+  recorder.hear(2, :moved_here, "index", 7)
+  recorder.hear(2, :moved_away, "a", 9)
+  expect recorder.actions()
+    == [:renamed("index", "maps/index"), :moved_in("maps/b"), :moved_out("maps/a")]
+}
+
+test "a renamed folder takes its files and its watch along" {
+  var recorder = started()
+  recorder.rename("maps/", "old/")
+  recorder.hear(2, :watch_ended, "")
+  recorder.hear(2, :removed, "a")
+  expect recorder.actions() == [:renamed("maps/", "old/"), :removed("old/a")]
+  expect recorder.trace.events[0].moves == [Move { from: "maps/a", to: "old/a" }]
+  expect recorder.trace.cut is none and recorder.unwatched_folders().is_empty()
+}
+
+test "a folder that has left the tree isn't recorded" {
+  var recorder = started()
+  recorder.hear(1, :moved_away, "maps/", 7)
+  recorder.hear(2, :written, "a")
+  expect recorder.actions() == [:moved_out("maps/")]
+}
+
+test "a folder that changed in the middle of its rename is listed again" {
+  var recorder = started()
+  recorder.hear(1, :moved_away, "maps/", 7)
+  recorder.hear(2, :written, "a")
+  recorder.hear(1, :moved_here, "old/", 7)
+  recorder.add_watch("old/", 2, ["a"])
+  recorder.catch_up()
+  expect recorder.trace.events[0].found == ["old/a"]
+}
+
+test "what's found in a new folder doesn't become an event" {
+  var recorder = started()
+  recorder.hear(1, :created, "job/")
+  recorder.add_watch("job/", 3, ["early", "deeper/"])
+  recorder.hear(3, :written, "early")
+  expect recorder.actions() == [:created("job/"), :wrote("job/early")]
+  expect recorder.trace.events[0].found == ["job/early"]
+  expect recorder.unwatched_folders() == ["job/deeper/"]
+}
+
+test "a watch that may have landed on a later folder of the same name isn't trusted" {
+  var recorder = started()
+  recorder.hear(1, :created, "stage/")
+  recorder.add_watch("stage/", 3, [])
+  recorder.rename("stage/", "job/")
+  recorder.hear(1, :created, "stage/")
+  recorder.hear(3, :written, "index")
+  recorder.catch_up()
+  expect recorder.actions() == [:created("stage/"), :renamed("stage/", "job/"), :created("stage/")]
+  expect recorder.unwatched_folders().sorted() == ["job/", "stage/"]
+}
+
+test "the recording stops at an overflow, or when the top folder goes" {
+  (id, kind, cut) =
+    each((-1, unix.ChangeKind.events_lost, Cut.overflow), (1, :watch_ended, :folder_gone))
+  var recorder = started()
+  recorder.hear(id, kind, "")
+  recorder.hear(1, :written, "index")
+  expect recorder.trace.cut == cut and recorder.actions().is_empty()
+}

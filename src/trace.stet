@@ -1,0 +1,37 @@
+// What was observed during one run of the exporter. Paths are relative to the watched folder.
+
+// An event's place in its run, counting from 1.
+pub type EventNumber = Size
+
+// Stands for the time before the first event.
+pub const before_run = 0
+
+// The path of a folder ends with a slash.
+pub type Action =
+  | created(Text)
+  | wrote(Text)
+  | closed(Text)
+  | removed(Text)
+  | renamed(from: Text, to: Text)
+  | moved_in(Text)
+  | moved_out(Text)
+
+// One file's change of name. A missing end is somewhere that wasn't being watched.
+pub data Move { from: Text?, to: Text? }
+
+pub data Event {
+  action: Action,
+  // When the inspector read the event, from the start of the run. Linux doesn't say when it
+  // happened.
+  time: Duration,
+  // Every file that the event moved, including those inside a folder.
+  moves: List<Move> = [],
+  // If it brought a new folder, the files that were already there once that was being watched. How
+  // and when they were saved wasn't observed, so they have no events of their own.
+  found: List<Text> = [],
+}
+
+// Why a recording stopped before the exporter did.
+pub type Cut = overflow | folder_gone | cannot_watch(reason: Text)
+
+pub data Trace { files_before: List<Text>, events: List<Event>, cut: Cut? }
