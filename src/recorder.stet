@@ -57,6 +57,8 @@ pub fn Recorder.add_watch(edit self, folder: Str, id: WatchId, take names: List<
   @new_watches[id] = NewWatch { folder, since, names }
 }
 
+pub fn Recorder.has_new_watches(self) -> Bool { not @new_watches.is_empty() }
+
 // Call this when the queue is empty.
 pub fn Recorder.catch_up(edit self) {
   for id in @new_watches.keys() { @trust_watch(id) }

@@ -1,4 +1,5 @@
 // What was observed during one run of the exporter. Paths are relative to the watched folder.
+import unix
 
 // An event's place in its run, counting from 1.
 pub type EventNumber = Size
@@ -35,3 +36,8 @@ pub data Event {
 pub type Cut = overflow | folder_gone | cannot_watch(reason: Text)
 
 pub data Trace { files_before: List<Text>, events: List<Event>, cut: Cut? }
+
+// How the exporter ended. If it was `interrupted`, the inspector got that signal and stopped it.
+pub type Ending = exited(Int) | killed(signal: Int) | interrupted(unix.SignalKind)
+
+pub data Run { trace: Trace, ending: Ending }

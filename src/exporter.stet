@@ -1,0 +1,65 @@
+// Runs the exporter under a watcher.
+import exec
+import sockets
+import system
+import tasks
+import unix
+import ./trace { Ending, Run }
+import ./watcher { Watcher }
+
+pub data CannotRun { reason: LogLine }
+
+// How long the exporter has to clean up after a signal, before it's killed.
+const grace = 5s
+
+// Returns once the exporter and all that it started have ended.
+pub fn observe(folder: Path, program: Setting, arguments: [Text]) -> Run {
+  sockets.receive_signals([:int, :term, :hup], signals => {
+    var watcher = Watcher.start(folder)
+    child = start(program, arguments)
+    ending = watch_until_end(edit watcher, child, signals)
+
+    // A process's events are queued before it ends, so this reads the last of them.
+    watcher.catch_up()
+    Run { trace: watcher.finish(), ending }
+  })
+}
+
+fn start(program: Setting, arguments: [Text]) -> exec.Child {
+  options = exec.Start {
+    // In a process group of its own, the exporter would be suspended if it read the terminal.
+    input: if Terminal.is_terminal(:input) { :discard } else { :inherit },
+    output: :inherit,
+    error: :inherit,
+    // A writer that's left in the background is part of the export.
+    group: :tree(forever),
+  }
+
+  match exec.start(exec.any_program(program, arguments), options) {
+    :started(child) => child
+    :not_runnable => fail CannotRun { reason: "it isn't a program" }
+    :failed(reason) => fail CannotRun { reason: "{reason}" }
+  }
+}
+
+fn watch_until_end(
+  edit watcher: Watcher,
+  child: exec.Child,
+  signals: sockets.SignalQueue,
+) -> Ending {
+  loop {
+    (_, status, received) =
+      tasks.race(() => watcher.wait(), () => exec.wait_for_end(child), () => signals.next())
+    if received is some(signal) {
+      _ = exec.stop(child, signal, grace)
+      return :interrupted(signal)
+    }
+
+    match status {
+      :exited(code) => return :exited(code)
+      :killed(number) => return :killed(number)
+      :gone => panic("the exporter is waited for only here")
+      :timed_out => watcher.catch_up()
+    }
+  }
+}

@@ -1,0 +1,96 @@
+// Feeds a recorder from inotify.
+//
+// This uses the `Watch` port and not `file_watch`, which makes up events for the files that it
+// finds in a new folder. Here those have to stay apart from what was observed.
+import io
+import system
+import tasks
+import unix
+import ./recorder { Recorder }
+import ./trace { Trace }
+
+pub type Watcher { top: Path, queue: unix.Watcher, recorder: Recorder, started: MonotonicTime }
+
+// Returns once every folder that's now in `top` is being watched.
+pub fn Watcher.start(top: Path) -> Watcher {
+  _ = io.list_names(top)  // Later on, a folder that's missing is taken to have been moved.
+  queue = match Watch.open() {
+    :ok(opened) => opened
+    :failed(reason) => fail io.error(top, reason)
+  }
+
+  var watcher = Watcher { top, queue, recorder: Recorder.new(), started: Clock.monotonic() }
+  watcher.read_and_add_watches()
+  watcher.started = Clock.monotonic()
+  watcher
+}
+
+// Waits until something has been reported, or the task is canceled.
+pub fn Watcher.wait(edit self) {
+  if @recorder.trace.cut is none {
+    _ = @record(Watch.read(@queue))
+  } else {
+    _ = tasks.sleep(forever)
+  }
+}
+
+// Records all that's queued, and watches any new folders.
+pub fn Watcher.catch_up(edit self) {
+  @read_and_add_watches() catch e { @recorder.stop(:cannot_watch("{e}")) }
+}
+
+pub fn Watcher.finish(take self) -> Trace { @recorder.trace }
+
+fn Watcher.read_and_add_watches(edit self) {
+  loop {
+    while @record(read_without_waiting(@queue)) {}
+    if @recorder.trace.cut is not none { return }
+
+    @recorder.catch_up()
+    for folder in @recorder.unwatched_folders() {
+      // If the folder has been moved or removed, the event that says so is on its way.
+      @add_watch(folder) catch io.Error { reason: :missing | :not_folder, .. } {}
+    }
+
+    if not @recorder.has_new_watches() { return }
+  }
+}
+
+// The read starts first, and is canceled only if it has to wait. A short time limit wouldn't do, as
+// on a busy machine it could run out before the read began.
+fn read_without_waiting(queue: unix.Watcher) -> Watch.read {
+  tasks.race(() => {}, () => Watch.read(queue)).1
+}
+
+// Returns whether there may be more to read.
+fn Watcher.record(edit self, answer: Watch.read) -> Bool {
+  match answer {
+    :ok(changes) => {
+      time = Clock.monotonic() - @started
+      for change in changes { @recorder.record(change, time) }
+      return @recorder.trace.cut is none
+    }
+    :failed(reason) => @recorder.stop(:cannot_watch("{reason}"))
+    :malformed => @recorder.stop(:cannot_watch("the queue gave a malformed answer"))
+    :timed_out | :canceled => {}
+  }
+
+  false
+}
+
+fn Watcher.add_watch(edit self, folder: Str) {
+  path = if folder.is_empty() {
+    copy @top
+  } else {
+    @top.inside(folder.trim_suffix("/")) else panic("the kernel reports only valid names")
+  }
+
+  id = match Watch.add(@queue, path) {
+    :ok(added) => added
+    :failed(reason) => fail io.error(path, reason)
+  }
+
+  names =
+    io.list(path).map(entry => entry.name + (if entry.stat.kind is :folder { "/" } else { "" }))
+  @recorder.add_watch(folder, id, names)
+}

@@ -1,0 +1,42 @@
+#!/bin/sh
+# Checks what the built program observes of real processes.
+set -eu
+. "$(dirname "$0")/helpers"
+
+fresh maps/a
+inspect 0 'echo 1 > .tmp; mv .tmp maps/b; rm maps/a; mv maps old; echo 2 >> old/b; mv old ../gone'
+expect_events <<'END'
+#1 create .tmp
+#2 write .tmp
+#3 close .tmp
+#4 rename .tmp -> maps/b
+#5 remove maps/a
+#6 rename maps/ -> old/
+#7 write old/b
+#8 close old/b
+#9 move out old/
+END
+
+# New folders are watched, and so is a writer that outlives the exporter.
+fresh
+inspect 0 'mkdir job; (sleep 2; echo 1 > job/late) &'
+expect_events <<'END'
+#1 create job/
+#2 create job/late
+#3 write job/late
+#4 close job/late
+END
+
+# A signal stops the exporter, and what was seen until then is still printed.
+fresh
+"$PROGRAM" --folder out sh -c 'echo 1 > out/index; touch started; sleep 60' > printed &
+until [ -e started ]; do sleep 0.05; done
+kill -TERM $!
+code=0
+wait $! || code=$?
+[ $code = 143 ] || give_up "expected to end by SIGTERM, but got $code"
+expect_events <<'END'
+#1 create index
+#2 write index
+#3 close index
+END

@@ -1,0 +1,30 @@
+# Shared by the scripts in this folder, each of which starts in an empty folder of its own.
+
+# fresh [FILE...]: makes a new out/ that holds these files.
+fresh() {
+  rm -rf out
+  mkdir out
+  for file in "$@"; do
+    mkdir -p "$(dirname "out/$file")"
+    echo old > "out/$file"
+  done
+}
+
+# inspect CODE SCRIPT: runs a shell script in out/ as the exporter, and checks the exit code.
+inspect() {
+  code=0
+  "$PROGRAM" --folder out sh -ec "cd out; $2" > printed 2>&1 || code=$?
+  [ "$code" = "$1" ] || give_up "$2: expected the exit code $1, but got $code"
+}
+
+give_up() {
+  echo "$1"
+  head -100 printed
+  exit 1
+}
+
+# expect_events: compares the events that were printed, without their times, with standard input.
+expect_events() {
+  sed -n 's/^ *\(#[0-9]*\) .* ms  /\1 /p' printed | tr -s ' ' > events
+  diff - events || give_up "those aren't the expected events"
+}
