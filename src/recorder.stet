@@ -6,11 +6,11 @@
 import sorted { SortedMap }
 import system
 import unix
-import ./trace { Action, Cut, Event, EventNumber, Move, Trace, before_run }
+import ./trace { Action, Cut, Event, EventNumber, Move, Trace, before_run, is_folder }
 
 pub type Recorder {
   pub readonly trace: Trace,
-  // Every name that's known to exist. A folder's path ends with a slash, and the top's is empty.
+  // Every name that's known to exist.
   tree: SortedMap<Text, Node>,
   watches: Map<WatchId, Text> = Map(),
   // The folders that need a watch, each with the event that put it at that path.
@@ -212,5 +212,3 @@ fn moves_of(subtree: Subtree, from: Str?, to: Str?) -> List<Move> {
 
   moves
 }
-
-fn is_folder(path: Str) -> Bool { path.is_empty() or path.ends_with("/") }

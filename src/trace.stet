@@ -7,7 +7,9 @@ pub type EventNumber = Size
 // Stands for the time before the first event.
 pub const before_run = 0
 
-// The path of a folder ends with a slash.
+// A folder's path ends with a slash, apart from the top folder's, which is empty.
+pub fn is_folder(path: Str) -> Bool { path.is_empty() or path.ends_with("/") }
+
 pub type Action =
   | created(Text)
   | wrote(Text)

@@ -1,0 +1,130 @@
+// Replays a trace to find the versions that each name has held, and how each one was saved.
+import ./trace { Event, EventNumber, Trace, before_run, is_folder }
+
+// Each path's versions, oldest first.
+pub type Histories = Map<Text, List<Version>>
+
+pub table Method      | text: Str {
+  existing            | "there before the run"
+  unseen              | "already there when its folder was first watched"
+  linked              | "created with no write, as a link is"
+  created_empty       | "created empty"
+  created_in_place    | "created and written in place"
+  overwritten         | "overwritten in place"
+  renamed             | "finished, and then renamed into place"
+  renamed_early       | "renamed into place before it was finished"
+  renamed_with_folder | "put in place by renaming its folder"
+  moved_in            | "moved in from an unwatched folder"
+}
+
+// What a reader would find under one name, from the event `start` until the event `end`.
+pub data Version {
+  method: Method,
+  start: EventNumber,
+  end: EventNumber? = none,
+  // The first sign that it was open for writing, perhaps under an earlier name.
+  opened: EventNumber? = none,
+  // The first and last writes under this name.
+  writes: (EventNumber, EventNumber)? = none,
+  closed: EventNumber? = none,
+}
+
+fn Version.is_open(self) -> Bool { @opened is not none and @closed is none }
+
+pub fn replay(trace: Trace) -> Histories {
+  var histories = Histories()
+  for path in trace.files_before {
+    histories[path] = [Version { method: :existing, start: before_run }]
+  }
+
+  for at, event in trace.events { apply(edit histories, event, at + 1) }
+  histories
+}
+
+fn apply(edit histories: Histories, event: Event, number: EventNumber) {
+  match event.action {
+    :created(path) => if not is_folder(path) {
+      create(edit histories.get_or_insert(path, []), number)
+    }
+    :wrote(path) => write(edit histories.get_or_insert(path, []), number)
+    :closed(path) => if edit histories.get(path) is some(versions) { close(edit versions, number) }
+    :removed(path) => if edit histories.get(path) is some(versions) {
+      finish(edit versions, number)
+    }
+    :renamed(from, _) => move(
+      edit histories,
+      event,
+      number,
+      if is_folder(from) { :renamed_with_folder } else { :renamed },
+    )
+    :moved_in(_) | :moved_out(_) => move(edit histories, event, number, :moved_in)
+  }
+
+  for path in event.found {
+    begin(edit histories.get_or_insert(path, []), Version { method: :unseen, start: number })
+  }
+}
+
+fn create(edit versions: List<Version>, number: EventNumber) {
+  // A file that's created just after its folder's watch begins is listed as well as observed.
+  if versions.last() is some(listed) and listed.method is :unseen and listed.end is none {
+    _ = versions.pop()
+  }
+
+  // Only a later write or close tells an opened file from a link.
+  begin(edit versions, Version { method: :linked, start: number, opened: number })
+}
+
+fn write(edit versions: List<Version>, number: EventNumber) {
+  if edit versions.last() is some(version) and version.end is none and version.is_open() {
+    if version.writes is some((first, _)) {
+      version.writes = (first, number)
+    } else {
+      version.writes = (number, number)
+      version.method = if version.method is :linked { :created_in_place } else { :renamed_early }
+    }
+  } else {
+    begin(edit versions, Version {
+      method: :overwritten,
+      start: number,
+      opened: number,
+      writes: (number, number),
+    })
+  }
+}
+
+fn close(edit versions: List<Version>, number: EventNumber) {
+  if edit versions.last() is some(version) and version.end is none and version.is_open() {
+    version.closed = number
+    if version.method is :linked { version.method = :created_empty }
+  }
+}
+
+fn move(edit histories: Histories, event: Event, number: EventNumber, method: Method) {
+  var arrivals = List<(Text, Version)>()
+  for moved in event.moves {
+    var opened: EventNumber? = none
+    if moved.from is some(from) and edit histories.get(from) is some(versions) {
+      if versions.last() is some(version) and version.end is none and version.is_open() {
+        opened = version.opened
+      }
+
+      finish(edit versions, number)
+    }
+
+    if moved.to is some(to) {
+      arrivals.push((to, Version { method, start: number, opened }))
+    }
+  }
+
+  for (path, version) in arrivals { begin(edit histories.get_or_insert(path, []), version) }
+}
+
+fn begin(edit versions: List<Version>, version: Version) {
+  finish(edit versions, version.start)
+  versions.push(version)
+}
+
+fn finish(edit versions: List<Version>, number: EventNumber) {
+  if edit versions.last() is some(version) and version.end is none { version.end = number }
+}

@@ -1,0 +1,89 @@
+// Makes traces for tests, by playing the kernel's part for a recorder.
+import unix
+import ./recorder { Recorder }
+import ./trace { Trace, is_folder }
+
+type Kernel { recorder: Recorder, folders: Map<Text, Int> = Map(), last_id: Int = 0 }
+
+// `existing` lists the names that are there at the start, each after its folder, such as `maps/`.
+// `script` has steps with semicolons between them:
+//
+//     create P, write P, close P, remove P, rename P Q, overflow
+//     new P          creates, writes and closes
+//     rewrite P      writes and closes
+//     publish P      makes a new .tmp, and renames it to P
+//     create F/ A B  makes a folder, which holds A and B by the time it's watched
+pub fn trace_of(existing: Str, script: Str) -> Trace {
+  var kernel = Kernel { recorder: Recorder.new() }
+  names = existing.words().map(name => copy name)
+  for folder in [copy ""] + names.filter(is_folder) {
+    kernel.watch(
+      folder,
+      names.filter(path => split(path).0 == folder).map(path => copy split(path).1),
+    )
+  }
+
+  for step in script.split(';') { kernel.run(step) }
+  kernel.recorder.trace
+}
+
+// Returns a path's folder and its last name.
+fn split(path: Str) -> (Str, Str) {
+  at = path.trim_suffix("/").find_last('/') else return ("", path)
+  (path[..at + 1], path[at + 1..])
+}
+
+fn Kernel.run(edit self, step: Str) {
+  match step.words().list() {
+    [] => {}
+    ["create", path, ..] => {
+      @notify(:created, path)
+      if is_folder(path) {
+        @watch(path, step.words().list()[2..].map(name => copy name))
+      }
+    }
+    ["write", path] => @notify(:written, path)
+    ["close", path] => @notify(:closed_after_write, path)
+    ["remove", path] => @notify(:removed, path)
+    ["rename", from, to] => {
+      @notify_move(from, to)
+      @folders = Map.of_pairs(@folders.map((folder, id) => (moved(folder, from, to), id)))
+    }
+    ["overflow"] => @recorder.record(unix.Change { id: -1, kind: :events_lost }, 0s)
+    ["new", path] => for part in ["create", "write", "close"] { @run("{part} {path}") }
+    ["rewrite", path] => for part in ["write", "close"] { @run("{part} {path}") }
+    ["publish", path] => {
+      @run("new .tmp")
+      @run("rename .tmp {path}")
+    }
+    else => panic("unknown step: {step}")
+  }
+}
+
+fn moved(folder: Str, from: Str, to: Str) -> Text {
+  if is_folder(from) and folder.strip_prefix(from) is some(rest) { to + rest } else { folder }
+}
+
+fn Kernel.watch(edit self, folder: Str, names: List<Text>) {
+  @last_id += 1
+  @folders[folder] = @last_id
+  @recorder.add_watch(folder, @last_id, names)
+  @recorder.catch_up()
+}
+
+fn Kernel.notify_move(edit self, from: Str, to: Str) {
+  @last_id += 1
+  @notify(:moved_away, from)
+  @notify(:moved_here, to)
+}
+
+// A path in an unknown folder, such as `../a`, is outside the tree.
+fn Kernel.notify(edit self, kind: unix.ChangeKind, path: Str) {
+  (folder, name) = split(path)
+  id = @folders.get(folder) else return
+  bytes = copy name.trim_suffix("/").bytes
+  @recorder.record(
+    unix.Change { id, kind, is_folder: is_folder(path), move_id: @last_id, name: bytes },
+    0s,
+  )
+}
