@@ -1,44 +1,72 @@
-// unsafe-save --folder FOLDER PROGRAM [ARGUMENT...]
+// unsafe-save --rules FILE --folder FOLDER [--events] PROGRAM [ARGUMENT...]
 import cli
 import io
+import system
 import ./exporter
+import ./inspection
+import ./references { Description, DescriptionError }
 import ./report
 
 // Runs an exporter, and reports the moments when a reader could find its files broken.
 data Options {
+  rules: cli.File,       // which files refer to which, in lines such as: index.xml -> maps/*.map
   folder: cli.File,      // the folder that the exporter writes to
+  events: Bool,          // also list every event
   program: cli.Setting,  // the exporter
   arguments: cli.Rest,   // its arguments
 }
 
 Options is cli.Cli {
+  rules as "-r --rules FILE"
   folder as "-f --folder FOLDER"
   program as "PROGRAM"
   arguments as "ARGUMENT"
 }
 
-// The exit code when there's no report, which is also that of a wrong command line.
-const trouble: u8 = 2
+// The reason why there's no report.
+data Trouble { message: Text }
 
-fn main() -> u8 {
-  options = cli.read<Options>("unsafe-save") catch e { return cli.report(e) }
+fn read_description(file: Path, name: Str) -> Description {
+  text = io.read_text(file) catch e { fail Trouble { message: "{e}" } }
+  Description.parse(text) catch e {
+    fail Trouble {
+      message: match e {
+        :bad_line(number, problem) => "{name}, line {number}: {problem}"
+        :no_rules => "{name} has no rules"
+      },
+    }
+  }
+}
+
+fn inspect_exporter(options: Options) -> u8 {
+  description = read_description(options.rules.path(), options.rules.text())
   run = exporter.observe(
     options.folder.path(),
     options.program.setting(),
     options.arguments.texts(),
   ) catch e {
-    return match e {
-      io.Error(cause) => io.report(trouble, "unsafe-save: can't watch {cause}")
-      exporter.CannotRun(cause) =>
-        io.report(trouble, "unsafe-save: can't run {options.program.text()}: {cause.reason}")
+    fail Trouble {
+      message: match e {
+        io.Error(cause) => "can't watch {cause}"
+        exporter.CannotRun(cause) => "can't run {options.program.text()}: {cause.reason}"
+      },
     }
   }
 
-  io.write_stdout(report.event_log(run.trace.events)) catch e {
-    return io.report(trouble, "unsafe-save: the report is incomplete: {e}")
+  inspected = inspection.inspect(description, run)
+  log = if options.events { report.event_log(run.trace.events) } else { "" }
+  io.write_stdout(log + report.text(inspected)) catch e {
+    fail Trouble { message: "the report is incomplete: {e}" }
   }
 
   // Shells expect a program to end by the signal that it received.
   if run.ending is :interrupted(signal) { Signals.exit_with_signal(signal) }
-  0
+  inspected.verdict().exit_code
+}
+
+fn main() -> u8 {
+  options = cli.read<Options>("unsafe-save") catch e { return cli.report(e) }
+  inspect_exporter(options) catch e {
+    io.report(2, "unsafe-save: {system.unquoted_line(e.message)}")
+  }
 }

@@ -1,12 +1,36 @@
 // Words what was observed for the developer.
 import printf
-import ./trace { Action, Event, EventNumber }
+import ./evidence { Citation }
+import ./findings { Finding, Problem }
+import ./history { Histories, Version }
+import ./inspection { Doubt, Inspection }
+import ./trace { Action, Event }
+
+pub fn text(inspection: Inspection) -> Text {
+  var lines = section("Saving methods", method_lines(inspection.files))
+  for at, finding in inspection.findings {
+    lines.append(
+      section("Finding {at + 1}: {problem_title(finding.problem)}", finding_lines(finding))
+    )
+  }
+
+  lines.append(section("Doubts", inspection.doubts.map(doubt_text)))
+  lines.push(verdict_line(inspection))
+  as_text(lines)
+}
 
 // Lists every event, one to a line.
 pub fn event_log(events: [Event]) -> Text {
-  var lines: List<Text> = ["Events"]
-  for at, event in events { lines.push(event_line(at + 1, event)) }
-  as_text(lines)
+  var lines = List<Text>()
+  for at, event in events {
+    lines.push(event_line(Citation { number: at + 1, time: event.time, action: event.action }))
+  }
+
+  as_text(section("Events", lines))
+}
+
+fn section(title: Str, lines: [Text]) -> List<Text> {
+  if lines.is_empty() { [] } else { [copy title] + lines.map(line => "  {line}") + [copy ""] }
 }
 
 // File names come from another program, so they mustn't be able to forge a line or drive a
@@ -15,9 +39,74 @@ fn as_text(lines: [Text]) -> Text {
   lines.map(line => printf.replace_control_chars(line) + "\n").join("")
 }
 
-fn event_line(number: EventNumber, event: Event) -> Text {
+fn method_lines(files: Histories) -> List<Text> {
+  var lines = List<Text>()
+  for path in files.keys().sorted() {
+    steps = save_steps(files.get(path) else panic("it's one of the keys"))
+    if not steps.is_empty() { lines.push("{path}: {steps.join("; ")}") }
+  }
+
+  lines
+}
+
+fn save_steps(versions: [Version]) -> List<Text> {
+  var steps = List<Text>()
+  for at, version in versions {
+    if version.method is not :existing { steps.push(version.method.text) }
+    if version.end is some(end) and versions.get(at + 1)?.start != end { steps.push("removed") }
+  }
+
+  steps
+    .chunks_by(step => step[..])
+    .map(run => if run.size == 1 { copy run[0] } else { "{run[0]} ({run.size} times)" })
+}
+
+fn problem_title(problem: Problem) -> Text {
+  match problem {
+    :partial_write(path, _) => "partial write of {path}"
+  }
+}
+
+fn problem_text(problem: Problem) -> Text {
+  match problem {
+    :partial_write(_, method) => "It was {method.text}, so a reader could get only part of it."
+  }
+}
+
+fn finding_lines(finding: Finding) -> List<Text> {
+  until = finding.until.map(number => "#{number}") else "the end of the recording"
+  [problem_text(finding.problem), "Unsafe from #{finding.from} until {until}:"]
+    + finding.evidence.citations.map(cited => "  {event_line(cited)}")
+}
+
+fn doubt_text(doubt: Doubt) -> Text {
+  match doubt {
+    :cut_short(:overflow) => "The event queue overflowed, so the rest of the run wasn't seen. Raise fs.inotify.max_queued_events."
+    :cut_short(:folder_gone) => "The watched folder was moved or removed, so the rest of the run wasn't seen. Watch the folder above it."
+    :cut_short(:cannot_watch(reason)) =>
+      "Watching failed, so the rest of the run wasn't seen: {reason}."
+    :exporter_failed(:exited(code)) => "The exporter failed with exit code {code}."
+    :exporter_failed(:killed(signal)) => "The exporter was killed by signal {signal}."
+    :exporter_failed(:interrupted(_)) => "The run was interrupted."
+  }
+}
+
+fn verdict_line(inspection: Inspection) -> Text {
+  count = inspection.findings.size.with_noun("finding", "findings")
+  match inspection.verdict() {
+    :clean => "CLEAN: no unsafe interval in this run."
+    :unsafe => if inspection.doubts.is_empty() {
+      "UNSAFE: {count}."
+    } else {
+      "UNSAFE: {count}, and there may be more."
+    }
+    :inconclusive => "INCONCLUSIVE: no findings, but see the doubts above."
+  }
+}
+
+fn event_line(event: Citation) -> Text {
   milliseconds = (event.time.float_seconds() * 1000.0).to_fixed(1)
-  "    {"#{number}".pad_end(6)} {milliseconds.pad_start(8)} ms  {action_text(event.action)}"
+  "{"#{event.number}".pad_end(5)} {milliseconds.pad_start(7)} ms  {action_text(event.action)}"
 }
 
 fn action_text(action: Action) -> Text {

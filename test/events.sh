@@ -2,6 +2,9 @@
 # Checks what the built program observes of real processes.
 set -eu
 . "$(dirname "$0")/helpers"
+options=--events
+
+echo 'index -> job/*' > rules
 
 fresh maps/a
 inspect 0 'echo 1 > .tmp; mv .tmp maps/b; rm maps/a; mv maps old; echo 2 >> old/b; mv old ../gone'
@@ -19,7 +22,7 @@ END
 
 # New folders are watched, and so is a writer that outlives the exporter.
 fresh
-inspect 0 'mkdir job; (sleep 2; echo 1 > job/late) &'
+inspect 1 'mkdir job; (sleep 2; echo 1 > job/late) &'
 expect_events <<'END'
 #1 create job/
 #2 create job/late
@@ -29,7 +32,7 @@ END
 
 # A signal stops the exporter, and what was seen until then is still printed.
 fresh
-"$PROGRAM" --folder out sh -c 'echo 1 > out/index; touch started; sleep 60' > printed &
+"$PROGRAM" -r rules -f out --events sh -c 'echo 1 > out/index; touch started; sleep 60' > printed &
 until [ -e started ]; do sleep 0.05; done
 kill -TERM $!
 code=0

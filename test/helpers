@@ -1,5 +1,8 @@
 # Shared by the scripts in this folder, each of which starts in an empty folder of its own.
 
+options=
+echo 'index -> maps/*' > rules
+
 # fresh [FILE...]: makes a new out/ that holds these files.
 fresh() {
   rm -rf out
@@ -13,7 +16,7 @@ fresh() {
 # inspect CODE SCRIPT: runs a shell script in out/ as the exporter, and checks the exit code.
 inspect() {
   code=0
-  "$PROGRAM" --folder out sh -ec "cd out; $2" > printed 2>&1 || code=$?
+  "$PROGRAM" --rules rules --folder out $options sh -ec "cd out; $2" > printed 2>&1 || code=$?
   [ "$code" = "$1" ] || give_up "$2: expected the exit code $1, but got $code"
 }
 
@@ -23,8 +26,18 @@ give_up() {
   exit 1
 }
 
-# expect_events: compares the events that were printed, without their times, with standard input.
+# expect_events: compares the list of all events, without their times, with standard input.
 expect_events() {
-  sed -n 's/^ *\(#[0-9]*\) .* ms  /\1 /p' printed | tr -s ' ' > events
+  sed -n 's/^  \(#[0-9]*\) .* ms  /\1 /p' printed | tr -s ' ' > events
   diff - events || give_up "those aren't the expected events"
+}
+
+# expect_report: compares all that was printed, without the times, with standard input.
+expect_report() {
+  sed 's/  *[0-9.]* ms  / /' printed > report
+  diff - report || give_up "that isn't the expected report"
+}
+
+expect_text() {
+  grep -qF -- "$1" printed || give_up "expected to see: $1"
 }

@@ -1,0 +1,51 @@
+import ./findings { Problem }
+import ./scripted { trace_of }
+
+const job = "index -> *.map"
+
+fn inspected(rules: Str, existing: Str, script: Str, ending: Ending = :exited(0)) -> Inspection {
+  inspect(Description.parse(rules), Run { trace: trace_of(existing, script), ending })
+}
+
+// Returns each finding's problem, its interval and the numbers of its events.
+fn found(rules: Str, existing: Str, script: Str) -> List<(Problem, Text)> {
+  inspected(rules, existing, script).findings.map(finding => {
+    until = finding.until.map(number => "{number}") else ""
+    numbers = finding.evidence.citations.map(cited => "#{cited.number}")
+    (copy finding.problem, "{finding.from}..{until} {numbers.join(" ")}")
+  })
+}
+
+test "a write under a described name is a partial write until the close" {
+  expect found(job, "", "new a.map")
+    == [(:partial_write("a.map", :created_in_place), "1..3 #1 #2 #3")]
+  expect found(job, "index", "new log; rewrite index")
+    == [(:partial_write("index", :overwritten), "4..5 #4 #5")]
+  expect found(job, "index", "write index") == [(:partial_write("index", :overwritten), "1.. #1")]
+}
+
+test "a file that's renamed before its last write is unsafe from the rename" {
+  expect found(job, "", "create t; write t; rename t index; write index; close index")
+    == [(:partial_write("index", :renamed_early), "3..5 #1 #3 #4 #5")]
+}
+
+test "a finished file that's put in place is clean" {
+  script = each(
+    "publish index",
+    "create t; write t; rename t index; close index",
+    "rename ../t index",
+    "new t; remove index; create index; remove t",
+  )
+  expect inspected(job, "index a.map", "publish b.map; {script}").verdict() == :clean
+}
+
+test "an overflow is never clean, and keeps what was found before it" {
+  expect inspected(job, "", "publish a.map; publish index; overflow").verdict() == :inconclusive
+  overflowed = inspected(job, "", "new index; overflow")
+  expect overflowed.verdict() == :unsafe and overflowed.doubts == [:cut_short(:overflow)]
+}
+
+test "a failed export is never clean" {
+  ending = each(Ending.exited(1), :killed(9), :interrupted(:int))
+  expect inspected(job, "", "publish a.map; publish index", ending).verdict() == :inconclusive
+}

@@ -1,0 +1,31 @@
+#!/bin/sh
+# Checks that the built program never calls a run clean when it has missed a part.
+set -eu
+. "$(dirname "$0")/helpers"
+
+safe_export='echo 1 > .tmp; mv .tmp maps/b; echo 2 > .tmp; mv .tmp index'
+
+# The inspector is suspended while the exporter fills the kernel's queue.
+fresh index maps/a
+mkfifo started go done
+limit=$(cat /proc/sys/fs/inotify/max_queued_events)
+"$PROGRAM" -r rules -f out sh -ec "
+  cd out; $safe_export; echo > ../started; read _ < ../go
+  for _ in \$(seq $limit); do : > .scratch; done; echo > ../done" > printed &
+read -r _ < started
+kill -STOP $!
+echo > go
+read -r _ < done
+kill -CONT $!
+code=0
+wait $! || code=$?
+[ $code = 3 ] || give_up "expected the exit code 3 after an overflow, but got $code"
+expect_text 'The event queue overflowed'
+
+fresh index maps/a
+inspect 3 "$safe_export; exit 7"
+expect_text 'The exporter failed with exit code 7.'
+
+fresh index maps/a
+inspect 3 "$safe_export; cd ..; mv out elsewhere; mkdir out"
+expect_text 'The watched folder was moved or removed'

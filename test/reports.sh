@@ -1,0 +1,40 @@
+#!/bin/sh
+# Checks the built program's reports on real exporters.
+set -eu
+. "$(dirname "$0")/helpers"
+
+fresh index maps/a
+inspect 1 'echo 1 > .tmp; mv .tmp maps/b; echo 2 > index'
+expect_report <<'END'
+Saving methods
+  index: overwritten in place
+  maps/b: finished, and then renamed into place
+
+Finding 1: partial write of index
+  It was overwritten in place, so a reader could get only part of it.
+  Unsafe from #5 until #6:
+    #5 write    index
+    #6 close    index
+
+UNSAFE: 1 finding.
+END
+
+fresh index maps/a
+inspect 0 'echo 1 > .tmp; mv .tmp maps/b; echo 2 > .tmp; mv .tmp index; rm maps/a'
+expect_report <<'END'
+Saving methods
+  index: finished, and then renamed into place
+  maps/a: removed
+  maps/b: finished, and then renamed into place
+
+CLEAN: no unsafe interval in this run.
+END
+
+fresh index maps/a
+inspect 1 'exec 3> .tmp; mv .tmp index; echo 1 >&3'
+expect_text 'index: renamed into place before it was finished'
+
+# A file's name can't forge a line of the report.
+fresh index maps/a
+inspect 1 'echo 1 > "$(printf "maps/\377\nCLEAN")"'
+if grep -q '^CLEAN' printed; then give_up "a name broke its line"; fi
