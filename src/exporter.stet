@@ -18,10 +18,7 @@ pub fn observe(folder: Path, program: Setting, arguments: [Text]) -> Run {
     var watcher = Watcher.start(folder)
     child = start(program, arguments)
     ending = watch_until_end(edit watcher, child, signals)
-
-    // A process's events are queued before it ends, so this reads the last of them.
-    watcher.catch_up()
-    Run { trace: watcher.finish(), ending }
+    watcher.finish(ending)
   })
 }
 

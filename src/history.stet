@@ -31,6 +31,15 @@ pub data Version {
 
 fn Version.is_open(self) -> Bool { @opened is not none and @closed is none }
 
+pub fn exists_at_end(versions: [Version]) -> Bool {
+  versions.last() is some(last) and last.end is none
+}
+
+// Returns whether any event touched this name.
+pub fn is_changed(versions: [Version]) -> Bool {
+  versions.any(version => version.method is not :existing or version.end is not none)
+}
+
 pub fn replay(trace: Trace) -> Histories {
   var histories = Histories()
   for path in trace.files_before {

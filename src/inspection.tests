@@ -1,10 +1,10 @@
 import ./findings { Problem }
-import ./scripted { trace_of }
+import ./scripted { run_of }
 
 const job = "index -> *.map"
 
 fn inspected(rules: Str, existing: Str, script: Str, ending: Ending = :exited(0)) -> Inspection {
-  inspect(Description.parse(rules), Run { trace: trace_of(existing, script), ending })
+  inspect(Description.parse(rules), Run { ..run_of(existing, script), ending })
 }
 
 // Returns each finding's problem, its interval and the numbers of its events.
@@ -48,4 +48,26 @@ test "an overflow is never clean, and keeps what was found before it" {
 test "a failed export is never clean" {
   ending = each(Ending.exited(1), :killed(9), :interrupted(:int))
   expect inspected(job, "", "publish a.map; publish index", ending).verdict() == :inconclusive
+}
+
+test "a described file that was saved before its folder was watched is a doubt" {
+  rules = "job/index -> job/*.map"
+  expect inspected(rules, "", "create job/ a.map; publish job/index").doubts
+    == [:unseen("job/a.map")]
+  expect inspected(rules, "", "create t/ a.map; new t/index; rename t/ job/").verdict() == :clean
+}
+
+test "a disk that doesn't agree with the events is a doubt" {
+  var run = run_of("index a.map b.map", "publish index")
+  run.survey.present.swap_remove("a.map")
+  run.survey.altered.add("b.map")
+  run.survey.present.add("c.map")
+  expect inspect(Description.parse(job), run).doubts
+    == [:unexplained("c.map"), :unexplained("a.map"), :unexplained("b.map")]
+}
+
+test "a run that checks nothing isn't clean" {
+  expect inspected(job, "index a.map", "new log").doubts == [:no_references]
+  mistyped = inspected("indx -> *.map", "", "publish index; publish a.map")
+  expect mistyped.doubts == [:no_references] and mistyped.unmatched_patterns == ["indx"]
 }

@@ -14,6 +14,9 @@ pub fn text(inspection: Inspection) -> Text {
     )
   }
 
+  lines.append(
+    section("Notes", inspection.unmatched_patterns.map(pattern => "No file matched {pattern}."))
+  )
   lines.append(section("Doubts", inspection.doubts.map(doubt_text)))
   lines.push(verdict_line(inspection))
   as_text(lines)
@@ -88,6 +91,10 @@ fn doubt_text(doubt: Doubt) -> Text {
     :exporter_failed(:exited(code)) => "The exporter failed with exit code {code}."
     :exporter_failed(:killed(signal)) => "The exporter was killed by signal {signal}."
     :exporter_failed(:interrupted(_)) => "The run was interrupted."
+    :unseen(path) => "{path} was saved before its folder could be watched. Make that folder before the run, inside the watched one."
+    :unexplained(path) =>
+      "{path} changed with no event to show how, as through a hard link or a mapping."
+    :no_references => "No rule links a file that changed to another file, so no order was checked."
   }
 }
 

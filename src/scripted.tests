@@ -1,9 +1,14 @@
 // Makes traces for tests, by playing the kernel's part for a recorder.
 import unix
 import ./recorder { Recorder }
-import ./trace { Trace, is_folder }
+import ./trace { Run, Survey, Trace, is_folder }
 
-type Kernel { recorder: Recorder, folders: Map<Text, Int> = Map(), last_id: Int = 0 }
+type Kernel {
+  recorder: Recorder,
+  folders: Map<Text, Int> = Map(),
+  last_id: Int = 0,
+  files: Set<Text> = Set(),
+}
 
 // `existing` lists the names that are there at the start, each after its folder, such as `maps/`.
 // `script` has steps with semicolons between them:
@@ -13,7 +18,7 @@ type Kernel { recorder: Recorder, folders: Map<Text, Int> = Map(), last_id: Int 
 //     rewrite P      writes and closes
 //     publish P      makes a new .tmp, and renames it to P
 //     create F/ A B  makes a folder, which holds A and B by the time it's watched
-pub fn trace_of(existing: Str, script: Str) -> Trace {
+pub fn run_of(existing: Str, script: Str) -> Run {
   var kernel = Kernel { recorder: Recorder.new() }
   names = existing.words().map(name => copy name)
   for folder in [copy ""] + names.filter(is_folder) {
@@ -24,8 +29,10 @@ pub fn trace_of(existing: Str, script: Str) -> Trace {
   }
 
   for step in script.split(';') { kernel.run(step) }
-  kernel.recorder.trace
+  Run { trace: kernel.recorder.trace, survey: Survey { present: kernel.files }, ending: :exited(0) }
 }
+
+pub fn trace_of(existing: Str, script: Str) -> Trace { run_of(existing, script).trace }
 
 // Returns a path's folder and its last name.
 fn split(path: Str) -> (Str, Str) {
@@ -38,15 +45,21 @@ fn Kernel.run(edit self, step: Str) {
     [] => {}
     ["create", path, ..] => {
       @notify(:created, path)
+      if not is_folder(path) { @files.add(path) }
       if is_folder(path) {
         @watch(path, step.words().list()[2..].map(name => copy name))
       }
     }
     ["write", path] => @notify(:written, path)
     ["close", path] => @notify(:closed_after_write, path)
-    ["remove", path] => @notify(:removed, path)
+    ["remove", path] => {
+      @notify(:removed, path)
+      @files.swap_remove(path)
+    }
     ["rename", from, to] => {
       @notify_move(from, to)
+      if from.starts_with("../") { @files.add(from) }
+      @files = Set.of(@files.map(path => moved(path, from, to)))
       @folders = Map.of_pairs(@folders.map((folder, id) => (moved(folder, from, to), id)))
     }
     ["overflow"] => @recorder.record(unix.Change { id: -1, kind: :events_lost }, 0s)
@@ -60,13 +73,21 @@ fn Kernel.run(edit self, step: Str) {
   }
 }
 
-fn moved(folder: Str, from: Str, to: Str) -> Text {
-  if is_folder(from) and folder.strip_prefix(from) is some(rest) { to + rest } else { folder }
+fn moved(path: Str, from: Str, to: Str) -> Text {
+  if path.strip_prefix(from) is some(rest) and (is_folder(from) or rest.is_empty()) {
+    to + rest
+  } else {
+    path
+  }
 }
 
 fn Kernel.watch(edit self, folder: Str, names: List<Text>) {
   @last_id += 1
   @folders[folder] = @last_id
+  for name in names {
+    if not is_folder(name) { @files.add(folder + name) }
+  }
+
   @recorder.add_watch(folder, @last_id, names)
   @recorder.catch_up()
 }

@@ -42,4 +42,8 @@ pub data Trace { files_before: List<Text>, events: List<Event>, cut: Cut? }
 // How the exporter ended. If it was `interrupted`, the inspector got that signal and stopped it.
 pub type Ending = exited(Int) | killed(signal: Int) | interrupted(unix.SignalKind)
 
-pub data Run { trace: Trace, ending: Ending }
+// The files that are on disk after the run, and those of them that aren't just as they were before
+// it.
+pub data Survey { present: Set<Text> = Set(), altered: Set<Text> = Set() }
+
+pub data Run { trace: Trace, survey: Survey, ending: Ending }

@@ -7,19 +7,32 @@ import system
 import tasks
 import unix
 import ./recorder { Recorder }
-import ./trace { Trace }
+import ./trace { Ending, Run, Survey }
 
-pub type Watcher { top: Path, queue: unix.Watcher, recorder: Recorder, started: MonotonicTime }
+pub type Watcher {
+  top: Path,
+  queue: unix.Watcher,
+  recorder: Recorder,
+  started: MonotonicTime,
+  stats_before: Map<Text, io.Stat>,
+}
 
 // Returns once every folder that's now in `top` is being watched.
 pub fn Watcher.start(top: Path) -> Watcher {
-  _ = io.list_names(top)  // Later on, a folder that's missing is taken to have been moved.
+  stats_before = file_stats(top)
   queue = match Watch.open() {
     :ok(opened) => opened
     :failed(reason) => fail io.error(top, reason)
   }
 
-  var watcher = Watcher { top, queue, recorder: Recorder.new(), started: Clock.monotonic() }
+  var watcher = Watcher {
+    top,
+    queue,
+    recorder: Recorder.new(),
+    started: Clock.monotonic(),
+    stats_before,
+  }
+
   watcher.read_and_add_watches()
   watcher.started = Clock.monotonic()
   watcher
@@ -39,7 +52,31 @@ pub fn Watcher.catch_up(edit self) {
   @read_and_add_watches() catch e { @recorder.stop(:cannot_watch("{e}")) }
 }
 
-pub fn Watcher.finish(take self) -> Trace { @recorder.trace }
+// Call this once the exporter has ended. A process's events are all queued by then.
+pub fn Watcher.finish(take self, ending: Ending) -> Run {
+  @catch_up()
+  survey = @survey() catch e {
+    @recorder.stop(:cannot_watch("{e}"))
+    Survey {}
+  }
+
+  Run { trace: @recorder.trace, survey, ending }
+}
+
+fn Watcher.survey(self) -> Survey {
+  var survey = Survey {}
+  for path, stat in file_stats(@top) {
+    survey.present.add(path)
+    if @stats_before.get(path) != stat { survey.altered.add(path) }
+  }
+
+  survey
+}
+
+fn file_stats(top: Path) -> Map<Text, io.Stat> {
+  files = io.walk(top, _ => true).filter(entry => entry.stat.kind is not :folder)
+  Map.of(files, entry => (copy entry.name, entry.stat))
+}
 
 fn Watcher.read_and_add_watches(edit self) {
   loop {

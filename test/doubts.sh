@@ -29,3 +29,12 @@ expect_text 'The exporter failed with exit code 7.'
 fresh index maps/a
 inspect 3 "$safe_export; cd ..; mv out elsewhere; mkdir out"
 expect_text 'The watched folder was moved or removed'
+
+fresh index maps/a
+inspect 3 "$safe_export; ln maps/a ../link; echo more >> ../link"
+expect_text 'maps/a changed with no event to show how'
+
+# Anything could be done to a folder between its arrival and its watch.
+fresh index
+inspect 3 'mkdir ../stage; echo 1 > ../stage/a; mv ../stage maps; echo 2 > .tmp; mv .tmp index'
+expect_text 'maps/a was saved before its folder could be watched'

@@ -7,7 +7,7 @@ options=--events
 echo 'index -> job/*' > rules
 
 fresh maps/a
-inspect 0 'echo 1 > .tmp; mv .tmp maps/b; rm maps/a; mv maps old; echo 2 >> old/b; mv old ../gone'
+inspect 3 'echo 1 > .tmp; mv .tmp maps/b; rm maps/a; mv maps old; echo 2 >> old/b; mv old ../gone'
 expect_events <<'END'
 #1 create .tmp
 #2 write .tmp
