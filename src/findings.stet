@@ -1,9 +1,16 @@
-// Finds the intervals in which a reader could have found the files broken.
+// What a finding says, and the findings that are about a single file.
 import ./evidence { Evidence, cite }
 import ./history { Histories, Method, Version }
 import ./trace { Event, EventNumber }
 
-pub type Problem = partial_write(path: Text, method: Method)
+pub type Problem =
+  | partial_write(path: Text, method: Method)
+  | out_of_step(Mismatch, index: Text, targets: List<Text>)
+
+pub type Mismatch =
+  | early_index     // The index was published before the targets were finished.
+  | missing_target  // The targets weren't there, though the index was.
+  | mixed_versions  // The targets were replaced under an older index.
 
 // The files were unsafe from the event `from` until the event `until`, if any was seen to end that.
 pub data Finding { problem: Problem, from: EventNumber, until: EventNumber?, evidence: Evidence }

@@ -31,6 +31,19 @@ pub data Version {
 
 fn Version.is_open(self) -> Bool { @opened is not none and @closed is none }
 
+// Returns the event from which a reader would get all of it.
+pub fn Version.ready(self) -> EventNumber {
+  if @writes is some((_, last)) { @closed else last } else { @start }
+}
+
+pub fn Version.has_ended_by(self, number: EventNumber) -> Bool {
+  @end is some(end) and end <= number
+}
+
+pub fn versions_of(files: Histories, path: Str) -> [Version] {
+  if files.get(path) is some(versions) { versions } else { [] }
+}
+
 pub fn exists_at_end(versions: [Version]) -> Bool {
   versions.last() is some(last) and last.end is none
 }

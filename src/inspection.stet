@@ -1,6 +1,7 @@
 // Judges a run.
 import ./findings { Finding }
 import ./history { Histories }
+import ./ordering
 import ./references { Description, References }
 import ./trace { Cut, Ending, Run, Survey }
 
@@ -43,8 +44,15 @@ pub fn inspect(description: Description, run: Run) -> Inspection {
   var files = history.replay(run.trace)
   files.retain((path, _) => description.describes(path))
   paths = files.keys()
-  references = description.references(paths)
-  found = findings.partial_writes(run.trace.events, files)
+  unexplained = if run.trace.cut is none {
+    unexplained_paths(description, files, run.survey)
+  } else {
+    []
+  }
+
+  references = without(description.references(paths), Set.of(unexplained))
+  found =
+    findings.partial_writes(run.trace.events, files) + ordering.mismatches(run, files, references)
 
   var doubts = List<Doubt>()
   if run.ending != :exited(0) { doubts.push(:exporter_failed(run.ending)) }
@@ -52,15 +60,9 @@ pub fn inspect(description: Description, run: Run) -> Inspection {
     if versions.any(version => version.method is :unseen) { doubts.push(:unseen(path)) }
   }
 
-  if run.trace.cut is some(cut) {
-    doubts.push(:cut_short(cut))
-  } else {
-    for path in unexplained_paths(description, files, run.survey) {
-      doubts.push(:unexplained(path))
-    }
-
-    if not involves_a_change(references, files) { doubts.push(:no_references) }
-  }
+  for path in unexplained { doubts.push(:unexplained(path)) }
+  if run.trace.cut is some(cut) { doubts.push(:cut_short(cut)) }
+  if doubts.is_empty() and not involves_a_change(references, files) { doubts.push(:no_references) }
 
   Inspection {
     files,
@@ -84,6 +86,13 @@ fn unexplained_paths(description: Description, files: Histories, survey: Survey)
   paths
 }
 
+// Leaves out the files whose events don't tell the whole story, so that no order is read into them.
+fn without(take references: References, paths: Set<Text>) -> References {
+  references.retain((index, _) => not paths.has(index))
+  for _, edit targets in references { targets.retain(reference => not paths.has(reference.target)) }
+  references
+}
+
 fn involves_a_change(references: References, files: Histories) -> Bool {
   references.any((index, targets) => {
     has_changed(files, index) or targets.any(reference => has_changed(files, reference.target))
@@ -91,5 +100,5 @@ fn involves_a_change(references: References, files: Histories) -> Bool {
 }
 
 fn has_changed(files: Histories, path: Str) -> Bool {
-  files.get(path) is some(versions) and history.is_changed(versions)
+  history.is_changed(history.versions_of(files, path))
 }

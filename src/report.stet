@@ -45,7 +45,7 @@ fn as_text(lines: [Text]) -> Text {
 fn method_lines(files: Histories) -> List<Text> {
   var lines = List<Text>()
   for path in files.keys().sorted() {
-    steps = save_steps(files.get(path) else panic("it's one of the keys"))
+    steps = save_steps(history.versions_of(files, path))
     if not steps.is_empty() { lines.push("{path}: {steps.join("; ")}") }
   }
 
@@ -67,12 +67,30 @@ fn save_steps(versions: [Version]) -> List<Text> {
 fn problem_title(problem: Problem) -> Text {
   match problem {
     :partial_write(path, _) => "partial write of {path}"
+    :out_of_step(:early_index, index, _) => "{index} was published too early"
+    :out_of_step(:missing_target, index, _) => "{index} referred to a missing file"
+    :out_of_step(:mixed_versions, index, _) => "old and new files were mixed under {index}"
   }
 }
 
 fn problem_text(problem: Problem) -> Text {
   match problem {
     :partial_write(_, method) => "It was {method.text}, so a reader could get only part of it."
+    :out_of_step(:early_index, _, targets) =>
+      "A reader could follow it to {file_list(targets)} before the save was done."
+    :out_of_step(:missing_target, _, targets) =>
+      "A reader could follow it and not find {file_list(targets)}."
+    :out_of_step(:mixed_versions, _, targets) =>
+      "A reader could get part of the old export with the new {file_list(targets)}."
+  }
+}
+
+// The events below a finding name each file, so a long list needn't.
+fn file_list(paths: [Text]) -> Text {
+  if paths.size <= 4 {
+    paths.join(", ")
+  } else {
+    "{paths[..3].join(", ")} and {paths.size - 3} more"
   }
 }
 

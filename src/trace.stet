@@ -47,3 +47,6 @@ pub type Ending = exited(Int) | killed(signal: Int) | interrupted(unix.SignalKin
 pub data Survey { present: Set<Text> = Set(), altered: Set<Text> = Set() }
 
 pub data Run { trace: Trace, survey: Survey, ending: Ending }
+
+// Returns whether the exporter did all that it meant to, and the trace goes on to the end of that.
+pub fn Run.is_complete(self) -> Bool { @trace.cut is none and @ending == :exited(0) }

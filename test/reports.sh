@@ -30,6 +30,37 @@ Saving methods
 CLEAN: no unsafe interval in this run.
 END
 
+fresh index maps/a maps/b
+inspect 1 'echo 1 > .tmp; mv .tmp maps/a; rm maps/b; echo 2 > .tmp; mv .tmp index
+  echo 3 > .tmp; mv .tmp maps/c'
+expect_report <<'END'
+Saving methods
+  index: finished, and then renamed into place
+  maps/a: finished, and then renamed into place
+  maps/b: removed
+  maps/c: finished, and then renamed into place
+
+Finding 1: old and new files were mixed under index
+  A reader could get part of the old export with the new maps/a.
+  Unsafe from #4 until #9:
+    #4 rename   .tmp -> maps/a
+    #9 rename   .tmp -> index
+
+Finding 2: index referred to a missing file
+  A reader could follow it and not find maps/b.
+  Unsafe from #5 until #9:
+    #5 remove   maps/b
+    #9 rename   .tmp -> index
+
+Finding 3: index was published too early
+  A reader could follow it to maps/c before the save was done.
+  Unsafe from #9 until #13:
+    #9 rename   .tmp -> index
+    #13 rename   .tmp -> maps/c
+
+UNSAFE: 3 findings.
+END
+
 fresh index maps/a
 inspect 1 'exec 3> .tmp; mv .tmp index; echo 1 >&3'
 expect_text 'index: renamed into place before it was finished'

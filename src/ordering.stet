@@ -1,0 +1,214 @@
+// Finds the intervals in which an index and the files that it refers to were out of step.
+//
+// Each version of an index is judged over its *span*: from when it was ready until it was replaced
+// or removed. What a version lists isn't known, so NOTES.md says how that's inferred.
+import ./evidence { cite }
+import ./findings { Finding, Mismatch }
+import ./history { Histories, Version }
+import ./references { References }
+import ./trace { EventNumber, Run, before_run }
+
+type Span {
+  index: Version,
+  // When the version before this one was ready.
+  previous: EventNumber,
+  // It's the exporter's last word, so it's meant to list whatever is saved after it too.
+  is_final: Bool,
+  is_recorded_in_full: Bool,
+}
+
+type Target { path: Str, is_required: Bool, versions: [Version] }
+
+// An interval in which one target was out of step, with the events that show it.
+type Lapse {
+  kind: Mismatch,
+  target: Text,
+  from: EventNumber,
+  until: EventNumber?,
+  numbers: List<EventNumber>,
+}
+
+pub fn mismatches(run: Run, files: Histories, references: References) -> List<Finding> {
+  var found = List<Finding>()
+  for index, referred in references {
+    versions = history.versions_of(files, index)
+    targets = referred.map(reference => Target {
+      path: reference.target,
+      is_required: reference.is_required,
+      versions: history.versions_of(files, reference.target),
+    })
+
+    for at, version in versions {
+      if version.method is :unseen { continue }  // Nothing says when it appeared.
+      span = Span {
+        index: version,
+        previous: if at == 0 { before_run } else { versions[at - 1].ready() },
+        is_final: at == versions.size - 1 and run.is_complete(),
+        is_recorded_in_full: run.trace.cut is none,
+      }
+
+      for group in overlapping(span.lapses(targets)) { found.push(span.finding(run, index, group)) }
+    }
+  }
+
+  found
+}
+
+fn Span.lapses(self, targets: [Target]) -> List<Lapse> {
+  var lapses = List<Lapse>(), replacements = List<(Str, Version)>()
+  for target in targets {
+    versions = @versions_within(target.versions)
+    held = versions.first_where(version => version.start <= @index.ready())
+    later = versions.filter(version => version.ready() > @index.ready())
+    is_listed = target.is_required or (held is some(version) and @was_made_for(version))
+    if is_listed { lapses.append(@gaps(target, versions)) }
+
+    if later.last() is some(last) and @is_waiting_for(target, held is not none, last) {
+      lapses.push(@early(target, later))
+    } else if held is some(old_one)
+        and versions.get(1) is some(new_one)
+        and (is_listed or old_one.end == new_one.start) {
+      replacements.push((target.path, new_one))
+    }
+  }
+
+  lapses + @mixes(replacements)
+}
+
+// Returns the versions that a reader of this index could have met.
+fn Span.versions_within(self, versions: [Version]) -> [Version] {
+  first = versions.partition_point(version => version.has_ended_by(@index.ready()))
+  rest = versions[first..]
+  rest[..rest.partition_point(version => not @index.has_ended_by(version.start))]
+}
+
+// A file that's merely left over from an earlier export may be cleared away once the index is new.
+fn Span.was_made_for(self, version: Version) -> Bool {
+  @index.method is :existing or version.ready() > @previous
+}
+
+// Returns whether the index was published ahead of `last`, which is the target's last save in the
+// span.
+fn Span.is_waiting_for(self, target: Target, was_present: Bool, last: Version) -> Bool {
+  if @index.method is :existing { return false }
+  is_scratch = not was_present and last.end is some(end) and not @index.has_ended_by(end)
+  (target.is_required and not was_present) or (@is_final and not is_scratch)
+}
+
+fn Span.early(self, target: Target, later: [Version]) -> Lapse {
+  awaited = if @is_final { later[later.size - 1] } else { later[0] }
+  until = @clip(awaited.ready())
+  Lapse {
+    kind: :early_index,
+    target: target.path,
+    from: @index.ready(),
+    until,
+    numbers: [awaited.start],
+  }
+}
+
+// Returns the intervals in which a file that the index lists wasn't there.
+fn Span.gaps(self, target: Target, versions: [Version]) -> List<Lapse> {
+  var gaps = List<Lapse>()
+
+  // A recording that was cut short may not have listed the target's folder yet.
+  if versions.is_empty() and @index.method is not :existing and @is_recorded_in_full {
+    gaps.push(Lapse {
+      kind: :missing_target,
+      target: target.path,
+      from: @index.ready(),
+      until: @index.end,
+      numbers: [],
+    })
+  }
+
+  for at, version in versions {
+    if version.end is some(end) and not @index.has_ended_by(end) {
+      back = versions.get(at + 1)?.start
+      if back == end { continue }
+      gaps.push(Lapse {
+        kind: :missing_target,
+        target: target.path,
+        from: end,
+        until: back else @index.end,
+        numbers: [],
+      })
+    }
+  }
+
+  gaps
+}
+
+// Once a listed file has been replaced, the set is part old and part new until the index goes too.
+fn Span.mixes(self, replacements: [(Str, Version)]) -> List<Lapse> {
+  var until = @index.end
+  if @index.method is :existing and @index.end is none {
+    // This export leaves the index alone, so the targets only have to agree with each other.
+    if replacements.all(((_, version)) => version.start == replacements[0].1.start) { return [] }
+    until = replacements.map(((_, version)) => version.ready()).max()
+  }
+
+  replacements.map(((path, version)) => Lapse {
+    kind: :mixed_versions,
+    target: path,
+    from: version.start,
+    until,
+    numbers: [],
+  })
+}
+
+// Returns `number`, or the end of the span if that's sooner.
+fn Span.clip(self, number: EventNumber) -> EventNumber {
+  if @index.end is some(end) { min(end, number) } else { number }
+}
+
+// Groups the lapses of one kind that together make an unbroken interval.
+fn overlapping(lapses: [Lapse]) -> List<Group> {
+  var groups = List<Group>()
+  for lapse in lapses.sorted_by(lapse => (Int(lapse.kind), lapse.from)) {
+    if edit groups.last() is some(group)
+        and group.kind == lapse.kind
+        and not ends_before(group.until, lapse.from) {
+      group.add(lapse)
+    } else {
+      var group = Group { kind: lapse.kind, from: lapse.from, until: lapse.until }
+      group.add(lapse)
+      groups.push(group)
+    }
+  }
+
+  groups
+}
+
+type Group {
+  kind: Mismatch,
+  from: EventNumber,
+  until: EventNumber?,
+  targets: Set<Text> = Set(),
+  numbers: List<EventNumber> = [],
+}
+
+fn Group.add(edit self, lapse: Lapse) {
+  @targets.add(lapse.target)
+  @numbers.extend(lapse.numbers)
+  @numbers.push(lapse.from)
+  if lapse.until is some(until) {
+    @numbers.push(until)
+    if ends_before(@until, until) { @until = until }
+  } else {
+    @until = none
+  }
+}
+
+fn ends_before(until: EventNumber?, number: EventNumber) -> Bool {
+  until is some(end) and end < number
+}
+
+fn Span.finding(self, run: Run, index: Str, group: Group) -> Finding {
+  Finding {
+    problem: :out_of_step(group.kind, index, group.targets.keys()),
+    from: group.from,
+    until: group.until,
+    evidence: cite(run.trace.events, group.numbers + [@index.start, @index.ready()]),
+  }
+}

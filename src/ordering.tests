@@ -1,0 +1,95 @@
+import ./references { Description }
+import ./scripted { run_of }
+
+const any_maps = "index -> *.map"
+const named_maps = "index -> a.map, b.map"
+
+// In these scripts, `put P` is a single event that puts a finished file in place.
+fn found(rules: Str, existing: Str, script: Str) -> List<Text> {
+  run = run_of(existing, script.replace("put ", "rename ../new "))
+  files = history.replay(run.trace)
+  mismatches(run, files, Description.parse(rules).references(files.keys())).map(finding => {
+    :out_of_step(kind, index, targets) = finding.problem else panic("it's about an index")
+    until = finding.until.map(number => "{number}") else ""
+    numbers = finding.evidence.citations.map(cited => "#{cited.number}")
+    "{kind.name} {index}>{targets.join(",")} {finding.from}..{until} {numbers.join(" ")}"
+  })
+}
+
+test "an index that comes after its maps is safe" {
+  expect found(each(any_maps, named_maps), "", "put a.map; put b.map; put index").is_empty()
+}
+
+test "an index that comes before a map is early until the last map is finished" {
+  rules = each(any_maps, named_maps)
+  expect found(rules, "", "put index; put a.map; new b.map")
+    == ["early_index index>a.map,b.map 1..5 #1 #2 #3 #5"]
+  expect found(rules, "", "put a.map; create b.map; put index; write b.map; close b.map")
+    == ["early_index index>b.map 3..5 #2 #3 #5"]
+  expect found(rules, "index a.map b.map", "put index; put a.map")
+    == ["early_index index>a.map 1..2 #1 #2"]
+}
+
+test "a new map may belong to the next version of the index, unless it's named outright" {
+  script = "put a.map; put index; put b.map; put index"
+  expect found(any_maps, "", script).is_empty()
+  expect found(named_maps, "", script) == ["early_index index>b.map 2..3 #2 #3"]
+  expect found(any_maps, "", "put a.map; put index; put b.map; overflow; put index").is_empty()
+}
+
+test "a map that's named outright and never comes is missing" {
+  expect found(named_maps, "", "put a.map; put index") == ["missing_target index>b.map 2.. #2"]
+  expect found(named_maps, "index", "put a.map").is_empty()  // It was broken before the run.
+}
+
+test "removing a map before its index leaves it missing" {
+  expect found(any_maps, "index a.map b.map", "remove a.map; remove b.map; put c.map; put index")
+    == ["missing_target index>a.map,b.map 1..4 #1 #2 #4"]
+  expect found(any_maps, "", "put a.map; put index; remove a.map")
+    == ["missing_target index>a.map 3.. #2 #3"]
+}
+
+test "old maps may be cleared away after the new index" {
+  script = "put b.map; put index; remove a.map; put a.map; put index; remove b.map"
+  expect found(any_maps, "index a.map", script).is_empty()
+  expect found(any_maps, "index a.map", "remove index; remove a.map").is_empty()
+}
+
+test "separate gaps are separate findings" {
+  expect found(any_maps, "index a.map b.map", "remove a.map; put a.map; remove b.map; put b.map")
+    == [
+      "missing_target index>a.map 1..2 #1 #2",
+      "missing_target index>b.map 3..4 #3 #4",
+      "mixed_versions index>a.map,b.map 2..4 #2 #4",
+    ]
+}
+
+test "replacing a map under the old index mixes two exports" {
+  rules = each(any_maps, named_maps)
+  existing = "index a.map b.map"
+  expect found(rules, existing, "put a.map; put b.map; put index")
+    == ["mixed_versions index>a.map,b.map 1..3 #1 #2 #3"]
+  expect found(rules, existing, "put a.map; put b.map")
+    == ["mixed_versions index>a.map,b.map 1..2 #1 #2"]
+  expect found(rules, existing, "put a.map").is_empty()
+  expect found(rules, existing, "remove index; put a.map; put b.map; put index").is_empty()
+}
+
+test "a scratch file that comes and goes after the index isn't awaited" {
+  expect found(any_maps, "", "put a.map; put index; put x.map; remove x.map").is_empty()
+}
+
+test "files that move with their folder change at the same moment" {
+  script = "create t/; put t/index; put t/a.map; rename job/ old/; rename t/ job/"
+  expect found("job/index -> job/*.map", "job/ job/index job/a.map", script).is_empty()
+}
+
+test "each job and each level of references is judged by itself" {
+  rules = "list -> */index\n\{job}/index -> \{job}/*.map"
+  expect found(rules, "a/ b/", "put a/1.map; put a/index; put b/1.map; put list; put b/index")
+    == ["early_index list>b/index 4..5 #4 #5"]
+}
+
+test "an index that was only listed has no known place in the order" {
+  expect found("job/index -> *.map", "", "create job/ index; put a.map").is_empty()
+}
