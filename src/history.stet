@@ -15,6 +15,7 @@ pub table Method      | text: Str {
   renamed_early       | "renamed into place before it was finished"
   renamed_with_folder | "put in place by renaming its folder"
   moved_in            | "moved in from an unwatched folder"
+  staged              | "used as a temporary name"
 }
 
 // What a reader would find under one name, from the event `start` until the event `end`.
@@ -22,12 +23,15 @@ pub data Version {
   method: Method,
   start: EventNumber,
   end: EventNumber? = none,
+  fate: Fate = :kept,
   // The first sign that it was open for writing, perhaps under an earlier name.
   opened: EventNumber? = none,
   // The first and last writes under this name.
   writes: (EventNumber, EventNumber)? = none,
   closed: EventNumber? = none,
 }
+
+pub type Fate = kept | replaced | removed | renamed(to: Text) | moved_out
 
 fn Version.is_open(self) -> Bool { @opened is not none and @closed is none }
 
@@ -71,7 +75,7 @@ fn apply(edit histories: Histories, event: Event, number: EventNumber) {
     :wrote(path) => write(edit histories.get_or_insert(path, []), number)
     :closed(path) => if edit histories.get(path) is some(versions) { close(edit versions, number) }
     :removed(path) => if edit histories.get(path) is some(versions) {
-      finish(edit versions, number)
+      finish(edit versions, number, :removed)
     }
     :renamed(from, _) => move(
       edit histories,
@@ -131,7 +135,7 @@ fn move(edit histories: Histories, event: Event, number: EventNumber, method: Me
         opened = version.opened
       }
 
-      finish(edit versions, number)
+      finish(edit versions, number, if moved.to is some(to) { :renamed(to) } else { :moved_out })
     }
 
     if moved.to is some(to) {
@@ -142,11 +146,14 @@ fn move(edit histories: Histories, event: Event, number: EventNumber, method: Me
   for (path, version) in arrivals { begin(edit histories.get_or_insert(path, []), version) }
 }
 
-fn begin(edit versions: List<Version>, version: Version) {
-  finish(edit versions, version.start)
+fn begin(edit versions: List<Version>, take version: Version) {
+  finish(edit versions, version.start, :replaced)
   versions.push(version)
 }
 
-fn finish(edit versions: List<Version>, number: EventNumber) {
-  if edit versions.last() is some(version) and version.end is none { version.end = number }
+fn finish(edit versions: List<Version>, number: EventNumber, take fate: Fate) {
+  if edit versions.last() is some(version) and version.end is none {
+    version.end = number
+    version.fate = fate
+  }
 }

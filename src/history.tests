@@ -39,7 +39,7 @@ test "a listed file is unseen, unless its creation was observed too" {
 
 test "a version keeps the events that mark it" {
   expect versions("a", "remove a; create t; rename t a; write a; new b; write a; close a", "a") == [
-    Version { method: :existing, start: 0, end: 1 },
+    Version { method: :existing, start: 0, end: 1, fate: :removed },
     Version { method: :renamed_early, start: 3, opened: 2, writes: (4, 8), closed: 9 },
   ]
 }

@@ -3,6 +3,7 @@ import ./findings { Finding }
 import ./history { Histories }
 import ./ordering
 import ./references { Description, References }
+import ./staging { Published }
 import ./trace { Cut, Ending, Run, Survey }
 
 pub data Inspection {
@@ -11,6 +12,7 @@ pub data Inspection {
   findings: List<Finding>,
   doubts: List<Doubt>,
   unmatched_patterns: List<Text>,
+  temporary_names: List<Text>,
 }
 
 // A reason why there may be more to find than was found.
@@ -41,8 +43,8 @@ pub fn inspect(description: Description, run: Run) -> Inspection {
   // Only a whole recording of a successful export is declared clean.
   claim if result.verdict() is :clean { run.trace.cut is none and run.ending == :exited(0) }
 
-  var files = history.replay(run.trace)
-  files.retain((path, _) => description.describes(path))
+  Published { files, temporary_names } =
+    staging.published(description, run, history.replay(run.trace))
   paths = files.keys()
   unexplained = if run.trace.cut is none {
     unexplained_paths(description, files, run.survey)
@@ -69,6 +71,7 @@ pub fn inspect(description: Description, run: Run) -> Inspection {
     findings: found.sorted_by(finding => finding.from),
     doubts,
     unmatched_patterns: description.unmatched_patterns(paths),
+    temporary_names,
   }
 }
 

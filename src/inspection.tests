@@ -71,3 +71,32 @@ test "a run that checks nothing isn't clean" {
   mistyped = inspected("indx -> *.map", "", "publish index; publish a.map")
   expect mistyped.doubts == [:no_references] and mistyped.unmatched_patterns == ["indx"]
 }
+
+test "a temporary name that matches a rule isn't a partial write" {
+  (existing, saves) =
+    each(("", "new a.tmp"), ("", "new a.tmp; rewrite a.tmp"), ("a.tmp", "rewrite a.tmp"))
+  inspection = inspected("index -> *", existing, "{saves}; rename a.tmp a; publish index")
+  expect inspection.verdict() == :clean and inspection.temporary_names == ["a.tmp"]
+}
+
+test "nor is anything in a temporary folder that matches one" {
+  script = "create t/; new t/index; new t/a.map; rename t/ job/"
+  expect inspected(`{job}/index -> {job}/*.map`, "", script).verdict() == :clean
+}
+
+test "nor is a temporary file whose rename was lost" {
+  expect found("index -> *", "", "new a.tmp; overflow; rename a.tmp a").is_empty()
+  expect found("index -> *", "", "new a.tmp; rename a.tmp unwatched/a; create job/ a").is_empty()
+}
+
+test "a file that's left under its temporary name is a partial write" {
+  expect found("index -> *", "", "new t; rename t a; new t; publish index")
+    == [(:partial_write("t", :created_in_place), "5..7 #5 #6 #7")]
+}
+
+test "moving a file aside doesn't excuse writing it in place" {
+  partial = [(Problem.partial_write("index", :created_in_place), copy "1..3 #1 #2 #3")]
+  expect found("index -> *", "", "new index; rename index backup") == partial
+  expect found("i* -> *.map", "", "new index; rename index {each("backup", "../backup")}")
+    == partial
+}

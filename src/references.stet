@@ -62,6 +62,11 @@ pub fn Description.describes(self, path: Str) -> Bool {
   @rules.any(rule => rule.index.matches(path) or rule.target.matches(path))
 }
 
+// Returns whether a rule has this very path, with no `*` or placeholder.
+pub fn Description.spells_out(self, path: Str) -> Bool {
+  @rules.any(rule => rule.index.text == path or rule.target.text == path)
+}
+
 // Returns the patterns that match none of `paths`, which are likely to be mistyped.
 pub fn Description.unmatched_patterns(self, paths: [Text]) -> List<Text> {
   var unmatched = List<Text>()

@@ -14,9 +14,7 @@ pub fn text(inspection: Inspection) -> Text {
     )
   }
 
-  lines.append(
-    section("Notes", inspection.unmatched_patterns.map(pattern => "No file matched {pattern}."))
-  )
+  lines.append(section("Notes", note_lines(inspection)))
   lines.append(section("Doubts", inspection.doubts.map(doubt_text)))
   lines.push(verdict_line(inspection))
   as_text(lines)
@@ -85,7 +83,6 @@ fn problem_text(problem: Problem) -> Text {
   }
 }
 
-// The events below a finding name each file, so a long list needn't.
 fn file_list(paths: [Text]) -> Text {
   if paths.size <= 4 {
     paths.join(", ")
@@ -98,6 +95,17 @@ fn finding_lines(finding: Finding) -> List<Text> {
   until = finding.until.map(number => "#{number}") else "the end of the recording"
   [problem_text(finding.problem), "Unsafe from #{finding.from} until {until}:"]
     + finding.evidence.citations.map(cited => "  {event_line(cited)}")
+}
+
+fn note_lines(inspection: Inspection) -> List<Text> {
+  var lines = inspection.unmatched_patterns.map(pattern => "No file matched {pattern}.")
+  if not inspection.temporary_names.is_empty() {
+    lines.push(
+      "These match a rule but were taken to be temporary, so check that readers pass over them: {file_list(inspection.temporary_names)}."
+    )
+  }
+
+  lines
 }
 
 fn doubt_text(doubt: Doubt) -> Text {

@@ -65,6 +65,10 @@ fresh index maps/a
 inspect 1 'exec 3> .tmp; mv .tmp index; echo 1 >&3'
 expect_text 'index: renamed into place before it was finished'
 
+fresh index maps/a
+inspect 0 'echo 1 > maps/b.tmp; mv maps/b.tmp maps/b; echo 2 > .tmp; mv .tmp index'
+expect_text 'check that readers pass over them: maps/b.tmp.'
+
 # A file's name can't forge a line of the report.
 fresh index maps/a
 inspect 1 'echo 1 > "$(printf "maps/\377\nCLEAN")"'
