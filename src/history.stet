@@ -14,6 +14,7 @@ pub table Method      | text: Str {
   renamed             | "finished, and then renamed into place"
   renamed_early       | "renamed into place before it was finished"
   renamed_with_folder | "put in place by renaming its folder"
+  swapped             | "swapped into place"
   moved_in            | "moved in from an unwatched folder"
   staged              | "used as a temporary name"
 }
@@ -83,6 +84,7 @@ fn apply(edit histories: Histories, event: Event, number: EventNumber) {
       number,
       if is_folder(from) { :renamed_with_folder } else { :renamed },
     )
+    :swapped(_, _) => move(edit histories, event, number, :swapped)
     :moved_in(_) | :moved_out(_) => move(edit histories, event, number, :moved_in)
   }
 
@@ -127,6 +129,7 @@ fn close(edit versions: List<Version>, number: EventNumber) {
 }
 
 fn move(edit histories: Histories, event: Event, number: EventNumber, method: Method) {
+  // In a swap, both files have to leave before either arrives.
   var arrivals = List<(Text, Version)>()
   for moved in event.moves {
     var opened: EventNumber? = none

@@ -18,6 +18,7 @@ pub type Recorder {
   new_watches: Map<WatchId, NewWatch> = Map(),
   // The first halves of renames, by the kernel's number for the pair.
   departures: Map<Int, Departure> = Map(),
+  last_replacement: Replacement? = none,
   // The watches that reported something while their folders had no known path.
   strays: Set<WatchId> = Set(),
 }
@@ -30,6 +31,9 @@ type Node = file | watched_folder(WatchId) | unwatched_folder
 type Subtree = List<(Text, Node)>
 
 type Departure { number: EventNumber, path: Text, subtree: Subtree }
+
+// A rename onto a name that was taken, which may turn out to be half of a swap.
+type Replacement { number: EventNumber, displaced: Subtree }
 
 // A watch is added by path, and events that are still queued may have given that path to another
 // folder. So it isn't trusted until all of those have been read.
@@ -148,10 +152,16 @@ fn Recorder.depart(edit self, path: Str, move_id: Int, time: Duration) {
 }
 
 fn Recorder.arrive(edit self, path: Str, move_id: Int, time: Duration) {
-  _ = @detach(path)
+  was_taken = @tree.has(path)
+  displaced = @detach(path)
   departure = @departures.swap_remove(move_id) else {
     subtree = unknown_subtree(path)
     @attach(path, subtree, @add_event(:moved_in(path), time, moves_of(subtree, none, path)))
+    return
+  }
+
+  if @last_replacement.take() is some(replacement) and @is_swap(replacement, departure, path) {
+    @swap(replacement, departure, path)
     return
   }
 
@@ -159,6 +169,27 @@ fn Recorder.arrive(edit self, path: Str, move_id: Int, time: Duration) {
   event.action = :renamed(departure.path, path)
   event.moves = moves_of(departure.subtree, departure.path, path)
   @attach(path, departure.subtree, departure.number)
+  if was_taken {
+    @last_replacement = Replacement { number: departure.number, displaced }
+  }
+}
+
+// Linux reports RENAME_EXCHANGE as a rename onto a name that's taken, and then a rename straight
+// back.
+fn Recorder.is_swap(self, first: Replacement, second: Departure, destination: Str) -> Bool {
+  second.number == first.number + 1
+    and second.number == @trace.events.size
+    and @trace.events[first.number - 1].action == :renamed(destination, second.path)
+}
+
+// What seemed to leave again in fact stays, and what it displaced goes the other way.
+fn Recorder.swap(edit self, first: Replacement, second: Departure, source: Str) {
+  _ = @trace.events.pop()
+  edit event = @trace.events[first.number - 1]
+  event.action = :swapped(source, second.path)
+  event.moves.append(moves_of(first.displaced, second.path, source))
+  @attach(second.path, second.subtree, first.number)
+  @attach(source, first.displaced, first.number)
 }
 
 fn Recorder.add_name(edit self, path: Str, since: EventNumber) {

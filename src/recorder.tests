@@ -106,3 +106,24 @@ test "the recording stops at an overflow, or when the top folder goes" {
   recorder.hear(1, :written, "index")
   expect recorder.trace.cut == cut and recorder.actions().is_empty()
 }
+
+test "a swap is one event, and each folder keeps its watch" {
+  var recorder = started()
+  recorder.hear(1, :created, "new/")
+  recorder.add_watch("new/", 3, [])
+  recorder.hear(3, :created, "b")
+  recorder.rename("new/", "maps/")
+  recorder.rename("maps/", "new/")
+  recorder.hear(2, :removed, "a")
+  recorder.hear(3, :written, "b")
+  expect recorder.actions()[2..] == [:swapped("new/", "maps/"), :removed("new/a"), :wrote("maps/b")]
+  expect recorder.trace.events[2].moves
+    == [Move { from: "new/b", to: "maps/b" }, Move { from: "maps/a", to: "new/a" }]
+}
+
+test "a rename to a free name and back isn't a swap" {
+  var recorder = started()
+  recorder.rename("index", "aside")
+  recorder.rename("aside", "index")
+  expect recorder.actions() == [:renamed("index", "aside"), :renamed("aside", "index")]
+}

@@ -149,6 +149,7 @@ fn action_text(action: Action) -> Text {
     :closed(path) => "close    {path}"
     :removed(path) => "remove   {path}"
     :renamed(from, to) => "rename   {from} -> {to}"
+    :swapped(first, second) => "swap     {first} <-> {second}"
     :moved_in(path) => "move in  {path}"
     :moved_out(path) => "move out {path}"
   }

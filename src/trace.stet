@@ -16,6 +16,7 @@ pub type Action =
   | closed(Text)
   | removed(Text)
   | renamed(from: Text, to: Text)
+  | swapped(Text, Text)
   | moved_in(Text)
   | moved_out(Text)
 

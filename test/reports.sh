@@ -69,6 +69,17 @@ fresh index maps/a
 inspect 0 'echo 1 > maps/b.tmp; mv maps/b.tmp maps/b; echo 2 > .tmp; mv .tmp index'
 expect_text 'check that readers pass over them: maps/b.tmp.'
 
+# Swapping a whole folder replaces an export in one step.
+cat > swap.py <<'END'
+import ctypes, sys
+here, exchange = -100, 2
+sys.exit(ctypes.CDLL(None).renameat2(here, sys.argv[1].encode(), here, sys.argv[2].encode(), exchange))
+END
+echo '{job}/index -> {job}/*.map' >> rules
+fresh job/index job/a.map next/stale
+inspect 0 'rm next/stale; echo 1 > next/index; echo 2 > next/a.map; python3 ../swap.py next job; rm -r next'
+expect_text 'job/index: swapped into place'
+
 # A file's name can't forge a line of the report.
 fresh index maps/a
 inspect 1 'echo 1 > "$(printf "maps/\377\nCLEAN")"'
