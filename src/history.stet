@@ -49,6 +49,8 @@ pub fn versions_of(files: Histories, path: Str) -> [Version] {
   if files.get(path) is some(versions) { versions } else { [] }
 }
 
+pub fn existed_at_start(versions: [Version]) -> Bool { versions.first()?.method == :existing }
+
 pub fn exists_at_end(versions: [Version]) -> Bool {
   versions.last() is some(last) and last.end is none
 }

@@ -2,6 +2,7 @@
 import ./findings { Finding }
 import ./history { Histories }
 import ./ordering
+import ./plan { Plan }
 import ./references { Description, References }
 import ./staging { Published }
 import ./trace { Cut, Ending, Run, Survey }
@@ -10,6 +11,7 @@ pub data Inspection {
   // The files that the description covers.
   files: Histories,
   findings: List<Finding>,
+  safer_order: Plan,
   doubts: List<Doubt>,
   unmatched_patterns: List<Text>,
   temporary_names: List<Text>,
@@ -69,6 +71,7 @@ pub fn inspect(description: Description, run: Run) -> Inspection {
   Inspection {
     files,
     findings: found.sorted_by(finding => finding.from),
+    safer_order: plan.safer_order(files, references),
     doubts,
     unmatched_patterns: description.unmatched_patterns(paths),
     temporary_names,

@@ -80,6 +80,24 @@ pub fn Description.unmatched_patterns(self, paths: [Text]) -> List<Text> {
 
 // Applies the rules to `paths`. A required target is included even if it isn't among them.
 pub fn Description.references(self, paths: [Text]) -> References {
+  var known = Set.of(paths), references = @direct_references(paths)
+
+  // A missing target may be an index too. A rule such as `{a} -> {a}.x` would go on adding them
+  // forever, so a chain is followed only as far as it could go without using a rule twice.
+  for _ in 1..@rules.size {
+    count = known.size
+    for _, targets in references {
+      known.extend(targets.map(reference => copy reference.target))
+    }
+
+    if known.size == count { break }
+    references = @direct_references(known.keys())
+  }
+
+  references
+}
+
+fn Description.direct_references(self, paths: [Text]) -> References {
   var is_required = Map<(Text, Text), Bool>()
   for rule in @rules {
     for (index, reference) in rule.apply(paths) {

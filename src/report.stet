@@ -4,6 +4,7 @@ import ./evidence { Citation }
 import ./findings { Finding, Problem }
 import ./history { Histories, Version }
 import ./inspection { Doubt, Inspection }
+import ./plan { Plan, StepKind }
 import ./trace { Action, Event }
 
 pub fn text(inspection: Inspection) -> Text {
@@ -12,6 +13,10 @@ pub fn text(inspection: Inspection) -> Text {
     lines.append(
       section("Finding {at + 1}: {problem_title(finding.problem)}", finding_lines(finding))
     )
+  }
+
+  if not inspection.findings.is_empty() {
+    lines.append(section("A safer order", plan_lines(inspection.safer_order)))
   }
 
   lines.append(section("Notes", note_lines(inspection)))
@@ -95,6 +100,39 @@ fn finding_lines(finding: Finding) -> List<Text> {
   until = finding.until.map(number => "#{number}") else "the end of the recording"
   [problem_text(finding.problem), "Unsafe from #{finding.from} until {until}:"]
     + finding.evidence.citations.map(cited => "  {event_line(cited)}")
+}
+
+const folder_advice = "build the export in a new folder, and rename or swap that into place."
+
+fn plan_lines(plan: Plan) -> List<Text> {
+  steps = match plan {
+    :steps(steps) => steps
+    :cycle(paths) => return [
+      "No order of single files is safe, as these refer to each other: {file_list(paths)}.",
+      "So {folder_advice}",
+    ]
+  }
+
+  var lines: List<Text> = [
+    "1. Write and close each file under a temporary name that readers pass over.",
+  ]
+  for at, step in steps {
+    lines.push("{at + 2}. {step_text(step.kind)}")
+    for path in step.paths { lines.push("     {path}") }
+  }
+
+  if steps.any(step => step.kind is :take_down) {
+    lines.push("To keep an export available throughout, give the files that change new names,")
+    lines.push("or {folder_advice}")
+  }
+
+  lines
+}
+
+table step_text(kind: StepKind) -> Str {
+  :take_down => "Remove, so that readers find no export until it's whole again:"
+  :publish   => "Rename into place:"
+  :clean_up  => "Remove:"
 }
 
 fn note_lines(inspection: Inspection) -> List<Text> {

@@ -16,6 +16,13 @@ Finding 1: partial write of index
     #5 write    index
     #6 close    index
 
+A safer order
+  1. Write and close each file under a temporary name that readers pass over.
+  2. Rename into place:
+       maps/b
+  3. Rename into place:
+       index
+
 UNSAFE: 1 finding.
 END
 
@@ -57,6 +64,20 @@ Finding 3: index was published too early
   Unsafe from #9 until #13:
     #9 rename   .tmp -> index
     #13 rename   .tmp -> maps/c
+
+A safer order
+  1. Write and close each file under a temporary name that readers pass over.
+  2. Remove, so that readers find no export until it's whole again:
+       index
+  3. Rename into place:
+       maps/a
+       maps/c
+  4. Rename into place:
+       index
+  5. Remove:
+       maps/b
+  To keep an export available throughout, give the files that change new names,
+  or build the export in a new folder, and rename or swap that into place.
 
 UNSAFE: 3 findings.
 END

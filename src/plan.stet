@@ -1,0 +1,106 @@
+// Works out a safer order in which to make the same changes.
+import graph
+import ./history { Histories }
+import ./references { References }
+
+// With a cycle of references, whichever file comes first refers to one that hasn't come yet.
+pub type Plan = steps(List<Step>) | cycle(List<Text>)
+
+// A step's files don't refer to each other, so they can go in any order.
+pub data Step { kind: StepKind, paths: List<Text> }
+
+pub type StepKind =
+  | take_down  // Remove an old index, because what it lists is about to change.
+  | publish    // Rename a finished file into place.
+  | clean_up   // Remove a file that nothing lists any more.
+
+type Links = Map<Text, List<Text>>
+
+pub fn safer_order(files: Histories, references: References) -> Plan {
+  var indexes_of = Links(), required_by = Links()
+  for index, targets in references {
+    for reference in targets {
+      indexes_of.get_or_insert(reference.target, []).push(index)
+      if reference.is_required { required_by.get_or_insert(index, []).push(reference.target) }
+    }
+  }
+
+  existed = paths_where(files, history.existed_at_start)
+  remaining = paths_where(files, history.exists_at_end)
+  wanted = graph.reachable(remaining.keys(), path => linked(required_by, path))
+
+  // A change calls for a new version of each index above it, and of any missing file that those
+  // need.
+  changed = paths_where(files, history.is_changed)
+    .keys()
+    .filter(path => existed.has(path) or wanted.has(path))
+  involved = graph.reachable(changed, path => {
+    above = linked(indexes_of, path).filter(index => wanted.has(index))
+    if wanted.has(path) {
+      above + linked(required_by, path).filter(target => not remaining.has(target))
+    } else {
+      above
+    }
+  })
+
+  old_indexes = involved.keys()
+    .filter(path => wanted.has(path) and existed.has(path))
+    .flat_map(path => linked(indexes_of, path))
+    .filter(index => existed.has(index))
+  taken_down = graph.reachable(
+    old_indexes,
+    path => linked(indexes_of, path).filter(index => existed.has(index)),
+  )
+
+  bottom_up = layers(involved, indexes_of) catch Cycle(cycle) { return :cycle(cycle.paths) }
+  top_down = bottom_up.reversed()
+  :steps(
+    steps(:take_down, top_down, path => taken_down.has(path))
+      + steps(:publish, bottom_up, path => wanted.has(path))
+      + steps(:clean_up, top_down, path => not wanted.has(path) and not taken_down.has(path))
+  )
+}
+
+data Cycle { paths: List<Text> }
+
+// Sorts the paths into layers, so that each file is in a later layer than all that it refers to.
+fn layers(paths: Set<Text>, indexes_of: Links) -> List<List<Text>> {
+  var edges = List<(Text, Text)>()
+  for target in paths {
+    for index in linked(indexes_of, target) {
+      if paths.has(index) { edges.push((index, target)) }
+    }
+  }
+
+  order = match graph.dependency_order(paths.keys(), edges) {
+    :sorted(order) => order
+    :cycle(cycle) => fail Cycle { paths: cycle }
+  }
+
+  var heights = Map<Text, Int>(), by_height = List<List<Text>>()
+  for path in order {
+    height = copy heights.get_or_insert(path, 0)
+    by_height.grow_to(height + 1, [])
+    by_height[height].push(path)
+    for index in linked(indexes_of, path) {
+      edit above = heights.get_or_insert(index, 0)
+      above = max(above, height + 1)
+    }
+  }
+
+  by_height
+}
+
+fn steps(kind: StepKind, in_order: [List<Text>], is_included: fn(Str) -> Bool) -> List<Step> {
+  in_order
+    .map(layer => Step { kind, paths: layer.filter(path => is_included(path)).sorted() })
+    .filter(step => not step.paths.is_empty())
+}
+
+fn paths_where(files: Histories, test: fn([history.Version]) -> Bool) -> Set<Text> {
+  Set.of(files.filter_map((path, versions) => if test(versions) { copy path } else { none }))
+}
+
+fn linked(links: Links, path: Str) -> List<Text> {
+  if links.get(path) is some(paths) { paths } else { [] }
+}
