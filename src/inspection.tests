@@ -1,4 +1,5 @@
 import ./findings { Problem }
+import ./plan { Step }
 import ./scripted { run_of }
 
 const job = "index -> *.map"
@@ -99,4 +100,208 @@ test "moving a file aside doesn't excuse writing it in place" {
   expect found("index -> *", "", "new index; rename index backup") == partial
   expect found("i* -> *.map", "", "new index; rename index {each("backup", "../backup")}")
     == partial
+}
+
+// The tests below generate exporters, and compare the findings with a plain model of the folder.
+
+table Name  | path: Str | is_described: Bool = true {
+  list      | "list"
+  index     | "index"
+  a         | "a.map"
+  b         | "b.map"
+  temporary | "tmp"     | false
+}
+
+table Rules | text: Str {
+  starred   | "list -> i*\nindex -> *.map"
+  named     | "list -> index\nindex -> a.map, b.map"
+  both      | "list -> index, b.map\nindex -> *.map, a.map"
+}
+
+type Act =
+  | create(Name)
+  | write(Name)
+  | close(Name)
+  | remove(Name)
+  | rename(Name, Name)
+  | move_in(Name)
+
+// `moments[n]` is the names that exist after event n.
+type Model {
+  existing: Text,
+  script: List<Text> = [],
+  actions: List<trace.Action> = [],
+  moments: List<Set<Text>>,
+}
+
+fn model(existing: [Name], acts: [Act]) -> Model {
+  var names = Set.of(existing.map(name => copy name.path))
+  var result = Model { existing: names.keys().join(" "), moments: [names] }
+  for act in acts {
+    (step, action): (Text, trace.Action) = match act {
+      :create(name) if not names.has(name.path) => ("create {name.path}", :created(name.path))
+      :write(name) if names.has(name.path) => ("write {name.path}", :wrote(name.path))
+      :close(name) if names.has(name.path) => ("close {name.path}", :closed(name.path))
+      :remove(name) if names.has(name.path) => ("remove {name.path}", :removed(name.path))
+      :rename(from, to) if names.has(from.path) and from != to =>
+        ("rename {from.path} {to.path}", :renamed(from.path, to.path))
+      :move_in(name) => ("rename ../new {name.path}", :moved_in(name.path))
+      else => continue
+    }
+
+    // The kernel would merge these writes, and would report a swap as these two renames.
+    if action is :wrote(_) and result.actions.last() == action { continue }
+    if action is :renamed(from, to)
+        and result.actions.last() == :renamed(to, from)
+        and result.moments[result.moments.size - 2].has(from) {
+      continue
+    }
+
+    if action is :removed(gone) | :renamed(gone, _) { names.swap_remove(gone) }
+    if action is :created(added) | :moved_in(added) | :renamed(_, added) { names.add(added) }
+    result.script.push(step)
+    result.actions.push(action)
+    result.moments.push(names)
+  }
+
+  result
+}
+
+fn Model.inspected(self, rules: Rules) -> Inspection {
+  inspected(rules.text, @existing, @script.join(";"))
+}
+
+test "findings cite real events in order, which include the ends of the interval" (
+  rules: Rules,
+  existing: List<Name>,
+  acts: List<Act>,
+) {
+  exporter = model(existing, acts)
+  for finding in exporter.inspected(rules).findings {
+    numbers = finding.evidence.citations.map(cited => cited.number)
+    expect numbers.is_sorted() and Set.of(numbers).size == numbers.size
+    for cited in finding.evidence.citations {
+      expect cited.action == exporter.actions[cited.number - 1]
+    }
+
+    expect numbers.has(finding.from)
+    if finding.until is some(until) { expect numbers.has(until) and finding.from < until }
+  }
+}
+
+fn covers(finding: findings.Finding, number: Int) -> Bool {
+  finding.from <= number and not (finding.until is some(until) and until <= number)
+}
+
+test "the partial writes are just the writes to described names" (
+  existing: List<Name>,
+  acts: List<Act>,
+) {
+  exporter = model(existing, acts)
+  reported = exporter.inspected(:named).findings
+  for at, action in exporter.actions {
+    :wrote(path) = action else continue
+    is_reported = reported.any(
+      finding => finding.problem is :partial_write(named, _)
+        and named == path
+        and covers(finding, at + 1)
+    )
+    expect is_reported == (path != "tmp")
+  }
+
+  for finding in reported {
+    if finding.problem is :partial_write(path, _) {
+      expect finding.evidence.citations.any(cited => cited.action == :wrote(path))
+    }
+  }
+}
+
+test "each moment at which the exporter left a named target missing is in a finding" (
+  existing: List<Name>,
+  acts: List<Act>,
+) {
+  exporter = model(existing, acts)
+  reported = exporter.inspected(:named).findings
+  for (index, target) in [("list", "index"), ("index", "a.map"), ("index", "b.map")] {
+    is_broken = exporter.moments.map(names => names.has(index) and not names.has(target))
+    for number in 1..is_broken.size {
+      was_always_broken = is_broken[..number].all(broken => broken)
+      if is_broken[number] and not was_always_broken {
+        expect reported.any(finding => covers(finding, number))
+      }
+
+      for finding in reported {
+        if finding.problem is :out_of_step(:missing_target, named, targets)
+            and named == index
+            and targets == [target]
+            and covers(finding, number) {
+          expect is_broken[number]
+        }
+      }
+    }
+  }
+}
+
+test "an exporter that only renames finished files has no partial write, whatever its names" (
+  saves: List<(Bool, Name, Bool)>,
+  at: Size,
+) {
+  script = saves.map(((is_hidden, name, closes_first)) => {
+    temporary = if is_hidden { ".tmp" } else { "part" }
+    ending = if closes_first {
+      "close {temporary}; rename {temporary} {name.path}"
+    } else {
+      "rename {temporary} {name.path}; close {name.path}"
+    }
+
+    "create {temporary}; write {temporary}; {ending}"
+  })
+
+  steps = script.join(";").split(';').map(step => copy step)
+  overflow_at = at % (steps.size + 2)
+  cut = if overflow_at > steps.size {
+    steps
+  } else {
+    steps[..overflow_at] + [copy "overflow"] + steps[overflow_at..]
+  }
+
+  expect not inspected("index -> *", "", cut.join(";")).findings
+    .any(finding => finding.problem is :partial_write(_, _))
+}
+
+test "no exporter is clean if the queue overflows at any point" (
+  rules: Rules,
+  existing: List<Name>,
+  acts: List<Act>,
+  at: Size,
+) {
+  var exporter = model(existing, acts)
+  exporter.script.insert(at % (exporter.script.size + 1), "overflow")
+  expect exporter.inspected(rules).verdict() != :clean
+}
+
+fn follow(step: Step) -> List<Text> {
+  step.paths.map(path => if step.kind is :publish { "publish {path}" } else { "remove {path}" })
+}
+
+test "following the safer order makes the same changes with no findings" (
+  rules: Rules,
+  existing: List<Name>,
+  acts: List<Act>,
+) {
+  exporter = model(existing, acts)
+  first = exporter.inspected(rules)
+  :steps(steps) = first.safer_order else panic("these rules have no cycle")
+  second = inspected(rules.text, exporter.existing, steps.flat_map(follow).join(";"))
+  expect second.findings.is_empty()
+
+  for path, versions in first.files {
+    redone = history.versions_of(second.files, path)
+    if history.exists_at_end(versions) {
+      expect history.exists_at_end(redone)
+      if history.is_changed(versions) { expect history.is_changed(redone) }
+    } else if rules is :starred {
+      expect not history.exists_at_end(redone)
+    }
+  }
 }
