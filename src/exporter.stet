@@ -12,17 +12,30 @@ pub data CannotRun { reason: LogLine }
 // How long the exporter has to clean up after a signal, before it's killed.
 const grace = 5s
 
+const lowest_priority: i8 = 19
+
 // Returns once the exporter and all that it started have ended.
-pub fn observe(folder: Path, program: Setting, arguments: [Text]) -> Run {
+pub fn observe(folder: Path, program: Setting, arguments: [Text], on_one_cpu: Bool) -> Run {
+  if on_one_cpu { keep_to_one_cpu() }
   sockets.receive_signals([:int, :term, :hup], signals => {
     var watcher = Watcher.start(folder)
-    child = start(program, arguments)
+    child = start(program, arguments, on_one_cpu)
     ending = watch_until_end(edit watcher, child, signals)
     watcher.finish(ending)
   })
 }
 
-fn start(program: Setting, arguments: [Text]) -> exec.Child {
+// A new folder has no watch until the inspector has woken up and added one, and a quick exporter
+// can fill it in that time. If the two share a CPU, and the exporter has the lowest priority, the
+// scheduler usually pauses it until the inspector is done.
+fn keep_to_one_cpu() {
+  cpus = Process.cpus()
+  if ProcessControl.set_affinity([cpus[Random.below(cpus.size)]]) is :failed(reason) {
+    fail CannotRun { reason: "it can't be kept to one CPU: {reason}" }
+  }
+}
+
+fn start(program: Setting, arguments: [Text], on_one_cpu: Bool) -> exec.Child {
   options = exec.Start {
     // In a process group of its own, the exporter would be suspended if it read the terminal.
     input: if Terminal.is_terminal(:input) { :discard } else { :inherit },
@@ -30,6 +43,7 @@ fn start(program: Setting, arguments: [Text]) -> exec.Child {
     error: :inherit,
     // A writer that's left in the background is part of the export.
     group: :tree(forever),
+    priority: if on_one_cpu { lowest_priority } else { none },
   }
 
   match exec.start(exec.any_program(program, arguments), options) {

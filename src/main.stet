@@ -1,4 +1,4 @@
-// unsafe-save --rules FILE --folder FOLDER [--events] PROGRAM [ARGUMENT...]
+// unsafe-save --rules FILE --folder FOLDER [--events] [--one-cpu] PROGRAM [ARGUMENT...]
 import cli
 import io
 import system
@@ -12,6 +12,7 @@ data Options {
   rules: cli.File,       // which files refer to which, in lines such as: index.xml -> maps/*.map
   folder: cli.File,      // the folder that the exporter writes to
   events: Bool,          // also list every event
+  one_cpu: Bool,         // slow the exporter down, to see more of what it does in new folders
   program: cli.Setting,  // the exporter
   arguments: cli.Rest,   // its arguments
 }
@@ -44,6 +45,7 @@ fn inspect_exporter(options: Options) -> u8 {
     options.folder.path(),
     options.program.setting(),
     options.arguments.texts(),
+    options.one_cpu,
   ) catch e {
     fail Trouble {
       message: match e {

@@ -20,7 +20,7 @@ pub fn text(inspection: Inspection) -> Text {
   }
 
   lines.append(section("Notes", note_lines(inspection)))
-  lines.append(section("Doubts", inspection.doubts.map(doubt_text)))
+  lines.append(section("Doubts", doubt_lines(inspection.doubts)))
   lines.push(verdict_line(inspection))
   as_text(lines)
 }
@@ -146,6 +146,17 @@ fn note_lines(inspection: Inspection) -> List<Text> {
   lines
 }
 
+fn doubt_lines(doubts: [Doubt]) -> List<Text> {
+  var lines = doubts.map(doubt_text)
+  if doubts.any(doubt => doubt is :unseen(_)) {
+    lines.push(
+      "To see into a new folder, make it inside the watched one, and use --one-cpu or make it before the run."
+    )
+  }
+
+  lines
+}
+
 fn doubt_text(doubt: Doubt) -> Text {
   match doubt {
     :cut_short(:overflow) => "The event queue overflowed, so the rest of the run wasn't seen. Raise fs.inotify.max_queued_events."
@@ -155,7 +166,7 @@ fn doubt_text(doubt: Doubt) -> Text {
     :exporter_failed(:exited(code)) => "The exporter failed with exit code {code}."
     :exporter_failed(:killed(signal)) => "The exporter was killed by signal {signal}."
     :exporter_failed(:interrupted(_)) => "The run was interrupted."
-    :unseen(path) => "{path} was saved before its folder could be watched. Make that folder before the run, inside the watched one."
+    :unseen(path) => "{path} was saved before its folder could be watched."
     :unexplained(path) =>
       "{path} changed with no event to show how, as through a hard link or a mapping."
     :no_references => "No rule links a file that changed to another file, so no order was checked."

@@ -43,3 +43,8 @@ expect_events <<'END'
 #2 write index
 #3 close index
 END
+
+fresh
+options=--one-cpu
+inspect 3 'echo "$(nproc) CPU at niceness $(nice)"'
+expect_text '1 CPU at niceness 19'
