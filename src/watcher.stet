@@ -122,12 +122,14 @@ fn Watcher.add_watch(edit self, folder: Str) {
     @top.inside(folder.trim_suffix("/")) else panic("the kernel reports only valid names")
   }
 
+  // The folder may be renamed at any moment, so it's listed through a handle and not by its path.
+  opened = io.Folder.open_to_read(path)
   id = match Watch.add(@queue, path) {
     :ok(added) => added
     :failed(reason) => fail io.error(path, reason)
   }
 
   names =
-    io.list(path).map(entry => entry.name + (if entry.stat.kind is :folder { "/" } else { "" }))
+    opened.list("").map(entry => entry.name + (if entry.stat.kind is :folder { "/" } else { "" }))
   @recorder.add_watch(folder, id, names)
 }

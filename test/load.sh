@@ -1,0 +1,70 @@
+#!/bin/sh
+# Runs the built program on exporters that are large, or too quick for it to see every new folder.
+set -eu
+. "$(dirname "$0")/helpers"
+
+cat > export.py <<'END'
+import os, sys, time
+from concurrent.futures import ThreadPoolExecutor
+
+def write(path):
+    with open(path, "w") as file:
+        file.write("data")
+
+def publish(folder, name):
+    write(f"{folder}/.tmp")
+    os.rename(f"{folder}/.tmp", f"{folder}/{name}")
+
+def by_folder(job, stage):
+    os.mkdir(stage)
+    for name in ["index", "a.map", "b.map"]:
+        write(f"{stage}/{name}")
+    os.rename(stage, job)
+
+def by_file(job):
+    os.makedirs(job, exist_ok=True)
+    for name in ["a.map", "b.map", "index"]:
+        publish(job, name)
+
+jobs = [f"job{number}" for number in range(500)]
+if sys.argv[1] == "folders":
+    for job in jobs:
+        by_folder(job, sys.argv[2])
+elif sys.argv[1] == "threads":
+    with ThreadPoolExecutor(8) as pool:
+        list(pool.map(by_file, jobs))
+elif sys.argv[1] == "index-first":
+    publish("job", "index")
+    for number in range(20000):
+        publish("job", f"{number}.map")
+        if number % 100 == 0:
+            time.sleep(0.025)  # This keeps the queue from overflowing on a busy machine.
+END
+echo '{job}/index -> {job}/*.map' > rules
+
+# How much is seen depends on the scheduler. But a safe exporter never has a finding, and the only
+# doubts are about new folders.
+expect_no_findings() {
+  fresh
+  code=0
+  "$PROGRAM" -r rules -f out sh -c "cd out; python3 ../export.py $1" > printed || code=$?
+  expected=0
+  if grep -q 'before its folder could be watched' printed; then expected=3; fi
+  [ $code = $expected ] || give_up "$1: expected the exit code $expected, but got $code"
+  if grep -e 'no event to show' -e 'Watching failed' printed; then give_up "$1: lost track"; fi
+}
+
+expect_no_findings 'folders .stage'
+expect_no_findings 'folders stage'
+expect_no_findings threads
+
+# With the folders made beforehand, all is seen.
+fresh
+(cd out; seq -f 'job%g' 0 499 | xargs mkdir)
+inspect 0 'python3 ../export.py threads'
+
+fresh
+mkdir out/job
+inspect 1 'python3 ../export.py index-first'
+expect_text 'Unsafe from #4 until #80004:'
+expect_text 'UNSAFE: 1 finding.'
