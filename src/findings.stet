@@ -15,8 +15,21 @@ pub type Mismatch =
 // The files were unsafe from the event `from` until the event `until`, if any was seen to end that.
 pub data Finding { problem: Problem, from: EventNumber, until: EventNumber?, evidence: Evidence }
 
+pub spec fn cites_its_write(finding: Finding) -> Bool {
+  if finding.problem is :partial_write(path, _) {
+    any cited in finding.evidence.citations { cited.action is :wrote(written) and written == path }
+  } else {
+    true
+  }
+}
+
 // Finds each write to a file under the name that readers use.
 pub fn partial_writes(events: [Event], files: Histories) -> List<Finding> {
+  proved require history.writes_are_real(events, files)
+  claim every finding in result {
+    cites_its_write(finding) and finding.evidence.is_observed_in(events)
+  }
+
   var findings = List<Finding>()
   for path, versions in files {
     for version in versions {
@@ -28,6 +41,12 @@ pub fn partial_writes(events: [Event], files: Histories) -> List<Finding> {
 }
 
 fn partial_write(events: [Event], path: Str, version: Version) -> Finding? {
+  proved require history.write_is_real(events, path, version)
+  claim (result is not none) == (version.writes is not none)
+  claim if result is some(finding) {
+    cites_its_write(finding) and finding.evidence.is_observed_in(events)
+  }
+
   (first, last) = try version.writes
   until = version.closed else version.end
   numbers = [version.start, first, last] + present([version.opened, until])

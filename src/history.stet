@@ -60,17 +60,38 @@ pub fn is_changed(versions: [Version]) -> Bool {
   versions.any(version => version.method is not :existing or version.end is not none)
 }
 
+// A version's first write is an event that wrote to that very name.
+pub spec fn write_is_real(events: [Event], path: Str, version: Version) -> Bool {
+  if version.writes is some((first, _)) {
+    1 <= first <= events.size and events[first - 1].action is :wrote(written) and written == path
+  } else {
+    true
+  }
+}
+
+pub spec fn writes_are_real(events: [Event], files: Histories) -> Bool {
+  every path, versions in files {
+    every version in versions { write_is_real(events, path, version) }
+  }
+}
+
 pub fn replay(trace: Trace) -> Histories {
+  claim writes_are_real(trace.events, result)
+
   var histories = Histories()
   for path in trace.files_before {
     histories[path] = [Version { method: :existing, start: before_run }]
   }
 
-  for at, event in trace.events { apply(edit histories, event, at + 1) }
+  for at in 0..trace.events.size { apply(edit histories, trace.events, at + 1) }
   histories
 }
 
-fn apply(edit histories: Histories, event: Event, number: EventNumber) {
+fn apply(edit histories: Histories, events: [Event], number: EventNumber) {
+  proved require writes_are_real(events, histories)
+  claim writes_are_real(events, histories)
+
+  event = events[number - 1]
   match event.action {
     :created(path) => if not is_folder(path) {
       create(edit histories.get_or_insert(path, []), number)
@@ -82,12 +103,12 @@ fn apply(edit histories: Histories, event: Event, number: EventNumber) {
     }
     :renamed(from, _) => move(
       edit histories,
-      event,
+      events,
       number,
       if is_folder(from) { :renamed_with_folder } else { :renamed },
     )
-    :swapped(_, _) => move(edit histories, event, number, :swapped)
-    :moved_in(_) | :moved_out(_) => move(edit histories, event, number, :moved_in)
+    :swapped(_, _) => move(edit histories, events, number, :swapped)
+    :moved_in(_) | :moved_out(_) => move(edit histories, events, number, :moved_in)
   }
 
   for path in event.found {
@@ -130,10 +151,13 @@ fn close(edit versions: List<Version>, number: EventNumber) {
   }
 }
 
-fn move(edit histories: Histories, event: Event, number: EventNumber, method: Method) {
+fn move(edit histories: Histories, events: [Event], number: EventNumber, method: Method) {
+  proved require writes_are_real(events, histories)
+  claim writes_are_real(events, histories)
+
   // In a swap, both files have to leave before either arrives.
   var arrivals = List<(Text, Version)>()
-  for moved in event.moves {
+  for moved in events[number - 1].moves {
     var opened: EventNumber? = none
     if moved.from is some(from) and edit histories.get(from) is some(versions) {
       if versions.last() is some(version) and version.end is none and version.is_open() {

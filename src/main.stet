@@ -1,5 +1,6 @@
 // unsafe-save --rules FILE --folder FOLDER [--events] [--one-cpu] PROGRAM [ARGUMENT...]
 import cli
+import exec
 import io
 import system
 import ./exporter
@@ -67,6 +68,8 @@ fn inspect_exporter(options: Options) -> u8 {
 }
 
 fn main() -> u8 {
+  claim never uses files except [files.read, exec.start]
+
   options = cli.read<Options>("unsafe-save") catch e { return cli.report(e) }
   inspect_exporter(options) catch e {
     io.report(2, "unsafe-save: {system.unquoted_line(e.message)}")

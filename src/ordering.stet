@@ -29,6 +29,9 @@ type Lapse {
 }
 
 pub fn mismatches(run: Run, files: Histories, references: References) -> List<Finding> {
+  claim every finding in result { finding.problem is :out_of_step(_, _, _) }
+  claim every finding in result { finding.evidence.is_observed_in(run.trace.events) }
+
   var found = List<Finding>()
   for index, referred in references {
     versions = history.versions_of(files, index)

@@ -22,6 +22,10 @@ pub type Recorder {
   // The watches that reported something while their folders had no known path.
   strays: Set<WatchId> = Set(),
 }
+  // Once the recording has been cut short, nothing makes it whole again.
+  claim every method {
+    if (old self).trace.cut is not none { @trace.cut is not none }
+  }
 
 pub type WatchId = Int
 
@@ -94,6 +98,8 @@ pub fn Recorder.stop(edit self, take cut: Cut) {
 }
 
 pub fn Recorder.record(edit self, change: unix.Change, time: Duration) {
+  claim if change.kind is :events_lost { @trace.cut is not none }
+
   if change.kind is :events_lost { @stop(:overflow) }
   if @trace.cut is none { @follow(change, time) }
 }

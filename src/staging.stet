@@ -13,6 +13,9 @@ pub data Published {
 }
 
 pub fn published(description: Description, run: Run, take histories: Histories) -> Published {
+  proved require history.writes_are_real(run.trace.events, histories)
+  claim history.writes_are_real(run.trace.events, result.files)
+
   // Half of a rename is all that's seen if the other half is lost, or is in an unwatched new
   // folder.
   may_miss_arrivals =
