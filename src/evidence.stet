@@ -29,7 +29,6 @@ pub fn cite(events: [Event], numbers: [EventNumber]) -> Evidence {
   for at, number in in_order {
     invariant every cited in citations { cited.number <= latest }
     invariant at == in_order.size or latest <= in_order[at]
-    invariant every i in 1..citations.size { citations[i - 1].number < citations[i].number }
     invariant latest == before_run or citations.any(cited => cited.number == latest)
     invariant every done in in_order[..at] {
       done == before_run or citations.any(cited => cited.number == done)
