@@ -113,11 +113,14 @@ fn plan_lines(plan: Plan) -> List<Text> {
     ]
   }
 
-  var lines: List<Text> = [
-    "1. Write and close each file under a temporary name that readers pass over.",
-  ]
+  var lines = List<Text>()
+  if steps.is_empty() or steps.any(step => step.kind is :publish) {
+    lines.push("1. Write and close each file under a temporary name that readers pass over.")
+  }
+
+  first_number = lines.size + 1
   for at, step in steps {
-    lines.push("{at + 2}. {step_text(step.kind)}")
+    lines.push("{first_number + at}. {step_text(step.kind)}")
     for path in step.paths { lines.push("     {path}") }
   }
 

@@ -90,6 +90,10 @@ fresh index maps/a
 inspect 0 'echo 1 > maps/b.tmp; mv maps/b.tmp maps/b; echo 2 > .tmp; mv .tmp index'
 expect_text 'check that readers pass over them: maps/b.tmp.'
 
+fresh index maps/a
+inspect 1 'rm maps/a index'
+expect_text '1. Remove:'
+
 # Swapping a whole folder replaces an export in one step.
 cat > swap.py <<'END'
 import ctypes, sys
