@@ -1,10 +1,17 @@
 # Notes
 
 ## Open questions about the spec
-- **Which maps does one version of an index list?** The spec says to judge from the order of events, so no
-  file is opened. Where a rule has a `*`, the inspector has to infer the list from when each map was saved.
-- **Is a moment with no index unsafe?** Taken as no: the reader finds no export, and not a broken one. It's
-  unsafe only if another file refers to that index.
+- **Which maps does one version of an index list?** The spec says to judge from the order of events, so
+  no file is opened. Where a rule has a `*`, the list is inferred, as below. So if an exporter publishes
+  an index that lists a new map, then the map, and then the index again, that's only caught by a rule
+  that names the map with no `*`. And removing a stale map before the old index goes is reported, even
+  if that index didn't list it.
+- **Is a moment with no index unsafe?** Taken as no: the reader finds no export, and not a broken one.
+  It's unsafe only if another file refers to that index.
+- **Does a reader take time?** Taken as no. A finding is a moment at which the folder was broken. A
+  reader that opens the old index, and its maps only after a later export, isn't modeled.
+- **Is a temporary name that matches a rule unsafe?** Taken as no, since the spec says that renaming a
+  finished file into place is never a partial write. The report has a note that lists such names.
 
 ## Rules that must always hold
 1. Every finding cites events that were really observed, in the order in which they happened.
@@ -14,3 +21,32 @@
 4. If a described file is written under the name that readers use, I'm told.
 5. If I follow the safer order, the inspector finds nothing wrong with my next run.
 6. The inspector never changes the files that it watches.
+
+## Other rules
+What an index is taken to list, where a rule has a `*`:
+- An index from before the run lists every matching file that was there.
+- An index that the run publishes lists the files saved since its previous version, and older ones
+  that stay. Removing an older one afterward is cleaning up.
+- The last version of an index also lists the files saved after it, so it was early. That's inferred
+  only if the exporter succeeded and the recording is whole.
+- Replacing one map under an index that never changes is safe. Replacing several, one by one, is a mix.
+
+Saves:
+- A file is finished at its last write, even if it's closed after its rename.
+- A name is temporary if the run saved a file there and renamed it to a described name, unless a rule
+  has that exact path. It's also taken to be if such a rename may have been missed.
+- A rename onto a name that's taken, followed at once by the reverse rename, is a swap.
+- Linux reports setting only a file's modification time as a write, so that counts as one.
+- Symbolic links below the watched folder are files, and aren't followed.
+- What was already broken before the run isn't a finding.
+
+Runs:
+- The recording ends at an overflow, or when the watched folder is moved or removed. Findings up to
+  then are reported, and any finding makes the verdict unsafe, whatever the doubts.
+- A run is inconclusive if no file that changed is linked to another by a rule.
+- A run lasts until all that the exporter started has ended. SIGINT, SIGTERM or SIGHUP is passed on, and
+  after at most 5 seconds the exporter is killed. The report is printed, and the inspector ends by that
+  signal.
+- The exporter shares the inspector's output, and its input unless that's a terminal.
+- A folder that can't be read stops the run from starting, or ends the recording if it comes later.
+- An event's time is when the inspector read it. Consecutive writes to one file are one event.
