@@ -34,6 +34,11 @@ fresh index maps/a
 inspect 3 "$safe_export; ln maps/a ../link; echo more >> ../link"
 expect_text 'maps/a changed with no event to show how'
 
+# Even root can't open a folder by a path this long.
+fresh index maps/a
+inspect 3 "$safe_export; mkdir -p $(printf '%0200d/' $(seq 25))"
+expect_text 'Watching failed, so the rest of the run'
+
 # Anything could be done to a folder between its arrival and its watch.
 fresh index
 inspect 3 'mkdir ../stage; echo 1 > ../stage/a; mv ../stage maps; echo 2 > .tmp; mv .tmp index'

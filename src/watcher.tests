@@ -1,0 +1,72 @@
+import system { Disks, FakeDisk }
+import unix { FakeWatch }
+import ./inspection { Doubt, inspect }
+import ./references { Description }
+import ./simulated { Call, Exporter, new_file }
+
+with Fs, Disk, Disks, FileInfo, FileControl = FakeDisk.new(), Watch = FakeWatch.new()
+
+// Makes a safe export and then a new folder, and lets `trouble` happen before that's watched.
+fn doubts_after(trouble: fn(edit Watcher)) -> List<Doubt> {
+  var exporter = Exporter(new_file("a.map")), watcher = Watcher.start("out")
+  for call in new_file(".tmp") + [Call.rename(".tmp", "index")] { exporter.make(call) }
+  watcher.catch_up()
+  exporter.make(:create("logs/"))
+  trouble(edit watcher)
+  inspect(Description.parse("index -> *.map"), watcher.finish(:exited(0))).doubts
+}
+
+test "with just enough watches, there's no doubt" {
+  Fs.max_watches = 2
+  expect doubts_after(_ => {}).is_empty()
+}
+
+test "running out of watches is a doubt, even if there are more later" {
+  Fs.max_watches = 1
+  doubts = doubts_after(watcher => {
+    watcher.catch_up()
+    Fs.max_watches = none
+  })
+
+  expect doubts == [:cut_short(:cannot_watch(`"out/logs": the disk is full`))]
+}
+
+test "a new folder that can't be read is a doubt, even if it can be later" {
+  doubts = doubts_after(watcher => {
+    Fs.denied = ["out/logs"]
+    watcher.catch_up()
+    Fs.denied = []
+  })
+
+  expect doubts == [:cut_short(:cannot_watch(`"out/logs": access is denied`))]
+}
+
+test "so is a watched folder that can't be read at the end" {
+  doubts = doubts_after(watcher => {
+    watcher.catch_up()
+    Fs.denied = ["out/logs"]
+  })
+
+  expect doubts == [:cut_short(:cannot_watch(`"out": access is denied`))]
+}
+
+test "so is a queue that can't be read" {
+  doubts = doubts_after(_ => Watch.read.answer_next(each(:failed(:other), :malformed)))
+  expect doubts is [:cut_short(:cannot_watch(_))]
+}
+
+test "an overflow that's still queued when the exporter ends is read" {
+  expect doubts_after(_ => Watch.emit(-1, :events_lost, false, 0, [])) == [:cut_short(:overflow)]
+}
+
+test "a run doesn't start with a folder that can't be read" {
+  io.make_folders("out/job/maps")
+  Fs.denied = ["out/job/maps"]
+  expect Watcher.start("out") fails io.Error { reason: :denied, .. }
+}
+
+test "a run doesn't start with too few watches" {
+  io.make_folders("out/job/maps")
+  Fs.max_watches = each(0..3)
+  expect Watcher.start("out") fails io.Error { reason: :full, .. }
+}
