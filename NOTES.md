@@ -12,6 +12,9 @@
   reader that opens the old index, and its maps only after a later export, isn't modeled.
 - **Is a temporary name that matches a rule unsafe?** Taken as no, since the spec says that renaming a
   finished file into place is never a partial write. The report has a note that lists such names.
+- **What if such a name is left over from an earlier run?** If it's an index, or an index that's there
+  refers to it, it can't be told from a file that readers use. So overwriting it is a partial write, even
+  if it's then renamed into place.
 
 ## Rules that must always hold
 1. Every finding cites events that were really observed, in the order in which they happened.
@@ -33,8 +36,11 @@ What an index is taken to list, where a rule has a `*`:
 
 Saves:
 - A file is finished at its last write, even if it's closed after its rename.
-- A name is temporary if the run saved a file there and renamed it to a described name, unless a rule
-  has that exact path. It's also taken to be if such a rename may have been missed.
+- A name is temporary if the run saved a file there and renamed it to a described name. It's also taken
+  to be if such a rename may have been missed.
+- A name is never temporary if a rule has that exact path, or if it was in use before the run: an index
+  that was there, or a file that one referred to. Renaming a folder that held such a name excuses nothing
+  that was saved in it.
 - A rename onto a name that's taken, followed at once by the reverse rename, is a swap.
 - Linux reports setting only a file's modification time as a write, so that counts as one.
 - Symbolic links below the watched folder are files, and aren't followed.

@@ -102,6 +102,40 @@ test "moving a file aside doesn't excuse writing it in place" {
     == partial
 }
 
+const jobs = `{job}/index -> {job}/*.map`
+const north = "north/ north/index north/a.map"
+
+test "renaming a job's folder afterward doesn't excuse what was done in it" {
+  (script, problem, interval) = each(
+    ("rewrite north/index", Problem.partial_write("north/index", :overwritten), "1..2 #1 #2"),
+    ("new north/b.map", :partial_write("north/b.map", :created_in_place), "1..3 #1 #2 #3"),
+    (
+      "remove north/index; new north/index",
+      :partial_write("north/index", :created_in_place),
+      "2..4 #2 #3 #4",
+    ),
+    (
+      "publish north/a.map; publish north/index",
+      :out_of_step(:mixed_versions, "north/index", ["north/a.map"]),
+      "4..8 #4 #8",
+    ),
+  )
+  expect found(jobs, north, "{script}; rename north/ north-done/") == [(problem, copy interval)]
+}
+
+test "nor does renaming an old index, or a file that one refers to" {
+  expect found("*.xml -> *.map", "a.xml", "rewrite a.xml; rename a.xml b.xml")
+    == [(:partial_write("a.xml", :overwritten), "1..2 #1 #2")]
+  expect found(job, "index a.map", "rewrite a.map; remove index; rename a.map b.map")[0]
+    == (:partial_write("a.map", :overwritten), "1..2 #1 #2")
+}
+
+test "a job that's in use can be renamed, and can hold a temporary file" {
+  script = "new north/t.map; rename north/t.map north/b.map; publish north/index"
+  inspection = inspected(jobs, north, "{script}; rename north/ north-done/")
+  expect inspection.verdict() == :clean and inspection.temporary_names == ["north/t.map"]
+}
+
 // The tests below generate exporters, and compare the findings with a plain model of the folder.
 
 table Name  | path: Str | is_described: Bool = true {

@@ -62,6 +62,10 @@ pub fn Description.describes(self, path: Str) -> Bool {
   @rules.any(rule => rule.index.matches(path) or rule.target.matches(path))
 }
 
+pub fn Description.is_index(self, path: Str) -> Bool {
+  @rules.any(rule => rule.index.matches(path))
+}
+
 // Returns whether a rule has this very path, with no `*` or placeholder.
 pub fn Description.spells_out(self, path: Str) -> Bool {
   @rules.any(rule => rule.index.text == path or rule.target.text == path)

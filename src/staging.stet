@@ -4,7 +4,7 @@
 // the safe way to save, so it mustn't count as a partial write.
 import ./history { Histories, Version }
 import ./references { Description }
-import ./trace { Run }
+import ./trace { Action, Run, is_folder }
 
 pub data Published {
   files: Histories = Map(),
@@ -12,36 +12,98 @@ pub data Published {
   temporary_names: List<Text> = [],
 }
 
+// For each temporary name, which of its versions were being prepared for another name.
+type Temporaries = Map<Text, List<Bool>>
+
 pub fn published(description: Description, run: Run, take histories: Histories) -> Published {
   proved require history.writes_are_real(run.trace.events, histories)
   claim history.writes_are_real(run.trace.events, result.files)
 
+  histories.retain((path, _) => description.describes(path))
+  temporaries = find_temporaries(description, run, histories)
+
+  var result = Published { temporary_names: temporaries.keys() }
+  for path, versions in take histories {
+    if temporaries.get(path) is some(is_staged) {
+      if run.survey.present.has(path) { result.files[path] = without_writes(versions, is_staged) }
+    } else {
+      result.files[path] = versions
+    }
+  }
+
+  result
+}
+
+fn find_temporaries(description: Description, run: Run, files: Histories) -> Temporaries {
   // Half of a rename is all that's seen if the other half is lost, or is in an unwatched new
   // folder.
   may_miss_arrivals =
     run.trace.cut is not none or run.trace.events.any(event => not event.found.is_empty())
 
-  var result = Published {}
-  for path, versions in take histories {
-    if not description.describes(path) { continue }
-    is_present = run.survey.present.has(path)
+  var candidates = Map<Text, List<Bool>>()
+  for path, versions in files {
     moved_on = versions.map(version => match version.fate {
       :renamed(to) => description.describes(to)
       :moved_out => may_miss_arrivals
-      :kept => run.trace.cut is not none and not is_present
+      :kept => run.trace.cut is not none and not run.survey.present.has(path)
       :removed | :replaced => false
     })
 
-    is_staged = staged(versions, moved_on)
-    if description.spells_out(path) or not is_staged.has(true) {
-      result.files[path] = versions
-    } else {
-      result.temporary_names.push(path)
-      if is_present { result.files[path] = without_writes(versions, is_staged) }
-    }
+    if moved_on.has(true) and not description.spells_out(path) { candidates[path] = moved_on }
   }
 
-  result
+  // Most runs have none, which saves applying the rules to all the old files.
+  if candidates.is_empty() { return Map() }
+  in_use = names_in_use(description, run.trace.files_before)
+  folders_in_use = Set.of(in_use.keys().flat_map(folders_above))
+
+  var temporaries = Temporaries()
+  for path, edit moved_on in candidates {
+    if in_use.has(path) { continue }
+    versions = history.versions_of(files, path)
+    for at, version in versions {
+      if version.end is some(end)
+          and moved_folder(run.trace.events[end - 1].action, path) is some(folder)
+          and folders_in_use.has(folder) {
+        moved_on[at] = false
+      }
+    }
+
+    is_staged = staged(versions, moved_on)
+    if is_staged.has(true) { temporaries[path] = is_staged }
+  }
+
+  temporaries
+}
+
+// Returns the names that readers were using before the run: each index, and what it referred to.
+fn names_in_use(description: Description, files_before: [Text]) -> Set<Text> {
+  var names = Set.of(files_before.filter(path => description.is_index(path)))
+  for _, targets in description.references(files_before) {
+    for reference in targets { names.add(reference.target) }
+  }
+
+  names
+}
+
+fn folders_above(path: Str) -> List<Text> {
+  var folders = List<Text>()
+  for at, byte in path.bytes {
+    if byte == '/' { folders.push(path[..at + 1]) }
+  }
+
+  folders
+}
+
+// Returns the folder in which `action` took `path` away, or none if it only took the file.
+fn moved_folder(action: Action, path: Str) -> Text? {
+  source = match action {
+    :renamed(from, _) | :moved_out(from) => from
+    :swapped(first, second) => if path.starts_with(first) { first } else { second }
+    else => return none
+  }
+
+  if is_folder(source) { source } else { none }
 }
 
 // Marks the versions that this run saved in a file which then moved on.

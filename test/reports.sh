@@ -105,6 +105,11 @@ fresh job/index job/a.map next/stale
 inspect 0 'rm next/stale; echo 1 > next/index; echo 2 > next/a.map; python3 ../swap.py next job; rm -r next'
 expect_text 'job/index: swapped into place'
 
+# A job that readers were using doesn't become a temporary one by being renamed.
+fresh north/index north/a.map
+inspect 1 'echo 1 > north/index; mv north north-done'
+expect_text 'Finding 1: partial write of north/index'
+
 # A file's name can't forge a line of the report.
 fresh index maps/a
 inspect 1 'echo 1 > "$(printf "maps/\377\nCLEAN")"'
