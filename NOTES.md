@@ -41,6 +41,9 @@ Saves:
 - A name is never temporary if a rule has that exact path, or if it was in use before the run: an index
   that was there, or a file that one referred to. Renaming a folder that held such a name excuses nothing
   that was saved in it.
+- A temporary name is a doubt if an index that refers to it was published while a finished file lay
+  there, if something was renamed onto it and it was also written (or, in a renamed folder, replaced), or
+  if its file left for an unknown place.
 - A rename onto a name that's taken, followed at once by the reverse rename, is a swap.
 - Linux reports setting only a file's modification time as a write, so that counts as one.
 - Symbolic links below the watched folder are files, and aren't followed.

@@ -21,9 +21,10 @@ pub data Inspection {
 pub type Doubt =
   | cut_short(Cut)
   | exporter_failed(Ending)
-  | unseen(path: Text)       // It was saved in a new folder before that could be watched.
-  | unexplained(path: Text)  // What's on disk isn't what the events lead to.
-  | no_references            // No file that changed refers to another, or is referred to.
+  | unseen(path: Text)        // It was saved in a new folder before that could be watched.
+  | unexplained(path: Text)   // What's on disk isn't what the events lead to.
+  | maybe_in_use(path: Text)  // It was excused as temporary, but readers may have used it.
+  | no_references             // No file that changed refers to another, or is referred to.
 
 pub table Verdict | exit_code: u8 {
   clean           | 0
@@ -52,7 +53,7 @@ pub fn inspect(description: Description, run: Run) -> Inspection {
   // its name by a rename, after its last write, is never reported as one.
   claim every finding in result.findings { findings.cites_its_write(finding) }
 
-  Published { files, temporary_names } =
+  Published { files, temporary_names, doubtful_names } =
     staging.published(description, run, history.replay(run.trace))
   paths = files.keys()
   unexplained = if run.trace.cut is none {
@@ -72,6 +73,7 @@ pub fn inspect(description: Description, run: Run) -> Inspection {
   }
 
   for path in unexplained { doubts.push(:unexplained(path)) }
+  for path in doubtful_names { doubts.push(:maybe_in_use(path)) }
   if run.trace.cut is some(cut) { doubts.push(:cut_short(cut)) }
   if doubts.is_empty() and not involves_a_change(references, files) { doubts.push(:no_references) }
 

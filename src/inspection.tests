@@ -136,6 +136,29 @@ test "a job that's in use can be renamed, and can hold a temporary file" {
   expect inspection.verdict() == :clean and inspection.temporary_names == ["north/t.map"]
 }
 
+test "a temporary name that readers may have used is a doubt, and not a finding" {
+  script = each(
+    "new a.map; publish index; rename a.map b.map; publish index",
+    "publish a.map; publish index; rename a.map b.map; publish index",
+    "publish a.map; rewrite a.map; rename a.map b.map; publish index",
+    "new a.map; rename a.map old.map; publish a.map; publish index",
+    "new a.map; rename a.map ../a.map; create logs/ today; publish b.map; publish index",
+  )
+  inspection = inspected(job, "", script)
+  expect inspection.findings.is_empty() and inspection.doubts == [:maybe_in_use("a.map")]
+}
+
+test "so is a job that's published, changed and renamed in one run" {
+  change = each("rewrite", "publish")
+  script = "create .t/; new .t/index; rename .t/ a/; {change} a/index; rename a/ b/"
+  expect inspected(jobs, "", script).doubts == [:maybe_in_use("a/index")]
+}
+
+test "a temporary name that's used again between indexes is no doubt" {
+  script = "new t; rename t a; create t; write t; publish index; close t; rename t b; publish index"
+  expect inspected("index -> *", "index", script).verdict() == :clean
+}
+
 // The tests below generate exporters, and compare the findings with a plain model of the folder.
 
 table Name  | path: Str | is_described: Bool = true {

@@ -172,6 +172,7 @@ fn doubt_text(doubt: Doubt) -> Text {
     :unseen(path) => "{path} was saved before its folder could be watched."
     :unexplained(path) =>
       "{path} changed with no event to show how, as through a hard link or a mapping."
+    :maybe_in_use(path) => "{path} was taken to be temporary, but readers may have used it. Choose temporary names that match no rule."
     :no_references => "No rule links a file that changed to another file, so no order was checked."
   }
 }

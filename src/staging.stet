@@ -10,6 +10,8 @@ pub data Published {
   files: Histories = Map(),
   // The names that match a rule, but were used to prepare a file for another name.
   temporary_names: List<Text> = [],
+  // Those of them that readers may have used all the same.
+  doubtful_names: List<Text> = [],
 }
 
 // For each temporary name, which of its versions were being prepared for another name.
@@ -22,7 +24,11 @@ pub fn published(description: Description, run: Run, take histories: Histories) 
   histories.retain((path, _) => description.describes(path))
   temporaries = find_temporaries(description, run, histories)
 
-  var result = Published { temporary_names: temporaries.keys() }
+  var result = Published {
+    temporary_names: temporaries.keys(),
+    doubtful_names: doubtful_names(description, histories, temporaries),
+  }
+
   for path, versions in take histories {
     if temporaries.get(path) is some(is_staged) {
       if run.survey.present.has(path) { result.files[path] = without_writes(versions, is_staged) }
@@ -116,6 +122,53 @@ fn staged(versions: [Version], moved_on: [Bool]) -> List<Bool> {
   }
 
   marks
+}
+
+// The events don't say whether these names were temporary, so they get neither a finding nor a
+// pass.
+fn doubtful_names(
+  description: Description,
+  files: Histories,
+  temporaries: Temporaries,
+) -> List<Text> {
+  if temporaries.is_empty() { return [] }
+  var doubtful =
+    Set.of(temporaries.keys().filter(path => looks_published(history.versions_of(files, path))))
+  for index, targets in description.references(files.keys()) {
+    if temporaries.has(index) { continue }
+    index_versions = history.versions_of(files, index)
+    for reference in targets {
+      if temporaries.has(reference.target)
+          and history.versions_of(files, reference.target)
+            .any(version => may_be_listed(version, index_versions)) {
+        doubtful.add(reference.target)
+      }
+    }
+  }
+
+  doubtful.keys()
+}
+
+// Returns whether a file left for an unknown place, or the name was both renamed onto and changed.
+fn looks_published(versions: [Version]) -> Bool {
+  was_renamed_onto = versions.any(
+    version => version.method is :renamed | :renamed_early | :renamed_with_folder | :moved_in
+  )
+
+  versions.any(version => {
+    version.fate is :moved_out
+      or (was_renamed_onto and version.writes is not none)
+      or (version.method is :renamed_with_folder and version.fate is :replaced | :removed)
+  })
+}
+
+// Returns whether an index was published while this file lay finished under its name. What a swap
+// leaves behind is the old file, which is on its way out.
+fn may_be_listed(version: Version, index_versions: [Version]) -> Bool {
+  next = index_versions.partition_point(index => index.ready() <= version.ready())
+  version.method is not :swapped
+    and index_versions.get(next) is some(index)
+    and not version.has_ended_by(index.ready())
 }
 
 fn without_writes(versions: [Version], is_staged: [Bool]) -> List<Version> {

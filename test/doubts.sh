@@ -34,6 +34,10 @@ fresh index maps/a
 inspect 3 "$safe_export; ln maps/a ../link; echo more >> ../link"
 expect_text 'maps/a changed with no event to show how'
 
+fresh index maps/a
+inspect 3 "echo 1 > maps/c; $safe_export; mv maps/c maps/d; echo 3 > .tmp; mv .tmp index"
+expect_text 'maps/c was taken to be temporary, but readers may have used it'
+
 # Even root can't open a folder by a path this long.
 fresh index maps/a
 inspect 3 "$safe_export; mkdir -p $(printf '%0200d/' $(seq 25))"
