@@ -15,6 +15,8 @@
 - **What if such a name is left over from an earlier run?** If it's an index, or an index that's there
   refers to it, it can't be told from a file that readers use. So overwriting it is a partial write, even
   if it's then renamed into place.
+- **Is an empty file broken?** Only if a real file later takes its name, or if it was created under that
+  name and is removed for good. One that stays empty is taken to be meant so, as a marker is.
 
 ## Rules that must always hold
 1. Every finding cites events that were really observed, in the order in which they happened.
@@ -44,6 +46,8 @@ Saves:
 - A temporary name is a doubt if an index that refers to it was published while a finished file lay
   there, if something was renamed onto it and it was also written (or, in a renamed folder, replaced), or
   if its file left for an unknown place.
+- A file that's created with no write or close may be a link or may be empty. That's a doubt if a real
+  file later takes its name.
 - A rename onto a name that's taken, followed at once by the reverse rename, is a swap.
 - Linux reports setting only a file's modification time as a write, so that counts as one.
 - Symbolic links below the watched folder are files, and aren't followed.

@@ -5,6 +5,7 @@ import ./trace { Event, EventNumber }
 
 pub type Problem =
   | partial_write(path: Text, method: Method)
+  | empty_file(path: Text)
   | out_of_step(Mismatch, index: Text, targets: List<Text>)
 
 pub type Mismatch =
@@ -56,6 +57,45 @@ fn partial_write(events: [Event], path: Str, version: Version) -> Finding? {
     until,
     evidence: cite(events, numbers),
   }
+}
+
+// Finds each empty file that readers could take for the real one. One that stays empty is meant to
+// be, as a marker is.
+pub fn empty_files(events: [Event], files: Histories) -> List<Finding> {
+  claim every finding in result {
+    finding.problem is :empty_file(_) and finding.evidence.is_observed_in(events)
+  }
+
+  var findings = List<Finding>()
+  for path, versions in files {
+    is_abandoned = versions.last()?.fate == :removed
+    last_real = versions.find_last_where(version => version.contents is not :empty) else 0
+    for at, version in versions {
+      if version.contents is :empty
+          and (at < last_real or (is_abandoned and version.method is :created_empty))
+          and version.end is some(until)
+          and version.start < until {
+        findings.push(Finding {
+          problem: :empty_file(path),
+          from: version.start,
+          until,
+          evidence: cite(
+            events,
+            [version.start, until] + present([version.opened, version.closed]),
+          ),
+        })
+      }
+    }
+  }
+
+  findings
+}
+
+// Returns whether a file that may have been empty came before a real one. Linux doesn't report the
+// close of a file that has already lost its name, and only that tells it from a link.
+pub fn may_have_been_empty(versions: [Version]) -> Bool {
+  versions.find_last_where(version => version.contents is :filled) is some(last_real)
+    and versions[..last_real].any(version => version.contents is :unknown)
 }
 
 fn present(numbers: [EventNumber?]) -> List<EventNumber> { numbers.filter_map(number => number) }

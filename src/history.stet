@@ -25,6 +25,7 @@ pub data Version {
   start: EventNumber,
   end: EventNumber? = none,
   fate: Fate = :kept,
+  contents: Contents = :filled,
   // The first sign that it was open for writing, perhaps under an earlier name.
   opened: EventNumber? = none,
   // The first and last writes under this name.
@@ -33,6 +34,11 @@ pub data Version {
 }
 
 pub type Fate = kept | replaced | removed | renamed(to: Text) | moved_out
+
+pub type Contents =
+  | filled   // It was written to, or it came from somewhere unobserved.
+  | empty    // It was created and closed with no write, perhaps under an earlier name.
+  | unknown  // It was only created, so it's either a link or an empty file.
 
 fn Version.is_open(self) -> Bool { @opened is not none and @closed is none }
 
@@ -123,7 +129,12 @@ fn create(edit versions: List<Version>, number: EventNumber) {
   }
 
   // Only a later write or close tells an opened file from a link.
-  begin(edit versions, Version { method: :linked, start: number, opened: number })
+  begin(edit versions, Version {
+    method: :linked,
+    start: number,
+    contents: :unknown,
+    opened: number,
+  })
 }
 
 fn write(edit versions: List<Version>, number: EventNumber) {
@@ -132,6 +143,7 @@ fn write(edit versions: List<Version>, number: EventNumber) {
       version.writes = (first, number)
     } else {
       version.writes = (number, number)
+      version.contents = :filled
       version.method = if version.method is :linked { :created_in_place } else { :renamed_early }
     }
   } else {
@@ -147,6 +159,7 @@ fn write(edit versions: List<Version>, number: EventNumber) {
 fn close(edit versions: List<Version>, number: EventNumber) {
   if edit versions.last() is some(version) and version.end is none and version.is_open() {
     version.closed = number
+    if version.contents is :unknown { version.contents = :empty }
     if version.method is :linked { version.method = :created_empty }
   }
 }
@@ -158,18 +171,17 @@ fn move(edit histories: Histories, events: [Event], number: EventNumber, method:
   // In a swap, both files have to leave before either arrives.
   var arrivals = List<(Text, Version)>()
   for moved in events[number - 1].moves {
-    var opened: EventNumber? = none
+    var arrival = Version { method, start: number }
     if moved.from is some(from) and edit histories.get(from) is some(versions) {
-      if versions.last() is some(version) and version.end is none and version.is_open() {
-        opened = version.opened
+      if versions.last() is some(version) and version.end is none {
+        arrival.contents = version.contents
+        if version.is_open() { arrival.opened = version.opened }
       }
 
       finish(edit versions, number, if moved.to is some(to) { :renamed(to) } else { :moved_out })
     }
 
-    if moved.to is some(to) {
-      arrivals.push((to, Version { method, start: number, opened }))
-    }
+    if moved.to is some(to) { arrivals.push((to, arrival)) }
   }
 
   for (path, version) in arrivals { begin(edit histories.get_or_insert(path, []), version) }

@@ -24,6 +24,7 @@ pub type Doubt =
   | unseen(path: Text)        // It was saved in a new folder before that could be watched.
   | unexplained(path: Text)   // What's on disk isn't what the events lead to.
   | maybe_in_use(path: Text)  // It was excused as temporary, but readers may have used it.
+  | maybe_empty(path: Text)   // A link or an empty file had this name before the real file.
   | no_references             // No file that changed refers to another, or is referred to.
 
 pub table Verdict | exit_code: u8 {
@@ -63,13 +64,15 @@ pub fn inspect(description: Description, run: Run) -> Inspection {
   }
 
   references = without(description.references(paths), Set.of(unexplained))
-  found =
-    findings.partial_writes(run.trace.events, files) + ordering.mismatches(run, files, references)
+  found = findings.partial_writes(run.trace.events, files)
+    + findings.empty_files(run.trace.events, files)
+    + ordering.mismatches(run, files, references)
 
   var doubts = List<Doubt>()
   if run.ending != :exited(0) { doubts.push(:exporter_failed(run.ending)) }
   for path, versions in files {
     if versions.any(version => version.method is :unseen) { doubts.push(:unseen(path)) }
+    if findings.may_have_been_empty(versions) { doubts.push(:maybe_empty(path)) }
   }
 
   for path in unexplained { doubts.push(:unexplained(path)) }

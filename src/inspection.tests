@@ -159,6 +159,38 @@ test "a temporary name that's used again between indexes is no doubt" {
   expect inspected("index -> *", "index", script).verdict() == :clean
 }
 
+test "an empty file is unsafe until it's replaced, filled or removed" {
+  (script, interval) = each(
+    ("create index; close index; publish a.map; publish index", "1..10 #1 #2 #10"),
+    ("create index; close index; remove index; publish index", "1..3 #1 #2 #3"),
+    ("create index; close index; remove index; create index", "1..3 #1 #2 #3"),
+    ("create index; close index; remove index", "1..3 #1 #2 #3"),
+    ("create t; close t; rename t index; publish index", "3..7 #3 #7"),
+    ("create t; rename t index; close index; publish index", "2..7 #1 #2 #3 #7"),
+  )
+  expect found(job, "", script) == [(:empty_file("index"), copy interval)]
+  expect found(job, "", "create index; close index; rewrite index") == [
+    (:empty_file("index"), "1..3 #1 #2 #3"),
+    (:partial_write("index", :overwritten), "3..4 #3 #4"),
+  ]
+}
+
+test "a marker, a link and an empty temporary file are clean" {
+  script = each(
+    "create index; close index",
+    "create index; close index; remove index; create index; close index",
+    "create index; remove index; create index",
+    "create t.map; close t.map; rewrite t.map; rename t.map b.map; publish index",
+    "create t; close t; rewrite t; rename t index; publish index",
+  )
+  expect inspected(job, "", "publish a.map; {script}").verdict() == :clean
+}
+
+test "a file that's replaced before any write or close is a doubt" {
+  inspection = inspected(job, "", "create index; publish a.map; publish index")
+  expect inspection.findings.is_empty() and inspection.doubts == [:maybe_empty("index")]
+}
+
 // The tests below generate exporters, and compare the findings with a plain model of the folder.
 
 table Name  | path: Str | is_described: Bool = true {

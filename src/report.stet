@@ -70,6 +70,7 @@ fn save_steps(versions: [Version]) -> List<Text> {
 fn problem_title(problem: Problem) -> Text {
   match problem {
     :partial_write(path, _) => "partial write of {path}"
+    :empty_file(path) => "{path} was empty"
     :out_of_step(:early_index, index, _) => "{index} was published too early"
     :out_of_step(:missing_target, index, _) => "{index} referred to a missing file"
     :out_of_step(:mixed_versions, index, _) => "old and new files were mixed under {index}"
@@ -79,6 +80,7 @@ fn problem_title(problem: Problem) -> Text {
 fn problem_text(problem: Problem) -> Text {
   match problem {
     :partial_write(_, method) => "It was {method.text}, so a reader could get only part of it."
+    :empty_file(_) => "A reader could take the empty file for the real one."
     :out_of_step(:early_index, _, targets) =>
       "A reader could follow it to {file_list(targets)} before the save was done."
     :out_of_step(:missing_target, _, targets) =>
@@ -173,6 +175,8 @@ fn doubt_text(doubt: Doubt) -> Text {
     :unexplained(path) =>
       "{path} changed with no event to show how, as through a hard link or a mapping."
     :maybe_in_use(path) => "{path} was taken to be temporary, but readers may have used it. Choose temporary names that match no rule."
+    :maybe_empty(path) =>
+      "{path} was first created with no write, so it was empty unless it was a link."
     :no_references => "No rule links a file that changed to another file, so no order was checked."
   }
 }

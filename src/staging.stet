@@ -157,7 +157,7 @@ fn looks_published(versions: [Version]) -> Bool {
 
   versions.any(version => {
     version.fate is :moved_out
-      or (was_renamed_onto and version.writes is not none)
+      or (was_renamed_onto and (version.writes is not none or version.method is :created_empty))
       or (version.method is :renamed_with_folder and version.fate is :replaced | :removed)
   })
 }
@@ -173,7 +173,7 @@ fn may_be_listed(version: Version, index_versions: [Version]) -> Bool {
 
 fn without_writes(versions: [Version], is_staged: [Bool]) -> List<Version> {
   List.filled_by(versions.size, at => if is_staged[at] {
-    Version { ..versions[at], method: :staged, writes: none }
+    Version { ..versions[at], method: :staged, contents: :filled, writes: none }
   } else {
     copy versions[at]
   })

@@ -38,6 +38,10 @@ fresh index maps/a
 inspect 3 "echo 1 > maps/c; $safe_export; mv maps/c maps/d; echo 3 > .tmp; mv .tmp index"
 expect_text 'maps/c was taken to be temporary, but readers may have used it'
 
+fresh maps/a
+inspect 3 "exec 3> index; $safe_export; exec 3>&-"
+expect_text 'index was first created with no write'
+
 # Even root can't open a folder by a path this long.
 fresh index maps/a
 inspect 3 "$safe_export; mkdir -p $(printf '%0200d/' $(seq 25))"

@@ -94,6 +94,30 @@ fresh index maps/a
 inspect 1 'rm maps/a index'
 expect_text '1. Remove:'
 
+fresh maps/.keep
+inspect 1 ': > index; echo 1 > .tmp; mv .tmp maps/a; echo 2 > .tmp; mv .tmp index'
+expect_report <<'END'
+Saving methods
+  index: created empty; finished, and then renamed into place
+  maps/a: finished, and then renamed into place
+
+Finding 1: index was empty
+  A reader could take the empty file for the real one.
+  Unsafe from #1 until #10:
+    #1 create   index
+    #2 close    index
+    #10 rename   .tmp -> index
+
+A safer order
+  1. Write and close each file under a temporary name that readers pass over.
+  2. Rename into place:
+       maps/a
+  3. Rename into place:
+       index
+
+UNSAFE: 1 finding.
+END
+
 # Swapping a whole folder replaces an export in one step.
 cat > swap.py <<'END'
 import ctypes, sys
