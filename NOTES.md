@@ -48,7 +48,8 @@ Saves:
   if its file left for an unknown place.
 - A file that's created with no write or close may be a link or may be empty. That's a doubt if a real
   file later takes its name.
-- A rename onto a name that's taken, followed at once by the reverse rename, is a swap.
+- A rename onto a name that's taken, followed at once by the reverse rename, is a swap. If its other
+  side has no watch, a folder counts as moved in, and a file as moved in and then out again.
 - Linux reports setting only a file's modification time as a write, so that counts as one.
 - Symbolic links below the watched folder are files, and aren't followed.
 - What was already broken before the run isn't a finding.

@@ -18,6 +18,8 @@ pub type Recorder {
   new_watches: Map<WatchId, NewWatch> = Map(),
   // The first halves of renames, by the kernel's number for the pair.
   departures: Map<Int, Departure> = Map(),
+  // The folders that seemed to leave in a swap with an unwatched place, by the same numbers.
+  swapped_out: Map<Int, Text> = Map(),
   last_replacement: Replacement? = none,
   // The watches that reported something while their folders had no known path.
   strays: Set<WatchId> = Set(),
@@ -134,7 +136,12 @@ fn Recorder.follow(edit self, change: unix.Change, time: Duration) {
       _ = @add_event(:removed(path), time)
       _ = @detach(path)
     }
-    :moved_away => @depart(path, change.move_id, time)
+    :moved_away => if @is_swap_with_unwatched(path) {
+      @last_replacement = none
+      @swapped_out[change.move_id] = path
+    } else {
+      @depart(path, change.move_id, time)
+    }
     :moved_here => @arrive(path, change.move_id, time)
     :metadata_changed | :watch_ended | :events_lost | :unreadable => {}
   }
@@ -158,11 +165,17 @@ fn Recorder.depart(edit self, path: Str, move_id: Int, time: Duration) {
 }
 
 fn Recorder.arrive(edit self, path: Str, move_id: Int, time: Duration) {
+  // If it arrives somewhere, then it did leave.
+  if @swapped_out.swap_remove(move_id) is some(source) { @depart(source, move_id, time) }
+
   was_taken = @tree.has(path)
   displaced = @detach(path)
   departure = @departures.swap_remove(move_id) else {
     subtree = unknown_subtree(path)
-    @attach(path, subtree, @add_event(:moved_in(path), time, moves_of(subtree, none, path)))
+    pushed_out = if is_folder(path) { moves_of(displaced, path, none) } else { [] }
+    number = @add_event(:moved_in(path), time, pushed_out + moves_of(subtree, none, path))
+    @attach(path, subtree, number)
+    if was_taken { @last_replacement = Replacement { number, displaced } }
     return
   }
 
@@ -186,6 +199,14 @@ fn Recorder.is_swap(self, first: Replacement, second: Departure, destination: St
   second.number == first.number + 1
     and second.number == @trace.events.size
     and @trace.events[first.number - 1].action == :renamed(destination, second.path)
+}
+
+// If the other side of a swap has no watch, all that's reported is a move in and then a move out.
+// The new folder stays, so it still needs a watch.
+fn Recorder.is_swap_with_unwatched(self, leaving: Str) -> Bool {
+  is_folder(leaving)
+    and @last_replacement?.number == @trace.events.size
+    and @trace.events.last()?.action == :moved_in(leaving)
 }
 
 // What seemed to leave again in fact stays, and what it displaced goes the other way.

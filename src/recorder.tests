@@ -127,3 +127,20 @@ test "a rename to a free name and back isn't a swap" {
   recorder.rename("aside", "index")
   expect recorder.actions() == [:renamed("index", "aside"), :renamed("aside", "index")]
 }
+
+test "a folder that's swapped in from an unwatched place stays, and gets a watch" {
+  var recorder = started()
+  recorder.hear(1, :moved_here, "maps/", 7)
+  recorder.hear(1, :moved_away, "maps/", 8)
+  expect recorder.actions() == [:moved_in("maps/")] and recorder.unwatched_folders() == ["maps/"]
+  expect recorder.trace.events[0].moves == [Move { from: "maps/a", to: none }]
+}
+
+test "unless it turns out to have been renamed again" {
+  var recorder = started()
+  recorder.hear(2, :removed, "a")
+  recorder.hear(1, :moved_here, "maps/", 6)
+  recorder.rename("maps/", "old/")
+  expect recorder.actions()[1..] == [:moved_in("maps/"), :renamed("maps/", "old/")]
+  expect recorder.unwatched_folders() == ["old/"]
+}

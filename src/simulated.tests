@@ -2,10 +2,12 @@
 // that disk isn't ours, it queues its notifications, and its files have contents.
 import io
 import sim
+import system
 import ./trace { Run, is_folder }
 import ./watcher { Watcher }
 
-// One system call. Paths are as in a trace.
+// One system call. Paths are as in a trace, or begin with `../` if they're outside the watched
+// folder.
 pub type Call =
   | create(Text)  // Makes a folder, or a file that stays open.
   | write(Text, contents: Text)
@@ -19,7 +21,7 @@ pub fn new_file(path: Str, contents: Str = "data") -> List<Call> {
   [:create(path), :write(path, contents), :close(path)]
 }
 
-pub type Exporter { pub readonly top: io.Folder, open_files: List<io.File> = [] }
+pub type Exporter { open_files: List<io.File> = [] }
 
 // Makes the watched folder, and fills it by `before`.
 pub fn Exporter.new(before: [Call]) -> Exporter {
@@ -27,7 +29,8 @@ pub fn Exporter.new(before: [Call]) -> Exporter {
   // delays, every call of a fake would wait.
   sim.set_max_delay(0ms)
 
-  var exporter = Exporter { top: io.Folder.open_or_create("out") }
+  io.make_folders("out")
+  var exporter = Exporter {}
   for call in before { exporter.make(call) }
   exporter
 }
@@ -35,27 +38,41 @@ pub fn Exporter.new(before: [Call]) -> Exporter {
 pub fn Exporter.make(edit self, call: Call) {
   match call {
     :create(path) => if is_folder(path) {
-      @top.make_folders(name(path))
+      io.make_folders(on_disk(path), durable: false)
     } else {
-      @open_files.push(@top.open_to_write(path))
+      @open(path)
     }
     :write(path, contents) => {
-      at = @find_open(path) else @open_files.size
-      if at == @open_files.size { @open_files.push(@top.open_to_write(path, create: false)) }
-      @open_files[at].resize(0)
-      @open_files[at].add(contents)
+      if @find_open(path) is none { @open(path) }
+      file = @open_files[@find_open(path) else panic("it's open")]
+      file.resize(0)
+      file.add(contents)
     }
     :close(path) => if @find_open(path) is some(at) { @open_files.remove(at).close() }
-    :remove(path) => @top.remove(name(path))
-    :rename(from, to) => @top.rename(name(from), name(to))
-    :swap(first, second) => expect @top.swap(name(first), name(second))
+    :remove(path) => io.remove(on_disk(path), durable: false)
+    :rename(from, to) => io.rename(on_disk(from), on_disk(to), durable: false)
+    :swap(first, second) => exchange(first, second)
   }
 }
 
-fn name(path: Str) -> Str { path.trim_suffix("/") }
+// `io.swap` would refuse a file that's open for writing.
+fn exchange(first: Str, second: Str) {
+  top = io.Folder.open_to_edit("out")
+  top.with_parent(first.trim_suffix("/"), (from_folder, from) => {
+    top.with_parent(second.trim_suffix("/"), (to_folder, to) => {
+      expect FileControl.swap_in(from_folder.handle, from, to_folder.handle, to) is :done
+    })
+  })
+}
+
+fn on_disk(path: Str) -> Path { system.any_path("out/{path.trim_suffix("/")}") }
+
+fn Exporter.open(edit self, path: Str) {
+  @open_files.push(io.open_to_write(on_disk(path), durable: false))
+}
 
 fn Exporter.find_open(self, path: Str) -> Int? {
-  stat = try @top.stat(path)
+  stat = try io.stat(on_disk(path))
   @open_files.find_where(file => file.stat().is_same_file(stat))
 }
 

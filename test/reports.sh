@@ -129,6 +129,11 @@ fresh job/index job/a.map next/stale
 inspect 0 'rm next/stale; echo 1 > next/index; echo 2 > next/a.map; python3 ../swap.py next job; rm -r next'
 expect_text 'job/index: swapped into place'
 
+# A folder that's swapped in from outside is watched from then on.
+fresh job/index job/a.map
+inspect 1 'cp -r job ../next; python3 ../swap.py ../next job; sleep 2; echo 1 > job/index'
+expect_text 'partial write of job/index'
+
 # A job that readers were using doesn't become a temporary one by being renamed.
 fresh north/index north/a.map
 inspect 1 'echo 1 > north/index; mv north north-done'

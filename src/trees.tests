@@ -1,0 +1,209 @@
+// Generates exporters that make, rename, swap and remove files and folders at any depth, and
+// compares what the real watcher records with a plain list of the names.
+import random
+import system { Disks, FakeDisk }
+import unix { FakeWatch }
+import ./history
+import ./simulated { Call, Exporter, new_file }
+import ./trace { Action, Move, Run, is_folder }
+
+with Fs, Disk, Disks, FileInfo, FileControl = FakeDisk.new(), Watch = FakeWatch.new()
+
+const file_names = ["index", "a.map", "b.map", ".tmp"]
+const folder_names = ["north/", "south/", "east/", ".stage/"]
+
+// `open_files` are those that are open for writing.
+type Tree { names: List<Text> = [], open_files: List<Text> = [] }
+
+// What one call should add to the trace, and the tree that it leaves.
+type Expected { action: Action, moves: Set<Move>, found: Set<Text>, after: Tree }
+
+type Export { setup: List<Call>, before: Tree, calls: List<Call>, expected: List<Expected> }
+
+fn is_inside(path: Str) -> Bool { not path.starts_with("../") }
+
+fn is_within(path: Str, top: Str) -> Bool {
+  path == top or (is_folder(top) and path.starts_with(top))
+}
+
+fn Tree.files(self) -> List<Text> {
+  @names.filter(path => is_inside(path) and not is_folder(path))
+}
+
+// Returns none if the call that it drew isn't possible here.
+fn Tree.draw_call(self, edit rng: random.Rng) -> Call? {
+  folders = [copy "", copy "", copy "../"] + @names.filter(is_folder)
+  folder = try rng.choice(folders)
+  new_folder = folder + try rng.choice(folder_names)
+  new_name = folder + try rng.choice(file_names)
+  path = rng.choice(@names) else return :create(new_name)
+  other = try rng.choice(@names.filter(name => is_folder(name) == is_folder(path)))
+  to = if is_folder(path) { new_folder } else { new_name }
+  match rng.below(10) {
+    0 if not @names.has(new_folder) => :create(new_folder)
+    1 | 2 if not @names.has(new_name) => :create(new_name)
+    3 | 4 if not is_folder(path) => :write(path, "more")
+    5 => :close(try rng.choice(@open_files))
+    6 if not @has_contents(path) => :remove(path)
+    7 | 8 if not is_within(to, path) and not @has_contents(to) => :rename(path, to)
+    9
+      if is_inside(path)
+        and is_inside(other)
+        and not is_within(other, path)
+        and not is_within(path, other) => :swap(path, other)
+    else => none
+  }
+}
+
+fn Tree.has_contents(self, top: Str) -> Bool {
+  @names.any(path => path != top and is_within(path, top))
+}
+
+// Returns where `path` is after the call, or none if it's gone.
+fn destination(call: Call, path: Str) -> Text? {
+  match call {
+    :rename(from, to) | :swap(from, to) if is_within(path, from) => to + path[from.size..]
+    :swap(to, from) if is_within(path, from) => to + path[from.size..]
+    :remove(gone) | :rename(_, gone) if path == gone => none
+    else => path
+  }
+}
+
+fn Tree.after(self, call: Call) -> Tree {
+  var tree = Tree {
+    names: @names.filter_map(path => destination(call, path)),
+    open_files: @open_files.filter_map(path => destination(call, path)),
+  }
+
+  if call is :create(path) { tree.names.push(path) }
+  if call is :create(path) | :write(path, _) and not is_folder(path) {
+    tree.open_files.push_unique(path)
+  }
+
+  if call is :close(path) { tree.open_files.retain(open => open != path) }
+  tree
+}
+
+fn Tree.expected(self, call: Call) -> Expected? {
+  action: Action = match call {
+    :create(path) if is_inside(path) => :created(path)
+    :write(path, _) if is_inside(path) => :wrote(path)
+    :close(path) if is_inside(path) => :closed(path)
+    :remove(path) if is_inside(path) => :removed(path)
+    :rename(from, to) if is_inside(from) and is_inside(to) => :renamed(from, to)
+    :rename(from, _) if is_inside(from) => :moved_out(from)
+    :rename(_, to) if is_inside(to) => :moved_in(to)
+    :swap(first, second) => :swapped(first, second)
+    else => return none
+  }
+
+  var expected = Expected { action, moves: Set(), found: Set(), after: @after(call) }
+  for from in @names {
+    to = destination(call, from) else continue
+    if to == from or is_folder(from) { continue }
+    if action is :moved_in(top) and is_folder(top) {
+      expected.found.add(to)
+    } else {
+      expected.moves.add(Move { from: if_inside(from), to: if_inside(to) })
+    }
+  }
+
+  expected
+}
+
+fn if_inside(path: Str) -> Text? {
+  if is_inside(path) { path } else { none }
+}
+
+// Each starts from a job in north/ and an empty south/, after a few drawn changes to those.
+fn draw_export(seed: u32, size: Length) -> Export {
+  var rng = random.new(seed), tree = Tree {}
+  var setup =
+    [Call.create("north/"), :create("south/")] + new_file("north/index") + new_file("north/a.map")
+  for call in setup { tree = tree.after(call) }
+  for _ in 0..rng.below(12) {
+    call = tree.draw_call(edit rng) else continue
+    setup.push(call)
+    tree = tree.after(call)
+  }
+
+  for path in replace(edit tree.open_files, []) { setup.push(:close(path)) }
+
+  var export = Export { setup, before: tree, calls: [], expected: [] }, lookalike: Action? = none
+  while export.calls.size < size {
+    call = tree.draw_call(edit rng) else continue
+    if tree.expected(call) is some(expected) {
+      if expected.action == lookalike { continue }
+
+      // Linux reports a second write as part of the first, and a swap as these two renames.
+      lookalike = match expected.action {
+        :wrote(_) => expected.action
+        :renamed(from, to) if tree.names.has(to) => :renamed(to, from)
+        :moved_in(to) if is_folder(to) and tree.names.has(to) => :moved_out(to)
+        else => none
+      }
+
+      export.expected.push(expected)
+    }
+
+    export.calls.push(call)
+    tree = tree.after(call)
+  }
+
+  export
+}
+
+type Length = Int where 0 <= it <= 40
+type Lag = Int where 1 <= it <= 12
+
+// The watcher gets to run after every `lag` calls.
+fn Export.run(self, lag: Lag) -> Run {
+  var exporter = Exporter(@setup)
+  exporter.run(@calls.chunks(lag).map(burst => copy burst))
+}
+
+test "a watcher that keeps up records just what was done" (seed: u32, size: Length) {
+  export = draw_export(seed, size)
+  recorded = export.run(lag: 1).trace
+  expect recorded.cut is none and recorded.files_before.sorted() == export.before.files().sorted()
+  expect recorded.events.map(event => (copy event.action, Set.of(event.moves), Set.of(event.found)))
+    == export.expected.map(step => (copy step.action, copy step.moves, copy step.found))
+}
+
+// Returns the ways in which a call may be recorded. Only half of a rename is seen if the other half
+// is in a folder that has no watch yet, and a swap is two renames.
+fn views_of(done: Action) -> List<List<Action>> {
+  match done {
+    :renamed(from, to) => [views_of_rename(from, to)]
+    :swapped(a, b) => [views_of_rename(a, b) + [copy done], views_of_rename(b, a)]
+    else => [[copy done]]
+  }
+}
+
+fn views_of_rename(from: Str, to: Str) -> List<Action> {
+  [:renamed(from, to), :moved_out(from), :moved_in(to)]
+}
+
+test "one that lags records only what was done, in order, and ends up knowing every file" (
+  seed: u32,
+  size: Length,
+  lag: Lag,
+) {
+  export = draw_export(seed, size)
+  run = export.run(lag)
+  done = export.expected.flat_map(step => views_of(step.action))
+  var at = 0
+  for event in run.trace.events {
+    skipped = done[at..].find_where(views => views.has(event.action))
+    at += 1 + (skipped else panic("{event.action} isn't among {export.calls}"))
+  }
+
+  // Half of a swap looks like a file that came and went. Only the survey shows that it's still
+  // there.
+  swaps_seen = run.trace.events.count(event => event.action is :swapped(_, _))
+  if swaps_seen < export.calls.count(call => call is :swap(_, _)) { return }
+
+  var known = history.replay(run.trace)
+  known.retain((_, versions) => history.exists_at_end(versions))
+  expect Set.of(known.keys()) == run.survey.present
+}
