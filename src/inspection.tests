@@ -1,6 +1,5 @@
 import ./findings { Problem }
-import ./plan { Step }
-import ./scripted { run_of }
+import ./scripted { covers, follow, run_of }
 
 const job = "index -> *.map"
 
@@ -278,10 +277,6 @@ test "findings cite real events in order, which include the ends of the interval
   }
 }
 
-fn covers(finding: findings.Finding, number: Int) -> Bool {
-  finding.from <= number and not (finding.until is some(until) and until <= number)
-}
-
 test "the partial writes are just the writes to described names" (
   existing: List<Name>,
   acts: List<Act>,
@@ -367,10 +362,6 @@ test "no exporter is clean if the queue overflows at any point" (
   var exporter = model(existing, acts)
   exporter.script.insert(at % (exporter.script.size + 1), "overflow")
   expect exporter.inspected(rules).verdict() != :clean
-}
-
-fn follow(step: Step) -> List<Text> {
-  step.paths.map(path => if step.kind is :publish { "publish {path}" } else { "remove {path}" })
 }
 
 test "following the safer order makes the same changes with no findings" (

@@ -1,5 +1,7 @@
 // Makes traces for tests, by playing the kernel's part for a recorder.
 import unix
+import ./findings { Finding }
+import ./plan { Step }
 import ./recorder { Recorder }
 import ./trace { Run, Survey, Trace, is_folder }
 
@@ -33,6 +35,16 @@ pub fn run_of(existing: Str, script: Str) -> Run {
 }
 
 pub fn trace_of(existing: Str, script: Str) -> Trace { run_of(existing, script).trace }
+
+// Returns the lines of a script that takes this step.
+pub fn follow(step: Step) -> List<Text> {
+  step.paths.map(path => if step.kind is :publish { "publish {path}" } else { "remove {path}" })
+}
+
+// Returns whether the moment just after this event is in the finding's interval.
+pub fn covers(finding: Finding, number: Int) -> Bool {
+  finding.from <= number and not (finding.until is some(until) and until <= number)
+}
 
 // Returns a path's folder and its last name.
 fn split(path: Str) -> (Str, Str) {

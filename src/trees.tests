@@ -1,9 +1,12 @@
 // Generates exporters that make, rename, swap and remove files and folders at any depth, and
-// compares what the real watcher records with a plain list of the names.
+// compares what the real watcher records, and what is made of that, with a plain list of the names.
 import random
 import system { Disks, FakeDisk }
 import unix { FakeWatch }
 import ./history
+import ./inspection { Inspection, inspect }
+import ./references { Description }
+import ./scripted { covers, follow, run_of }
 import ./simulated { Call, Exporter, new_file }
 import ./trace { Action, Move, Run, is_folder }
 
@@ -206,4 +209,79 @@ test "one that lags records only what was done, in order, and ends up knowing ev
   var known = history.replay(run.trace)
   known.retain((_, versions) => history.exists_at_end(versions))
   expect Set.of(known.keys()) == run.survey.present
+}
+
+fn inspected(run: Run) -> Inspection {
+  inspect(Description.parse("index -> */index\n\{job}/index -> \{job}/*.map"), run)
+}
+
+fn is_described(path: Str) -> Bool {
+  path.split('/').list() is ["index"] | ["north" | "south" | "east", "index" | "a.map" | "b.map"]
+}
+
+// The name was no part of a job before the run, and a file moved on from it.
+fn Export.may_be_temporary(self, path: Str) -> Bool {
+  (job, some(_)) = path.cut('/') else return false
+  not (@before.names.has(path) and @before.names.has("{job}/index"))
+    and @expected.any(
+      step => step.moves.any(
+        moved => moved.from == path and (moved.to.map(to => is_described(to)) else true)
+      )
+    )
+}
+
+test "each write to a described name is in a partial write, unless the name is temporary" (
+  seed: u32,
+  size: Length,
+) {
+  export = draw_export(seed, size)
+  inspection = inspected(export.run(lag: 1))
+  for path in inspection.temporary_names { expect export.may_be_temporary(path) }
+  for at, step in export.expected {
+    :wrote(path) = step.action else continue
+    is_reported = inspection.findings.any(finding => {
+      finding.problem is :partial_write(named, _) and named == path and covers(finding, at + 1)
+    })
+
+    if not inspection.temporary_names.has(path) { expect is_reported == is_described(path) }
+  }
+}
+
+test "a partial write is of one file, which is open throughout" (seed: u32, size: Length) {
+  export = draw_export(seed, size)
+  for finding in inspected(export.run(lag: 1)).findings {
+    :partial_write(path, _) = finding.problem else continue
+    during = export.expected[finding.from - 1..(finding.until else (export.expected.size + 1)) - 1]
+    expect during.all(step => step.after.open_files.has(path))
+    expect during.any(step => step.action == :wrote(path))
+    expect not during[1..].any(step => step.moves.any(moved => moved.to == path))
+  }
+}
+
+test "however the watcher lags, a file that's written in place and stays is never clean" (
+  seed: u32,
+  size: Length,
+  lag: Lag,
+) {
+  export = draw_export(seed, size)
+  inspection = inspected(export.run(lag))
+  for at, call in export.calls {
+    if call is :write(path, _)
+        and is_described(path)
+        and export.calls[at..].all(later => destination(later, path) == path) {
+      expect inspection.doubts.has(:unseen(path))
+        or inspection.findings.any(
+          finding => finding.problem is :partial_write(named, _) and named == path
+        )
+    }
+  }
+}
+
+test "following the safer order gives no findings" (seed: u32, size: Length) {
+  export = draw_export(seed, size)
+  :steps(steps) = inspected(export.run(lag: 1)).safer_order else panic("these rules have no cycle")
+  existing = Set.of(export.before.names.filter(is_inside) + folder_names.map(name => copy name))
+    .keys()
+    .sorted()
+  expect inspected(run_of(existing.join(" "), steps.flat_map(follow).join(";"))).findings.is_empty()
 }
