@@ -23,12 +23,13 @@ pub fn new_file(path: Str, contents: Str = "data") -> List<Call> {
 
 pub type Exporter { open_files: List<io.File> = [] }
 
-// Makes the watched folder, and fills it by `before`.
+// Makes the watched folder anew, and fills it by `before`.
 pub fn Exporter.new(before: [Call]) -> Exporter {
   // The watcher takes a read that has to wait to mean an empty queue, as it does on Linux. With
   // delays, every call of a fake would wait.
   sim.set_max_delay(0ms)
 
+  io.remove_tree("out", durable: false)
   io.make_folders("out")
   var exporter = Exporter {}
   for call in before { exporter.make(call) }
