@@ -14,15 +14,17 @@ pub spec fn Evidence.is_observed_in(self, events: [Event]) -> Bool {
   }) and every i in 1..@citations.size { @citations[i - 1].number < @citations[i].number }
 }
 
+pub spec fn Evidence.cites(self, number: Int) -> Bool {
+  @citations.any(cited => cited.number == number)
+}
+
 // `numbers` may be in any order, and may have repeats, or `before_run`, which isn't an event.
 pub fn cite(events: [Event], numbers: [EventNumber]) -> Evidence {
   claim result.is_observed_in(events)
 
   // It cites just the events that were asked for.
   claim every cited in result.citations { numbers.has(cited.number) }
-  claim every number in numbers {
-    number == before_run or result.citations.any(cited => cited.number == number)
-  }
+  claim every number in numbers { number == before_run or result.cites(number) }
 
   var citations = List<Citation>(), latest: EventNumber = before_run
   in_order = numbers.sorted()

@@ -1,7 +1,7 @@
 // What a finding says, and the findings that are about a single file.
 import ./evidence { Evidence, cite }
 import ./history { Histories, Method, Version }
-import ./trace { Event, EventNumber }
+import ./trace { Event, EventNumber, is_write }
 
 pub type Problem =
   | partial_write(path: Text, method: Method)
@@ -16,9 +16,23 @@ pub type Mismatch =
 // The files were unsafe from the event `from` until the event `until`, if any was seen to end that.
 pub data Finding { problem: Problem, from: EventNumber, until: EventNumber?, evidence: Evidence }
 
+// The moment just after this event is in the interval.
+pub spec fn Finding.covers(self, number: Int) -> Bool {
+  @from <= number and not (@until is some(until) and until <= number)
+}
+
+// It cites events of this run in their order, which include the ends of its interval.
+pub spec fn Finding.is_shown_by(self, events: [Event]) -> Bool {
+  @evidence.is_observed_in(events)
+    and @evidence.cites(@from)
+    and if @until is some(until) { @evidence.cites(until) } else { true }
+}
+
 pub spec fn cites_its_write(finding: Finding) -> Bool {
   if finding.problem is :partial_write(path, _) {
-    any cited in finding.evidence.citations { cited.action is :wrote(written) and written == path }
+    any cited in finding.evidence.citations {
+      cited.action is :wrote(written) and written == path and finding.covers(cited.number)
+    }
   } else {
     true
   }
@@ -26,10 +40,8 @@ pub spec fn cites_its_write(finding: Finding) -> Bool {
 
 // Finds each write to a file under the name that readers use.
 pub fn partial_writes(events: [Event], files: Histories) -> List<Finding> {
-  proved require history.writes_are_real(events, files)
-  claim every finding in result {
-    cites_its_write(finding) and finding.evidence.is_observed_in(events)
-  }
+  proved require history.are_sound(files, events, events.size)
+  claim every finding in result { cites_its_write(finding) and finding.is_shown_by(events) }
 
   var findings = List<Finding>()
   for path, versions in files {
@@ -42,11 +54,9 @@ pub fn partial_writes(events: [Event], files: Histories) -> List<Finding> {
 }
 
 fn partial_write(events: [Event], path: Str, version: Version) -> Finding? {
-  proved require history.write_is_real(events, path, version)
+  proved require version.is_dated() and version.has_real_writes(events, path, events.size)
   claim (result is not none) == (version.writes is not none)
-  claim if result is some(finding) {
-    cites_its_write(finding) and finding.evidence.is_observed_in(events)
-  }
+  claim if result is some(finding) { cites_its_write(finding) and finding.is_shown_by(events) }
 
   (first, last) = try version.writes
   until = version.closed else version.end
@@ -62,8 +72,9 @@ fn partial_write(events: [Event], path: Str, version: Version) -> Finding? {
 // Finds each empty file that readers could take for the real one. One that stays empty is meant to
 // be, as a marker is.
 pub fn empty_files(events: [Event], files: Histories) -> List<Finding> {
+  proved require every _, versions in files { history.are_dated(versions) }
   claim every finding in result {
-    finding.problem is :empty_file(_) and finding.evidence.is_observed_in(events)
+    finding.problem is :empty_file(_) and finding.is_shown_by(events)
   }
 
   var findings = List<Finding>()

@@ -1,5 +1,5 @@
 // Replays a trace to find the versions that each name has held, and how each one was saved.
-import ./trace { Event, EventNumber, Trace, before_run, is_folder }
+import ./trace { Event, EventNumber, Trace, before_run, is_folder, is_write }
 
 // Each path's versions, oldest first.
 pub type Histories = Map<Text, List<Version>>
@@ -66,36 +66,63 @@ pub fn is_changed(versions: [Version]) -> Bool {
   versions.any(version => version.method is not :existing or version.end is not none)
 }
 
-// A version's first write is an event that wrote to that very name.
-pub spec fn write_is_real(events: [Event], path: Str, version: Version) -> Bool {
-  if version.writes is some((first, _)) {
-    1 <= first <= events.size and events[first - 1].action is :wrote(written) and written == path
-  } else {
-    true
+// Only a file from before the run is marked by anything but events.
+pub spec fn Version.is_dated(self) -> Bool {
+  (@start > before_run
+      or (@method is :existing and @contents is :filled and @opened is none and @writes is none))
+    and @end != before_run
+    and @closed != before_run
+    and if @writes is some((_, last)) { last > before_run } else { true }
+}
+
+pub spec fn are_dated(versions: [Version]) -> Bool {
+  every at, version in versions {
+    version.is_dated() and (at == 0 or version.start > before_run)
   }
 }
 
-pub spec fn writes_are_real(events: [Event], files: Histories) -> Bool {
-  every path, versions in files {
-    every version in versions { write_is_real(events, path, version) }
-  }
+// Its writes were made under this name, while it had the name and was open, and by the event `now`.
+pub spec fn Version.has_real_writes(self, events: [Event], path: Str, now: Int) -> Bool {
+  @start <= now
+    and if @writes is some((first, last)) {
+      @start <= first <= last <= now
+        and is_write(events, first, path)
+        and is_write(events, last, path)
+        and not (@closed is some(closed) and closed <= last)
+        and not (@end is some(end) and end <= last)
+    } else {
+      true
+    }
+}
+
+pub spec fn is_sound(versions: [Version], events: [Event], path: Str, now: Int) -> Bool {
+  are_dated(versions) and every version in versions { version.has_real_writes(events, path, now) }
+}
+
+pub spec fn are_sound(files: Histories, events: [Event], now: Int) -> Bool {
+  every path, versions in files { is_sound(versions, events, path, now) }
 }
 
 pub fn replay(trace: Trace) -> Histories {
-  claim writes_are_real(trace.events, result)
+  claim are_sound(result, trace.events, trace.events.size)
 
   var histories = Histories()
   for path in trace.files_before {
     histories[path] = [Version { method: :existing, start: before_run }]
   }
 
-  for at in 0..trace.events.size { apply(edit histories, trace.events, at + 1) }
+  for at in 0..trace.events.size {
+    invariant are_sound(histories, trace.events, at)
+
+    apply(edit histories, trace.events, at + 1)
+  }
+
   histories
 }
 
 fn apply(edit histories: Histories, events: [Event], number: EventNumber) {
-  proved require writes_are_real(events, histories)
-  claim writes_are_real(events, histories)
+  proved require are_sound(histories, events, number - 1)
+  claim are_sound(histories, events, number)
 
   event = events[number - 1]
   match event.action {
@@ -165,12 +192,16 @@ fn close(edit versions: List<Version>, number: EventNumber) {
 }
 
 fn move(edit histories: Histories, events: [Event], number: EventNumber, method: Method) {
-  proved require writes_are_real(events, histories)
-  claim writes_are_real(events, histories)
+  proved require 1 <= number <= events.size and events[number - 1].action is not :wrote(_)
+  proved require are_sound(histories, events, number)
+  claim are_sound(histories, events, number)
 
   // In a swap, both files have to leave before either arrives.
   var arrivals = List<(Text, Version)>()
   for moved in events[number - 1].moves {
+    invariant are_sound(histories, events, number)
+    invariant every arrival in arrivals { arrival.1.has_just_arrived(number) }
+
     var arrival = Version { method, start: number }
     if moved.from is some(from) and edit histories.get(from) is some(versions) {
       if versions.last() is some(version) and version.end is none {
@@ -184,7 +215,15 @@ fn move(edit histories: Histories, events: [Event], number: EventNumber, method:
     if moved.to is some(to) { arrivals.push((to, arrival)) }
   }
 
-  for (path, version) in arrivals { begin(edit histories.get_or_insert(path, []), version) }
+  for (path, version) in arrivals {
+    invariant are_sound(histories, events, number)
+
+    begin(edit histories.get_or_insert(path, []), version)
+  }
+}
+
+spec fn Version.has_just_arrived(self, number: Int) -> Bool {
+  @start == number and @end is none and @writes is none and @closed is none
 }
 
 fn begin(edit versions: List<Version>, take version: Version) {

@@ -47,11 +47,11 @@ pub fn inspect(description: Description, run: Run) -> Inspection {
   // Only a whole recording of a successful export is declared clean.
   claim if result.verdict() is :clean { run.trace.cut is none and run.ending == :exited(0) }
 
-  // Every finding cites events of this run, in their order.
-  claim every finding in result.findings { finding.evidence.is_observed_in(run.trace.events) }
+  // Every finding cites events of this run in their order, including those that begin and end it.
+  claim every finding in result.findings { finding.is_shown_by(run.trace.events) }
 
-  // A partial write is only ever reported with a write under that very name. So a file that gets
-  // its name by a rename, after its last write, is never reported as one.
+  // A partial write always cites a write under that very name, made during its interval. So none
+  // begins with a rename that comes after the file's last write.
   claim every finding in result.findings { findings.cites_its_write(finding) }
 
   Published { files, temporary_names, doubtful_names } =

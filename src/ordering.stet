@@ -16,8 +16,10 @@ type Span {
   is_final: Bool,
   is_recorded_in_full: Bool,
 }
+  claim @index.is_dated()
 
 type Target { path: Str, is_required: Bool, versions: [Version] }
+  claim history.are_dated(@versions)
 
 // An interval in which one target was out of step, with the events that show it.
 type Lapse {
@@ -27,10 +29,12 @@ type Lapse {
   until: EventNumber?,
   numbers: List<EventNumber>,
 }
+  claim @from != before_run and @until != before_run
 
 pub fn mismatches(run: Run, files: Histories, references: References) -> List<Finding> {
+  proved require every _, versions in files { history.are_dated(versions) }
   claim every finding in result { finding.problem is :out_of_step(_, _, _) }
-  claim every finding in result { finding.evidence.is_observed_in(run.trace.events) }
+  claim every finding in result { finding.is_shown_by(run.trace.events) }
 
   var found = List<Finding>()
   for index, referred in references {
@@ -80,6 +84,9 @@ fn Span.lapses(self, targets: [Target]) -> List<Lapse> {
 
 // Returns the versions that a reader of this index could have met.
 fn Span.versions_within(self, versions: [Version]) -> [Version] {
+  proved require history.are_dated(versions)
+  claim history.are_dated(result)
+
   first = versions.partition_point(version => version.has_ended_by(@index.ready()))
   rest = versions[first..]
   rest[..rest.partition_point(version => not @index.has_ended_by(version.start))]
@@ -99,6 +106,9 @@ fn Span.is_waiting_for(self, target: Target, was_present: Bool, last: Version) -
 }
 
 fn Span.early(self, target: Target, later: [Version]) -> Lapse {
+  proved require @index.method is not :existing
+  proved require every version in later { version.ready() > before_run }
+
   awaited = if @is_final { later[later.size - 1] } else { later[0] }
   until = @clip(awaited.ready())
   Lapse {
@@ -112,6 +122,8 @@ fn Span.early(self, target: Target, later: [Version]) -> Lapse {
 
 // Returns the intervals in which a file that the index lists wasn't there.
 fn Span.gaps(self, target: Target, versions: [Version]) -> List<Lapse> {
+  proved require history.are_dated(versions)
+
   var gaps = List<Lapse>()
 
   // A recording that was cut short may not have listed the target's folder yet.
@@ -144,6 +156,10 @@ fn Span.gaps(self, target: Target, versions: [Version]) -> List<Lapse> {
 
 // Once a listed file has been replaced, the set is part old and part new until the index goes too.
 fn Span.mixes(self, replacements: [(Str, Version)]) -> List<Lapse> {
+  proved require every replacement in replacements {
+    replacement.1.start > before_run and replacement.1.is_dated()
+  }
+
   var until = @index.end
   if @index.method is :existing and @index.end is none {
     // This export leaves the index alone, so the targets only have to agree with each other.
@@ -167,6 +183,8 @@ fn Span.clip(self, number: EventNumber) -> EventNumber {
 
 // Groups the lapses of one kind that together make an unbroken interval.
 fn overlapping(lapses: [Lapse]) -> List<Group> {
+  claim every group in result { group.has_its_ends() }
+
   var groups = List<Group>()
   for lapse in lapses.sorted_by(lapse => (Int(lapse.kind), lapse.from)) {
     if edit groups.last() is some(group)
@@ -191,7 +209,16 @@ type Group {
   numbers: List<EventNumber> = [],
 }
 
+spec fn Group.has_its_ends(self) -> Bool {
+  @from != before_run
+    and @numbers.has(@from)
+    and if @until is some(until) { until != before_run and @numbers.has(until) } else { true }
+}
+
 fn Group.add(edit self, lapse: Lapse) {
+  proved require @has_its_ends() or (@from == lapse.from and @until == lapse.until)
+  claim @has_its_ends()
+
   @targets.add(lapse.target)
   @numbers.extend(lapse.numbers)
   @numbers.push(lapse.from)
@@ -208,6 +235,9 @@ fn ends_before(until: EventNumber?, number: EventNumber) -> Bool {
 }
 
 fn Span.finding(self, run: Run, index: Str, group: Group) -> Finding {
+  proved require group.has_its_ends()
+  claim result.is_shown_by(run.trace.events)
+
   Finding {
     problem: :out_of_step(group.kind, index, group.targets.keys()),
     from: group.from,

@@ -18,8 +18,8 @@ pub data Published {
 type Temporaries = Map<Text, List<Bool>>
 
 pub fn published(description: Description, run: Run, take histories: Histories) -> Published {
-  proved require history.writes_are_real(run.trace.events, histories)
-  claim history.writes_are_real(run.trace.events, result.files)
+  proved require history.are_sound(histories, run.trace.events, run.trace.events.size)
+  claim history.are_sound(result.files, run.trace.events, run.trace.events.size)
 
   histories.retain((path, _) => description.describes(path))
   temporaries = find_temporaries(description, run, histories)
@@ -41,6 +41,10 @@ pub fn published(description: Description, run: Run, take histories: Histories) 
 }
 
 fn find_temporaries(description: Description, run: Run, files: Histories) -> Temporaries {
+  claim every path, is_staged in result {
+    spares_old_files(history.versions_of(files, path), is_staged)
+  }
+
   // Half of a rename is all that's seen if the other half is lost, or is in an unwatched new
   // folder.
   may_miss_arrivals =
@@ -112,8 +116,15 @@ fn moved_folder(action: Action, path: Str) -> Text? {
   if is_folder(source) { source } else { none }
 }
 
+spec fn spares_old_files(versions: [Version], is_staged: [Bool]) -> Bool {
+  is_staged.size == versions.size
+    and every at, version in versions { not (is_staged[at] and version.method is :existing) }
+}
+
 // Marks the versions that this run saved in a file which then moved on.
 fn staged(versions: [Version], moved_on: [Bool]) -> List<Bool> {
+  claim spares_old_files(versions, result)
+
   var marks = List.filled(versions.size, false)
   for at, version in reverse versions {
     is_rewritten = versions.get(at + 1)?.method == :overwritten

@@ -33,6 +33,11 @@ pub data Event {
   // If it brought a new folder, the files that were already there once that was being watched. How
   // and when they were saved wasn't observed, so they have no events of their own.
   found: List<Text> = [],
+} where found.is_empty() or action is not :wrote(_)
+
+// The event with this number is a write under this very name.
+pub spec fn is_write(events: [Event], number: Int, path: Str) -> Bool {
+  1 <= number <= events.size and events[number - 1].action is :wrote(written) and written == path
 }
 
 // Why a recording stopped before the exporter did.
