@@ -38,10 +38,21 @@ pub spec fn cites_its_write(finding: Finding) -> Bool {
   }
 }
 
+pub spec fn Finding.reports_write(self, path: Str, number: Int) -> Bool {
+  @problem is :partial_write(named, _) and named == path and @covers(number)
+}
+
 // Finds each write to a file under the name that readers use.
 pub fn partial_writes(events: [Event], files: Histories) -> List<Finding> {
   proved require history.are_sound(files, events, events.size)
   claim every finding in result { cites_its_write(finding) and finding.is_shown_by(events) }
+  claim every path, versions in files {
+    every number: Int {
+      if history.has_write(versions, number) {
+        any finding in result { finding.reports_write(path, number) }
+      }
+    }
+  }
 
   var findings = List<Finding>()
   for path, versions in files {
@@ -57,6 +68,9 @@ fn partial_write(events: [Event], path: Str, version: Version) -> Finding? {
   proved require version.is_dated() and version.has_real_writes(events, path, events.size)
   claim (result is not none) == (version.writes is not none)
   claim if result is some(finding) { cites_its_write(finding) and finding.is_shown_by(events) }
+  claim if result is some(finding) and version.writes is some((first, last)) {
+    finding.reports_write(path, first) and finding.reports_write(path, last)
+  }
 
   (first, last) = try version.writes
   until = version.closed else version.end

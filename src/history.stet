@@ -1,5 +1,5 @@
 // Replays a trace to find the versions that each name has held, and how each one was saved.
-import ./trace { Event, EventNumber, Trace, before_run, is_folder, is_write }
+import ./trace { Event, EventNumber, Trace, before_run, is_folder, is_move, is_write }
 
 // Each path's versions, oldest first.
 pub type Histories = Map<Text, List<Version>>
@@ -86,6 +86,7 @@ pub spec fn Version.has_real_writes(self, events: [Event], path: Str, now: Int) 
   @start <= now
     and if @writes is some((first, last)) {
       @start <= first <= last <= now
+        and @method is not :unseen
         and is_write(events, first, path)
         and is_write(events, last, path)
         and not (@closed is some(closed) and closed <= last)
@@ -95,16 +96,44 @@ pub spec fn Version.has_real_writes(self, events: [Event], path: Str, now: Int) 
     }
 }
 
+pub spec fn Version.has_real_fate(self, events: [Event], path: Str) -> Bool {
+  match @fate {
+    :renamed(to) => is_move(events, @end else before_run, path, to)
+    :moved_out => is_move(events, @end else before_run, path, none)
+    :kept | :replaced | :removed => true
+  }
+}
+
 pub spec fn is_sound(versions: [Version], events: [Event], path: Str, now: Int) -> Bool {
-  are_dated(versions) and every version in versions { version.has_real_writes(events, path, now) }
+  are_dated(versions) and every version in versions {
+    version.has_real_writes(events, path, now) and version.has_real_fate(events, path)
+  }
 }
 
 pub spec fn are_sound(files: Histories, events: [Event], now: Int) -> Bool {
   every path, versions in files { is_sound(versions, events, path, now) }
 }
 
+// This event is among the writes of one of the versions.
+pub spec fn has_write(versions: [Version], number: Int) -> Bool {
+  any version in versions {
+    version.writes is some((first, last)) and first <= number <= last
+  }
+}
+
+pub spec fn records_write(files: Histories, path: Str, number: Int) -> Bool {
+  files.get(path) is some(versions) and has_write(versions, number)
+}
+
+pub spec fn record_all_writes(files: Histories, events: [Event], now: Int) -> Bool {
+  every at, event in events {
+    if at < now and event.action is :wrote(path) { records_write(files, path, at + 1) }
+  }
+}
+
 pub fn replay(trace: Trace) -> Histories {
   claim are_sound(result, trace.events, trace.events.size)
+  claim record_all_writes(result, trace.events, trace.events.size)
 
   var histories = Histories()
   for path in trace.files_before {
@@ -113,6 +142,7 @@ pub fn replay(trace: Trace) -> Histories {
 
   for at in 0..trace.events.size {
     invariant are_sound(histories, trace.events, at)
+    invariant record_all_writes(histories, trace.events, at)
 
     apply(edit histories, trace.events, at + 1)
   }
@@ -122,7 +152,9 @@ pub fn replay(trace: Trace) -> Histories {
 
 fn apply(edit histories: Histories, events: [Event], number: EventNumber) {
   proved require are_sound(histories, events, number - 1)
+  proved require record_all_writes(histories, events, number - 1)
   claim are_sound(histories, events, number)
+  claim record_all_writes(histories, events, number)
 
   event = events[number - 1]
   match event.action {
@@ -145,6 +177,9 @@ fn apply(edit histories: Histories, events: [Event], number: EventNumber) {
   }
 
   for path in event.found {
+    invariant are_sound(histories, events, number)
+    invariant record_all_writes(histories, events, number)
+
     begin(edit histories.get_or_insert(path, []), Version { method: :unseen, start: number })
   }
 }
@@ -194,12 +229,15 @@ fn close(edit versions: List<Version>, number: EventNumber) {
 fn move(edit histories: Histories, events: [Event], number: EventNumber, method: Method) {
   proved require 1 <= number <= events.size and events[number - 1].action is not :wrote(_)
   proved require are_sound(histories, events, number)
+  proved require record_all_writes(histories, events, number)
   claim are_sound(histories, events, number)
+  claim record_all_writes(histories, events, number)
 
   // In a swap, both files have to leave before either arrives.
   var arrivals = List<(Text, Version)>()
   for moved in events[number - 1].moves {
     invariant are_sound(histories, events, number)
+    invariant record_all_writes(histories, events, number)
     invariant every arrival in arrivals { arrival.1.has_just_arrived(number) }
 
     var arrival = Version { method, start: number }
@@ -217,13 +255,14 @@ fn move(edit histories: Histories, events: [Event], number: EventNumber, method:
 
   for (path, version) in arrivals {
     invariant are_sound(histories, events, number)
+    invariant record_all_writes(histories, events, number)
 
     begin(edit histories.get_or_insert(path, []), version)
   }
 }
 
 spec fn Version.has_just_arrived(self, number: Int) -> Bool {
-  @start == number and @end is none and @writes is none and @closed is none
+  @start == number and @fate is :kept and @end is none and @writes is none and @closed is none
 }
 
 fn begin(edit versions: List<Version>, take version: Version) {

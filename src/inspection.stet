@@ -3,7 +3,7 @@ import ./findings { Finding }
 import ./history { Histories }
 import ./ordering
 import ./plan { Plan }
-import ./references { Description, References }
+import ./references { Description, References, refers_to }
 import ./staging { Published }
 import ./trace { Cut, Ending, Run, Survey }
 
@@ -53,6 +53,24 @@ pub fn inspect(description: Description, run: Run) -> Inspection {
   // A partial write always cites a write under that very name, made during its interval. So none
   // begins with a rename that comes after the file's last write.
   claim every finding in result.findings { findings.cites_its_write(finding) }
+
+  // Every write to a described name is in a partial write of that name, unless the name is listed
+  // as temporary.
+  claim every at, event in run.trace.events {
+    if event.action is :wrote(path)
+        and description.describes(path)
+        and not result.temporary_names.has(path) {
+      any finding in result.findings { finding.reports_write(path, at + 1) }
+    }
+  }
+
+  // That excuse is never made for a name that readers were using, or one that no file left.
+  claim every path in result.temporary_names {
+    not description.spells_out(path)
+      and not (run.trace.files_before.has(path) and description.is_index(path))
+      and not refers_to(description.references(run.trace.files_before), path)
+      and staging.may_have_left(run.trace, path)
+  }
 
   Published { files, temporary_names, doubtful_names } =
     staging.published(description, run, history.replay(run.trace))

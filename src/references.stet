@@ -15,6 +15,29 @@ pub data Reference { target: Text, is_required: Bool }
 // What each index refers to.
 pub type References = Map<Text, List<Reference>>
 
+pub spec fn refers_to(references: References, path: Str) -> Bool {
+  any _, targets in references {
+    any reference in targets { reference.target == path }
+  }
+}
+
+pub fn all_targets(references: References) -> Set<Text> {
+  claim every _, targets in references {
+    every reference in targets { result.has(reference.target) }
+  }
+
+  var paths = Set<Text>()
+  for _, targets in references {
+    invariant every index, done in references {
+      _rest.has(index) or every reference in done { paths.has(reference.target) }
+    }
+
+    paths.extend(targets.map(reference => copy reference.target))
+  }
+
+  paths
+}
+
 pub type DescriptionError = bad_line(number: Int, problem: Text) | no_rules
 
 pub fn Description.parse(text: Str) -> Description {

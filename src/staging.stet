@@ -3,44 +3,71 @@
 // A rule such as `maps/*` also matches `maps/north.tmp`. Writing that and renaming it into place is
 // the safe way to save, so it mustn't count as a partial write.
 import ./history { Histories, Version }
-import ./references { Description }
-import ./trace { Action, Run, is_folder }
+import ./references { Description, refers_to }
+import ./trace { Event, Run, Trace }
 
 pub data Published {
-  files: Histories = Map(),
+  files: Histories,
   // The names that match a rule, but were used to prepare a file for another name.
-  temporary_names: List<Text> = [],
+  temporary_names: List<Text>,
   // Those of them that readers may have used all the same.
-  doubtful_names: List<Text> = [],
+  doubtful_names: List<Text>,
 }
 
 // For each temporary name, which of its versions were being prepared for another name.
 type Temporaries = Map<Text, List<Bool>>
 
+pub spec fn may_have_left(trace: Trace, path: Str) -> Bool {
+  trace.cut is not none or any event in trace.events {
+    any moved in event.moves { moved.from == path }
+  }
+}
+
 pub fn published(description: Description, run: Run, take histories: Histories) -> Published {
   proved require history.are_sound(histories, run.trace.events, run.trace.events.size)
   claim history.are_sound(result.files, run.trace.events, run.trace.events.size)
+  claim every path, versions in old histories {
+    if description.describes(path) and not result.temporary_names.has(path) {
+      result.files.get(path) == versions
+    }
+  }
+
+  claim every path in result.temporary_names {
+    not description.spells_out(path)
+      and not (run.trace.files_before.has(path) and description.is_index(path))
+      and not refers_to(description.references(run.trace.files_before), path)
+      and may_have_left(run.trace, path)
+  }
 
   histories.retain((path, _) => description.describes(path))
   temporaries = find_temporaries(description, run, histories)
 
-  var result = Published {
-    temporary_names: temporaries.keys(),
-    doubtful_names: doubtful_names(description, histories, temporaries),
-  }
-
-  for path, versions in take histories {
-    if temporaries.get(path) is some(is_staged) {
-      if run.survey.present.has(path) { result.files[path] = without_writes(versions, is_staged) }
-    } else {
-      result.files[path] = versions
+  doubtful = doubtful_names(description, histories, temporaries)
+  spec described = histories
+  for path, is_staged in temporaries {
+    invariant history.are_sound(histories, run.trace.events, run.trace.events.size)
+    invariant every other: Text {
+      if _rest.has(other) or not temporaries.has(other) {
+        histories.get(other) == described.get(other)
+      }
     }
+
+    if edit histories.get(path) is some(versions) { versions = without_writes(versions, is_staged) }
   }
 
-  result
+  histories.retain((path, _) => not temporaries.has(path) or run.survey.present.has(path))
+  Published { files: histories, temporary_names: temporaries.keys(), doubtful_names: doubtful }
 }
 
 fn find_temporaries(description: Description, run: Run, files: Histories) -> Temporaries {
+  proved require history.are_sound(files, run.trace.events, run.trace.events.size)
+  claim every path, _ in result {
+    not description.spells_out(path)
+      and not (run.trace.files_before.has(path) and description.is_index(path))
+      and not refers_to(description.references(run.trace.files_before), path)
+      and may_have_left(run.trace, path)
+  }
+
   claim every path, is_staged in result {
     spares_old_files(history.versions_of(files, path), is_staged)
   }
@@ -52,6 +79,10 @@ fn find_temporaries(description: Description, run: Run, files: Histories) -> Tem
 
   var candidates = Map<Text, List<Bool>>()
   for path, versions in files {
+    invariant every name, _ in candidates {
+      not description.spells_out(name) and may_have_left(run.trace, name)
+    }
+
     moved_on = versions.map(version => match version.fate {
       :renamed(to) => description.describes(to)
       :moved_out => may_miss_arrivals
@@ -68,18 +99,15 @@ fn find_temporaries(description: Description, run: Run, files: Histories) -> Tem
   folders_in_use = Set.of(in_use.keys().flat_map(folders_above))
 
   var temporaries = Temporaries()
-  for path, edit moved_on in candidates {
+  for path, moved_on in candidates {
+    invariant every name, _ in temporaries { candidates.has(name) and not in_use.has(name) }
+
     if in_use.has(path) { continue }
     versions = history.versions_of(files, path)
-    for at, version in versions {
-      if version.end is some(end)
-          and moved_folder(run.trace.events[end - 1].action, path) is some(folder)
-          and folders_in_use.has(folder) {
-        moved_on[at] = false
-      }
-    }
+    is_staged = staged(versions, List.filled_by(versions.size, at => {
+      moved_on[at] and not left_in_one_of(folders_in_use, run.trace.events, path, versions[at])
+    }))
 
-    is_staged = staged(versions, moved_on)
     if is_staged.has(true) { temporaries[path] = is_staged }
   }
 
@@ -88,12 +116,16 @@ fn find_temporaries(description: Description, run: Run, files: Histories) -> Tem
 
 // Returns the names that readers were using before the run: each index, and what it referred to.
 fn names_in_use(description: Description, files_before: [Text]) -> Set<Text> {
-  var names = Set.of(files_before.filter(path => description.is_index(path)))
-  for _, targets in description.references(files_before) {
-    for reference in targets { names.add(reference.target) }
+  claim every path in files_before {
+    if description.is_index(path) { result.has(path) }
   }
 
-  names
+  claim every path: Text {
+    if refers_to(description.references(files_before), path) { result.has(path) }
+  }
+
+  indexes = files_before.filter(path => description.is_index(path))
+  Set.of(indexes).union(references.all_targets(description.references(files_before)))
 }
 
 fn folders_above(path: Str) -> List<Text> {
@@ -105,15 +137,14 @@ fn folders_above(path: Str) -> List<Text> {
   folders
 }
 
-// Returns the folder in which `action` took `path` away, or none if it only took the file.
-fn moved_folder(action: Action, path: Str) -> Text? {
-  source = match action {
-    :renamed(from, _) | :moved_out(from) => from
-    :swapped(first, second) => if path.starts_with(first) { first } else { second }
-    else => return none
+// Returns whether this version lost its name because one of these folders was moved.
+fn left_in_one_of(folders: Set<Text>, events: [Event], path: Str, version: Version) -> Bool {
+  end = version.end else return false
+  match events[end - 1].action {
+    :renamed(from, _) | :moved_out(from) => folders.has(from)
+    :swapped(first, second) => folders.has(if path.starts_with(first) { first } else { second })
+    else => false
   }
-
-  if is_folder(source) { source } else { none }
 }
 
 spec fn spares_old_files(versions: [Version], is_staged: [Bool]) -> Bool {

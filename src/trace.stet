@@ -40,6 +40,12 @@ pub spec fn is_write(events: [Event], number: Int, path: Str) -> Bool {
   1 <= number <= events.size and events[number - 1].action is :wrote(written) and written == path
 }
 
+// The event with this number takes a file from the name `from`, to `to` or to an unwatched place.
+pub spec fn is_move(events: [Event], number: Int, from: Str, to: Text?) -> Bool {
+  1 <= number <= events.size
+    and any moved in events[number - 1].moves { moved.from == from and moved.to == to }
+}
+
 // Why a recording stopped before the exporter did.
 pub type Cut = overflow | folder_gone | cannot_watch(reason: Text)
 
