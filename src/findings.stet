@@ -42,17 +42,21 @@ pub spec fn Finding.reports_write(self, path: Str, number: Int) -> Bool {
   @problem is :partial_write(named, _) and named == path and @covers(number)
 }
 
+pub spec fn report_all_writes(findings: [Finding], files: Histories) -> Bool {
+  every path, versions in files {
+    every number: Int {
+      if history.has_write(versions, number) {
+        any finding in findings { finding.reports_write(path, number) }
+      }
+    }
+  }
+}
+
 // Finds each write to a file under the name that readers use.
 pub fn partial_writes(events: [Event], files: Histories) -> List<Finding> {
   proved require history.are_sound(files, events, events.size)
   claim every finding in result { cites_its_write(finding) and finding.is_shown_by(events) }
-  claim every path, versions in files {
-    every number: Int {
-      if history.has_write(versions, number) {
-        any finding in result { finding.reports_write(path, number) }
-      }
-    }
-  }
+  claim report_all_writes(result, files)
 
   var findings = List<Finding>()
   for path, versions in files {

@@ -1,5 +1,7 @@
 // Replays a trace to find the versions that each name has held, and how each one was saved.
-import ./trace { Event, EventNumber, Trace, before_run, is_folder, is_move, is_write }
+import ./trace {
+  Event, EventNumber, Trace, before_run, is_created_after, is_folder, is_move, is_write,
+}
 
 // Each path's versions, oldest first.
 pub type Histories = Map<Text, List<Version>>
@@ -70,6 +72,7 @@ pub fn is_changed(versions: [Version]) -> Bool {
 pub spec fn Version.is_dated(self) -> Bool {
   (@start > before_run
       or (@method is :existing and @contents is :filled and @opened is none and @writes is none))
+    and (@method is not :unseen or @opened is none)
     and @end != before_run
     and @closed != before_run
     and if @writes is some((_, last)) { last > before_run } else { true }
@@ -131,18 +134,52 @@ pub spec fn record_all_writes(files: Histories, events: [Event], now: Int) -> Bo
   }
 }
 
+pub spec fn has_unseen(files: Histories, path: Str) -> Bool {
+  files.get(path) is some(versions) and any version in versions { version.method is :unseen }
+}
+
+// Each file that was only found in a new folder is marked so, unless its creation came to light.
+pub spec fn record_all_found(files: Histories, events: [Event], now: Int) -> Bool {
+  every at, event in events {
+    every path in event.found {
+      at >= now or has_unseen(files, path) or is_created_after(events, at + 1, path)
+    }
+  }
+}
+
+const old_file = Version { method: :existing, start: before_run }
+
+pub spec fn is_as_before(files: Histories, trace: Trace, path: Str) -> Bool {
+  if files.get(path) is some(versions) {
+    trace.files_before.has(path) and versions == [old_file]
+  } else {
+    not trace.files_before.has(path)
+  }
+}
+
 pub fn replay(trace: Trace) -> Histories {
   claim are_sound(result, trace.events, trace.events.size)
   claim record_all_writes(result, trace.events, trace.events.size)
+  claim record_all_found(result, trace.events, trace.events.size)
+  claim every path: Text {
+    is_as_before(result, trace, path) or any event in trace.events { event.touches(path) }
+  }
 
   var histories = Histories()
-  for path in trace.files_before {
-    histories[path] = [Version { method: :existing, start: before_run }]
+  for at, path in trace.files_before {
+    invariant every name: Text { histories.has(name) == trace.files_before[..at].has(name) }
+    invariant every _, versions in histories { versions == [old_file] }
+
+    histories[path] = [old_file]
   }
 
   for at in 0..trace.events.size {
     invariant are_sound(histories, trace.events, at)
     invariant record_all_writes(histories, trace.events, at)
+    invariant record_all_found(histories, trace.events, at)
+    invariant every path: Text {
+      is_as_before(histories, trace, path) or any event in trace.events { event.touches(path) }
+    }
 
     apply(edit histories, trace.events, at + 1)
   }
@@ -150,11 +187,31 @@ pub fn replay(trace: Trace) -> Histories {
   histories
 }
 
+// Replaying the event forgets no write and no unseen file, and leaves alone what it doesn't touch.
+spec fn carries_over(before: Histories, after: Histories, event: Event) -> Bool {
+  (every path: Text {
+    every number: Int {
+      if records_write(before, path, number) { records_write(after, path, number) }
+    }
+  })
+    and (every path: Text {
+      if has_unseen(before, path) {
+        has_unseen(after, path) or (event.action is :created(name) and name == path)
+      }
+    })
+    and every path: Text {
+      if not event.touches(path) and (not before.has(path) or before.get(path) == [old_file]) {
+        after.get(path) == before.get(path)
+      }
+    }
+}
+
 fn apply(edit histories: Histories, events: [Event], number: EventNumber) {
   proved require are_sound(histories, events, number - 1)
-  proved require record_all_writes(histories, events, number - 1)
   claim are_sound(histories, events, number)
-  claim record_all_writes(histories, events, number)
+  claim carries_over(old histories, histories, events[number - 1])
+  claim if events[number - 1].action is :wrote(path) { records_write(histories, path, number) }
+  claim every path in events[number - 1].found { has_unseen(histories, path) }
 
   event = events[number - 1]
   match event.action {
@@ -176,15 +233,25 @@ fn apply(edit histories: Histories, events: [Event], number: EventNumber) {
     :moved_in(_) | :moved_out(_) => move(edit histories, events, number, :moved_in)
   }
 
-  for path in event.found {
+  for at, path in event.found {
     invariant are_sound(histories, events, number)
-    invariant record_all_writes(histories, events, number)
+    invariant carries_over(old histories, histories, event)
+    invariant if event.action is :wrote(written) { records_write(histories, written, number) }
+    invariant every done in event.found[..at] { has_unseen(histories, done) }
 
     begin(edit histories.get_or_insert(path, []), Version { method: :unseen, start: number })
   }
 }
 
 fn create(edit versions: List<Version>, number: EventNumber) {
+  proved require every version in versions {
+    version.method is not :unseen or version.writes is none
+  }
+
+  claim every earlier: Int {
+    if has_write(old versions, earlier) { has_write(versions, earlier) }
+  }
+
   // A file that's created just after its folder's watch begins is listed as well as observed.
   if versions.last() is some(listed) and listed.method is :unseen and listed.end is none {
     _ = versions.pop()
@@ -200,6 +267,14 @@ fn create(edit versions: List<Version>, number: EventNumber) {
 }
 
 fn write(edit versions: List<Version>, number: EventNumber) {
+  proved require every version in versions {
+    not (version.writes is some((_, last)) and last > number)
+  }
+
+  claim every earlier: Int {
+    if has_write(old versions, earlier) { has_write(versions, earlier) }
+  }
+
   if edit versions.last() is some(version) and version.end is none and version.is_open() {
     if version.writes is some((first, _)) {
       version.writes = (first, number)
@@ -228,17 +303,19 @@ fn close(edit versions: List<Version>, number: EventNumber) {
 
 fn move(edit histories: Histories, events: [Event], number: EventNumber, method: Method) {
   proved require 1 <= number <= events.size and events[number - 1].action is not :wrote(_)
+  proved require method is not :unseen
   proved require are_sound(histories, events, number)
-  proved require record_all_writes(histories, events, number)
   claim are_sound(histories, events, number)
-  claim record_all_writes(histories, events, number)
+  claim carries_over(old histories, histories, events[number - 1])
 
   // In a swap, both files have to leave before either arrives.
   var arrivals = List<(Text, Version)>()
   for moved in events[number - 1].moves {
     invariant are_sound(histories, events, number)
-    invariant record_all_writes(histories, events, number)
-    invariant every arrival in arrivals { arrival.1.has_just_arrived(number) }
+    invariant carries_over(old histories, histories, events[number - 1])
+    invariant every arrival in arrivals {
+      arrival.1.has_just_arrived(number) and events[number - 1].touches(arrival.0)
+    }
 
     var arrival = Version { method, start: number }
     if moved.from is some(from) and edit histories.get(from) is some(versions) {
@@ -255,14 +332,19 @@ fn move(edit histories: Histories, events: [Event], number: EventNumber, method:
 
   for (path, version) in arrivals {
     invariant are_sound(histories, events, number)
-    invariant record_all_writes(histories, events, number)
+    invariant carries_over(old histories, histories, events[number - 1])
 
     begin(edit histories.get_or_insert(path, []), version)
   }
 }
 
 spec fn Version.has_just_arrived(self, number: Int) -> Bool {
-  @start == number and @fate is :kept and @end is none and @writes is none and @closed is none
+  @start == number
+    and @method is not :unseen
+    and @fate is :kept
+    and @end is none
+    and @writes is none
+    and @closed is none
 }
 
 fn begin(edit versions: List<Version>, take version: Version) {

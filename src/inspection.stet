@@ -47,6 +47,37 @@ pub fn inspect(description: Description, run: Run) -> Inspection {
   // Only a whole recording of a successful export is declared clean.
   claim if result.verdict() is :clean { run.trace.cut is none and run.ending == :exited(0) }
 
+  // Nor is a run clean if a described file was saved before its folder was watched.
+  claim if result.verdict() is :clean {
+    every at, event in run.trace.events {
+      every path in event.found {
+        if description.describes(path) and not result.temporary_names.has(path) {
+          trace.is_created_after(run.trace.events, at + 1, path)
+        }
+      }
+    }
+  }
+
+  // Nor if one appeared, vanished or changed with no event.
+  claim if result.verdict() is :clean {
+    every path: Text {
+      if description.describes(path) and not any event in run.trace.events { event.touches(path) } {
+        run.survey.present.has(path) == run.trace.files_before.has(path)
+          and not (run.survey.present.has(path) and run.survey.altered.has(path))
+      }
+    }
+  }
+
+  // Nor if the described files on disk aren't just those that the report has left there.
+  claim if result.verdict() is :clean {
+    every path: Text {
+      if description.describes(path) and not result.temporary_names.has(path) {
+        run.survey.present.has(path)
+          == history.exists_at_end(history.versions_of(result.files, path))
+      }
+    }
+  }
+
   // Every finding cites events of this run in their order, including those that begin and end it.
   claim every finding in result.findings { finding.is_shown_by(run.trace.events) }
 
@@ -82,17 +113,10 @@ pub fn inspect(description: Description, run: Run) -> Inspection {
   }
 
   references = without(description.references(paths), Set.of(unexplained))
-  found = findings.partial_writes(run.trace.events, files)
-    + findings.empty_files(run.trace.events, files)
-    + ordering.mismatches(run, files, references)
 
   var doubts = List<Doubt>()
   if run.ending != :exited(0) { doubts.push(:exporter_failed(run.ending)) }
-  for path, versions in files {
-    if versions.any(version => version.method is :unseen) { doubts.push(:unseen(path)) }
-    if findings.may_have_been_empty(versions) { doubts.push(:maybe_empty(path)) }
-  }
-
+  doubts.append(doubts_about_saves(files))
   for path in unexplained { doubts.push(:unexplained(path)) }
   for path in doubtful_names { doubts.push(:maybe_in_use(path)) }
   if run.trace.cut is some(cut) { doubts.push(:cut_short(cut)) }
@@ -100,7 +124,7 @@ pub fn inspect(description: Description, run: Run) -> Inspection {
 
   Inspection {
     files,
-    findings: found.sorted_by(finding => finding.from),
+    findings: all_findings(run, files, references),
     safer_order: plan.safer_order(files, references),
     doubts,
     unmatched_patterns: description.unmatched_patterns(paths),
@@ -108,18 +132,60 @@ pub fn inspect(description: Description, run: Run) -> Inspection {
   }
 }
 
+fn all_findings(run: Run, files: Histories, references: References) -> List<Finding> {
+  proved require history.are_sound(files, run.trace.events, run.trace.events.size)
+  claim every finding in result {
+    finding.is_shown_by(run.trace.events) and findings.cites_its_write(finding)
+  }
+
+  claim findings.report_all_writes(result, files)
+
+  partial_writes = findings.partial_writes(run.trace.events, files)
+  found = partial_writes
+    + findings.empty_files(run.trace.events, files)
+    + ordering.mismatches(run, files, references)
+  prove findings.report_all_writes(found, files)
+  found.sorted_by(finding => finding.from)
+}
+
+fn doubts_about_saves(files: Histories) -> List<Doubt> {
+  claim if result.is_empty() {
+    every path: Text { not history.has_unseen(files, path) }
+  }
+
+  var doubts = List<Doubt>()
+  for path, versions in files {
+    invariant if doubts.is_empty() {
+      every name: Text { _rest.has(name) or not history.has_unseen(files, name) }
+    }
+
+    if versions.any(version => version.method is :unseen) { doubts.push(:unseen(path)) }
+    if findings.may_have_been_empty(versions) { doubts.push(:maybe_empty(path)) }
+  }
+
+  doubts
+}
+
 // inotify doesn't report a write through a mapping, or through a hard link in another folder.
 fn unexplained_paths(description: Description, files: Histories, survey: Survey) -> List<Text> {
+  claim every path in survey.present {
+    files.has(path) or not description.describes(path) or result.has(path)
+  }
+
+  claim every path, versions in files { is_explained(survey, path, versions) or result.has(path) }
+
   var paths =
     survey.present.keys().filter(path => not files.has(path) and description.describes(path))
   for path, versions in files {
-    if history.exists_at_end(versions) != survey.present.has(path)
-        or (survey.altered.has(path) and not history.is_changed(versions)) {
-      paths.push(path)
-    }
+    if not is_explained(survey, path, versions) { paths.push(path) }
   }
 
   paths
+}
+
+fn is_explained(survey: Survey, path: Str, versions: [history.Version]) -> Bool {
+  history.exists_at_end(versions) == survey.present.has(path)
+    and (history.is_changed(versions) or not survey.altered.has(path))
 }
 
 // Leaves out the files whose events don't tell the whole story, so that no order is read into them.

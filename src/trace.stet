@@ -46,6 +46,19 @@ pub spec fn is_move(events: [Event], number: Int, from: Str, to: Text?) -> Bool 
     and any moved in events[number - 1].moves { moved.from == from and moved.to == to }
 }
 
+pub spec fn is_created_after(events: [Event], number: Int, path: Str) -> Bool {
+  any at, event in events {
+    at >= number and event.action is :created(name) and name == path
+  }
+}
+
+// The event could account for a change to the file with this name.
+pub spec fn Event.touches(self, path: Str) -> Bool {
+  (@action is :created(name) | :wrote(name) | :removed(name) and name == path)
+    or @found.has(path)
+    or any moved in @moves { moved.from == path or moved.to == path }
+}
+
 // Why a recording stopped before the exporter did.
 pub type Cut = overflow | folder_gone | cannot_watch(reason: Text)
 
