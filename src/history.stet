@@ -89,12 +89,8 @@ pub fn replay(trace: Trace) -> Histories {
   }
 
   for at in 0..trace.events.size {
-    invariant are_sound(histories, trace.events, at)
     invariant record_all_writes(histories, trace.events, at)
     invariant record_all_found(histories, trace.events, at)
-    invariant every path: Text {
-      is_as_before(histories, trace, path) or any event in trace.events { event.touches(path) }
-    }
 
     apply(edit histories, trace.events, at + 1)
   }

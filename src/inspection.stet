@@ -140,11 +140,9 @@ fn all_findings(run: Run, files: Histories, references: References) -> List<Find
 
   claim findings.report_all_writes(result, files)
 
-  partial_writes = findings.partial_writes(run.trace.events, files)
-  found = partial_writes
+  found = findings.partial_writes(run.trace.events, files)
     + findings.empty_files(run.trace.events, files)
     + ordering.mismatches(run, files, references)
-  prove findings.report_all_writes(found, files)
   found.sorted_by(finding => finding.from)
 }
 

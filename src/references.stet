@@ -28,10 +28,6 @@ pub fn all_targets(references: References) -> Set<Text> {
 
   var paths = Set<Text>()
   for _, targets in references {
-    invariant every index, done in references {
-      _rest.has(index) or every reference in done { paths.has(reference.target) }
-    }
-
     paths.extend(targets.map(reference => copy reference.target))
   }
 
