@@ -65,7 +65,7 @@ fn save(folder: Str, name: Str, contents: Str, existed: Bool, method: Method) ->
 // Where the export is built, and what then becomes of that folder.
 type Site = own_folder | own_folder_renamed | stage_renamed | stage_swapped
 
-type Job { name: Text, setup: List<Call>, calls: List<Call> }
+type Job { name: Text, has_maps: Bool, setup: List<Call>, calls: List<Call> }
 
 const map_names = ["a.map", "b.map", "c.map"]
 
@@ -124,7 +124,7 @@ fn draw_job(edit rng: random.Rng, name: Str, methods: [Method]) -> Job {
     :stage_swapped => [Call.create(built_in)] + work + [Call.swap(built_in, folder)]
   }
 
-  Job { name, setup, calls }
+  Job { name, has_maps: changes.any(change => change is not :absent), setup, calls }
 }
 
 // Mixes the lists as threads would, and keeps the order within each.
@@ -142,7 +142,7 @@ fn interleave(edit rng: random.Rng, take threads: List<List<Call>>) -> List<Call
 }
 
 // `broken[n]` is what a reader could have found broken between event n and the next.
-type Outcome { inspection: Inspection, broken: List<Set<Text>> }
+type Outcome { inspection: Inspection, broken: List<Set<Text>>, has_maps: Bool }
 
 // Exports two jobs at the same time.
 fn export(seed: u32, methods: [Method]) -> Outcome {
@@ -162,7 +162,11 @@ fn export(seed: u32, methods: [Method]) -> Outcome {
   }
 
   description = Description.parse(`{job}/index -> {job}/*.map`)
-  Outcome { inspection: inspect(description, watcher.finish(:exited(0))), broken }
+  Outcome {
+    inspection: inspect(description, watcher.finish(:exited(0))),
+    broken,
+    has_maps: jobs.any(job => job.has_maps),
+  }
 }
 
 // Returns the files that the findings blame just after this event.
@@ -201,7 +205,18 @@ test "if files are put in place whole, a job has a finding just while a reader c
     expect Set.of(outcome.blamed(number).map(job_of)) == Set.of(broken.map(job_of))
   }
 
-  expect (outcome.inspection.verdict() is :clean) == outcome.broken.all(broken => broken.is_empty())
+  if outcome.broken.any(broken => not broken.is_empty()) {
+    expect outcome.inspection.verdict() == :unsafe
+  } else {
+    // With no map at all, no order was checked.
+    expect outcome.inspection.doubts == if outcome.has_maps { [] } else { [:no_references] }
+    expect outcome.inspection.findings.is_empty()
+  }
+}
+
+test "two jobs with no maps are inconclusive" {
+  outcome = export(4263027079, whole_file_methods)
+  expect not outcome.has_maps and outcome.inspection.doubts == [:no_references]
 }
 
 test "the drawn exports include clean ones, and each kind of mismatch" {
