@@ -190,6 +190,24 @@ test "a file that's replaced before any write or close is a doubt" {
   expect inspection.findings.is_empty() and inspection.doubts == [:maybe_empty("index")]
 }
 
+test "a swap excuses the folder that comes, and not the one that was in use" {
+  swap = each("swap next/ north/", "swap north/ next/")
+  expect found(jobs, "{north} next/", "new north/b.map; new next/index; {swap}")
+    == [(:partial_write("north/b.map", :created_in_place), "1..3 #1 #2 #3")]
+}
+
+test "neither a temporary index nor what a swap leaves behind makes a doubt" {
+  script = "new next/a.map; new next/index; swap next/ north/; publish list"
+  expect inspected("list -> */index\n{jobs}", "{north} next/", script).doubts.is_empty()
+}
+
+test "a required map that's on disk with no event is a doubt, and isn't missing" {
+  var run = run_of("", "publish index")
+  run.survey.present.add("a.map")
+  inspection = inspect(Description.parse("index -> a.map"), run)
+  expect inspection.findings.is_empty() and inspection.doubts == [:unexplained("a.map")]
+}
+
 // The tests below generate exporters, and compare the findings with a plain model of the folder.
 
 table Name  | path: Str | is_described: Bool = true {

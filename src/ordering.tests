@@ -93,3 +93,17 @@ test "each job and each level of references is judged by itself" {
 test "an index that was only listed has no known place in the order" {
   expect found("job/index -> *.map", "", "create job/ index; put a.map").is_empty()
 }
+
+test "an older map that stays is listed too, so replacing it is a mix" {
+  expect found(any_maps, "index a.map", "put index; put a.map; put index")
+    == ["mixed_versions index>a.map 2..3 #1 #2 #3"]
+}
+
+test "the last index waits for the last save of a map" {
+  expect found(any_maps, "", "put index; put a.map; put a.map")
+    == ["early_index index>a.map 1..3 #1 #3"]
+}
+
+test "a recording that was cut short doesn't show that a map never came" {
+  expect found(named_maps, "", "put a.map; put index; overflow").is_empty()
+}

@@ -144,3 +144,23 @@ test "unless it turns out to have been renamed again" {
   expect recorder.actions()[1..] == [:moved_in("maps/"), :renamed("maps/", "old/")]
   expect recorder.unwatched_folders() == ["old/"]
 }
+
+test "a watch keeps its old path until its folder's rename has been read" {
+  var recorder = started()
+  recorder.hear(1, :created, "job/")
+  recorder.add_watch("job/", 2, ["a"])
+  recorder.hear(2, :written, "a")
+  recorder.rename("maps/", "job/")
+  recorder.hear(2, :written, "a")
+  expect recorder.actions()[1..] == [:wrote("maps/a"), :renamed("maps/", "job/"), :wrote("job/a")]
+}
+
+test "another thread's write in the middle of a swap isn't lost" {
+  var recorder = started()
+  recorder.hear(1, :created, "t")
+  recorder.rename("t", "index")
+  recorder.hear(1, :moved_away, "index", 8)
+  recorder.hear(2, :written, "a")
+  recorder.hear(1, :moved_here, "t", 8)
+  expect recorder.actions().last() == :wrote("maps/a")
+}

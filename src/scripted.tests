@@ -15,7 +15,7 @@ type Kernel {
 // `existing` lists the names that are there at the start, each after its folder, such as `maps/`.
 // `script` has steps with semicolons between them:
 //
-//     create P, write P, close P, remove P, rename P Q, overflow
+//     create P, write P, close P, remove P, rename P Q, swap P Q, overflow
 //     new P          creates, writes and closes
 //     rewrite P      writes and closes
 //     publish P      makes a new .tmp, and renames it to P
@@ -74,6 +74,12 @@ fn Kernel.run(edit self, step: Str) {
       @files = Set.of(@files.map(path => moved(path, from, to)))
       @folders = Map.of_pairs(@folders.map((folder, id) => (moved(folder, from, to), id)))
     }
+    ["swap", first, second] => {
+      @notify_move(first, second)
+      @notify_move(second, first)
+      @files = Set.of(@files.map(path => swapped(path, first, second)))
+      @folders = Map.of_pairs(@folders.map((folder, id) => (swapped(folder, first, second), id)))
+    }
     ["overflow"] => @recorder.record(unix.Change { id: -1, kind: :events_lost }, 0s)
     ["new", path] => for part in ["create", "write", "close"] { @run("{part} {path}") }
     ["rewrite", path] => for part in ["write", "close"] { @run("{part} {path}") }
@@ -91,6 +97,11 @@ fn moved(path: Str, from: Str, to: Str) -> Text {
   } else {
     path
   }
+}
+
+fn swapped(path: Str, first: Str, second: Str) -> Text {
+  forward = moved(path, first, second)
+  if forward == path { moved(path, second, first) } else { forward }
 }
 
 fn Kernel.watch(edit self, folder: Str, names: List<Text>) {
