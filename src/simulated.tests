@@ -87,3 +87,14 @@ pub fn Exporter.run(edit self, bursts: [List<Call>]) -> Run {
 
   watcher.finish(:exited(0))
 }
+
+// The watcher only gets to take one step after each burst.
+pub fn Exporter.race(edit self, bursts: [List<Call>]) -> Run {
+  var watcher = Watcher.start("out")
+  for at, burst in bursts {
+    for call in burst { @make(call) }
+    if at % 2 == 0 { watcher.read_queue() } else { watcher.add_watches() }
+  }
+
+  watcher.finish(:exited(0))
+}

@@ -80,16 +80,23 @@ fn file_stats(top: Path) -> Map<Text, io.Stat> {
 
 fn Watcher.read_and_add_watches(edit self) {
   loop {
-    while @record(read_without_waiting(@queue)) {}
+    @read_queue()
     if @recorder.trace.cut is not none { return }
-
-    @recorder.catch_up()
-    for folder in @recorder.unwatched_folders() {
-      // If the folder has been moved or removed, the event that says so is on its way.
-      @add_watch(folder) catch io.Error { reason: :missing | :not_folder, .. } {}
-    }
-
+    @add_watches()
     if not @recorder.has_new_watches() { return }
+  }
+}
+
+// Catching up takes these two steps by turns, and the exporter may act between them.
+pub fn Watcher.read_queue(edit self) {
+  while @record(read_without_waiting(@queue)) {}
+  if @recorder.trace.cut is none { @recorder.catch_up() }
+}
+
+pub fn Watcher.add_watches(edit self) {
+  for folder in @recorder.unwatched_folders() {
+    // If the folder has been moved or removed, the event that says so is on its way.
+    @add_watch(folder) catch io.Error { reason: :missing | :not_folder, .. } {}
   }
 }
 

@@ -70,3 +70,14 @@ test "a run doesn't start with too few watches" {
   Fs.max_watches = each(0..3)
   expect Watcher.start("out") fails io.Error { reason: :full, .. }
 }
+
+test "a write in a staging folder doesn't get the name that the folder has later" {
+  var exporter = Exporter([])
+  run = exporter.race([
+    [:create(".stage/")],
+    [:rename(".stage/", "job/"), :create(".stage/")],
+    [],
+    new_file(".stage/index") + [Call.rename("job/", ".old/"), :rename(".stage/", "job/")],
+  ])
+  expect not run.trace.events.any(event => event.action == :wrote("job/index"))
+}
