@@ -187,6 +187,15 @@ fn views_of_rename(from: Str, to: Str) -> List<Action> {
   [:renamed(from, to), :moved_out(from), :moved_in(to)]
 }
 
+fn Export.check_events(self, run: Run) {
+  done = @expected.flat_map(step => views_of(step.action))
+  var at = 0
+  for event in run.trace.events {
+    skipped = done[at..].find_where(views => views.has(event.action))
+    at += 1 + (skipped else panic("{event.action} isn't among {@calls}"))
+  }
+}
+
 test "one that lags records only what was done, in order, and ends up knowing every file" (
   seed: u32,
   size: Length,
@@ -194,12 +203,7 @@ test "one that lags records only what was done, in order, and ends up knowing ev
 ) {
   export = draw_export(seed, size)
   run = export.run(lag)
-  done = export.expected.flat_map(step => views_of(step.action))
-  var at = 0
-  for event in run.trace.events {
-    skipped = done[at..].find_where(views => views.has(event.action))
-    at += 1 + (skipped else panic("{event.action} isn't among {export.calls}"))
-  }
+  export.check_events(run)
 
   // Half of a swap looks like a file that came and went. Only the survey shows that it's still
   // there.
@@ -209,6 +213,54 @@ test "one that lags records only what was done, in order, and ends up knowing ev
   var known = history.replay(run.trace)
   known.retain((_, versions) => history.exists_at_end(versions))
   expect Set.of(known.keys()) == run.survey.present
+}
+
+// The calls come in drawn bursts, in the middle of the watcher's work.
+fn Export.race(self, seed: u32, longest: Lag) -> Run {
+  var rng = random.new(seed), exporter = Exporter(@setup), bursts: List<List<Call>> = [[]]
+  for call in @calls {
+    while rng.below(longest + 1) == 0 { bursts.push([]) }
+    bursts[bursts.size - 1].push(call)
+  }
+
+  exporter.race(bursts)
+}
+
+test "one that's raced records only what was done, in order" (
+  seed: u32,
+  size: Length,
+  pace: u32,
+  longest: Lag,
+) {
+  export = draw_export(seed, size)
+  export.check_events(export.race(pace, longest))
+}
+
+// Replaces north/ again and again, each time by a new folder of the same name.
+fn restaging(rounds: Int) -> Export {
+  before = Tree { names: ["north/"] }
+  var export = Export { setup: [:create("north/")], before, calls: [], expected: [] }, tree = before
+  for round in 0..rounds {
+    export.calls += [Call.create(".stage/")] + new_file(".stage/index") + new_file(".stage/a.map")
+    export.calls += [Call.rename("north/", ".old{round}/"), :rename(".stage/", "north/")]
+  }
+
+  for call in export.calls {
+    export.expected.push(tree.expected(call) else panic("it's inside"))
+    tree = tree.after(call)
+  }
+
+  export
+}
+
+test "however it's raced, it keeps apart the folders that have had one name" (
+  pace: u32,
+  longest: Lag,
+) {
+  export = restaging(rounds: 12)
+  run = export.race(pace, longest)
+  export.check_events(run)
+  expect inspected(run).findings.is_empty()
 }
 
 fn inspected(run: Run) -> Inspection {
