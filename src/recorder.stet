@@ -16,12 +16,14 @@ pub type Recorder {
   // The folders that need a watch, each with the event that put it at that path.
   unwatched: Map<Text, EventNumber>,
   new_watches: Map<WatchId, NewWatch> = Map(),
+  // Every watch that has been added, whether or not it's still in use.
+  used_ids: Set<WatchId> = Set(),
   // The first halves of renames, by the kernel's number for the pair.
   departures: Map<Int, Departure> = Map(),
   // The folders that seemed to leave in a swap with an unwatched place, by the same numbers.
   swapped_out: Map<Int, Text> = Map(),
   last_replacement: Replacement? = none,
-  // The watches that reported something while their folders had no known path.
+  // The watches that reported something, or were retired, while their folders had no known path.
   strays: Set<WatchId> = Set(),
 }
   // Once the recording has been cut short, nothing makes it whole again.
@@ -58,12 +60,24 @@ pub fn Recorder.new() -> Recorder {
 
 pub fn Recorder.unwatched_folders(self) -> List<Text> { @unwatched.keys() }
 
+// Linux gives a folder its old watch again, and what that has queued may be from under another
+// path. Returns whether `id` is such a watch, which the caller then has to replace.
+pub fn Recorder.retire_if_stale(edit self, id: WatchId) -> Bool {
+  if @watches.has(id) or not @used_ids.has(id) { return false }
+  @new_watches.swap_remove(id)
+  @strays.add(id)
+  true
+}
+
 // Notes a watch on one of `unwatched_folders`. `names` is a listing that was made after the watch
 // began, with a slash after each folder's name.
 pub fn Recorder.add_watch(edit self, folder: Str, id: WatchId, take names: List<Text>) {
+  require @watches.has(id) or not @used_ids.has(id)
+
   // A folder that's known by another path has just been moved here, and that event is still queued.
   if @watches.has(id) { return }
   since = @unwatched.get(folder) else panic("the folder is one of unwatched_folders")
+  @used_ids.add(id)
   @new_watches[id] = NewWatch { folder, since, names }
 }
 
@@ -79,7 +93,6 @@ fn Recorder.trust_watch(edit self, id: WatchId) {
   if @unwatched.get(folder) != since { return }
 
   @unwatched.swap_remove(folder)
-  @strays.swap_remove(id)
   @watches[id] = folder
   _ = @tree.put(folder, :watched_folder(id))
   for name in names {

@@ -71,7 +71,8 @@ test "a folder that changed in the middle of its rename is listed again" {
   recorder.hear(1, :moved_away, "maps/", 7)
   recorder.hear(2, :written, "a")
   recorder.hear(1, :moved_here, "old/", 7)
-  recorder.add_watch("old/", 2, ["a"])
+  expect recorder.retire_if_stale(2)
+  recorder.add_watch("old/", 3, ["a"])
   recorder.catch_up()
   expect recorder.trace.events[0].found == ["old/a"]
 }

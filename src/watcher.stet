@@ -6,7 +6,7 @@ import io
 import system
 import tasks
 import unix
-import ./recorder { Recorder }
+import ./recorder { Recorder, WatchId }
 import ./trace { Ending, Run, Survey }
 
 pub type Watcher {
@@ -131,12 +131,20 @@ fn Watcher.add_watch(edit self, folder: Str) {
 
   // The folder may be renamed at any moment, so it's listed through a handle and not by its path.
   opened = io.Folder.open_to_read(path)
-  id = match Watch.add(@queue, path) {
-    :ok(added) => added
-    :failed(reason) => fail io.error(path, reason)
-  }
-
+  id = @watch(path)
   names =
     opened.list("").map(entry => entry.name + (if entry.stat.kind is :folder { "/" } else { "" }))
   @recorder.add_watch(folder, id, names)
+}
+
+fn Watcher.watch(edit self, path: Path) -> WatchId {
+  loop {
+    id = match Watch.add(@queue, path) {
+      :ok(added) => added
+      :failed(reason) => fail io.error(path, reason)
+    }
+
+    if not @recorder.retire_if_stale(id) { return id }
+    _ = Watch.remove(@queue, id)  // This fails only if the watch has ended already.
+  }
 }
