@@ -19,6 +19,7 @@ type Kernel {
 //     new P          creates, writes and closes
 //     rewrite P      writes and closes
 //     publish P      makes a new .tmp, and renames it to P
+//     begin-swap P Q swaps, but reports only the first half, which leaves the other to end-swap P Q
 //     create F/ A B  makes a folder, which holds A and B by the time it's watched
 pub fn run_of(existing: Str, script: Str) -> Run {
   var kernel = Kernel { recorder: Recorder.new() }
@@ -70,13 +71,19 @@ fn Kernel.run(edit self, step: Str) {
     }
     ["rename", from, to] => {
       @notify_move(from, to)
+      if @folders.swap_remove(to) is some(id) {
+        @recorder.record(unix.Change { id, kind: :watch_ended }, 0s)
+      }
+
       if from.starts_with("../") { @files.add(from) }
       @files = Set.of(@files.map(path => moved(path, from, to)))
       @folders = Map.of_pairs(@folders.map((folder, id) => (moved(folder, from, to), id)))
     }
-    ["swap", first, second] => {
+    ["swap", first, second] => for half in ["begin", "end"] { @run("{half}-swap {first} {second}") }
+    ["end-swap", first, second] => @notify_move(second, first)
+    ["begin-swap", first, second] => {
       @notify_move(first, second)
-      @notify_move(second, first)
+      if first.starts_with("../") { @files.add(first) }
       @files = Set.of(@files.map(path => swapped(path, first, second)))
       @folders = Map.of_pairs(@folders.map((folder, id) => (swapped(folder, first, second), id)))
     }

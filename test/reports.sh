@@ -134,6 +134,20 @@ fresh job/index job/a.map
 inspect 1 'cp -r job ../next; python3 ../swap.py ../next job; sleep 2; echo 1 > job/index'
 expect_text 'partial write of job/index'
 
+# A file that's swapped in from outside is never missing.
+fresh index maps/a
+inspect 0 'echo 1 > ../a; python3 ../swap.py ../a maps/a'
+
+# Linux reports a swap just as it does these two renames.
+fresh index maps/a .bak
+inspect 1 'mv maps/a .bak; mv .bak maps/a'
+expect_text 'index referred to a missing file'
+
+fresh index maps/a
+mkdir out/.bak
+inspect 1 'mv -T maps .bak; mv .bak maps'
+expect_text 'index referred to a missing file'
+
 # A job that readers were using doesn't become a temporary one by being renamed.
 fresh north/index north/a.map
 inspect 1 'echo 1 > north/index; mv north north-done'
