@@ -7,7 +7,7 @@ import unix { FakeWatch }
 import ./findings { Finding, Mismatch }
 import ./inspection { Inspection, inspect }
 import ./references { Description }
-import ./scripted { covers }
+import ./scripted { covers, interleave }
 import ./simulated { Call, Exporter, new_file }
 import ./watcher { Watcher }
 
@@ -125,20 +125,6 @@ fn draw_job(edit rng: random.Rng, name: Str, methods: [Method]) -> Job {
   }
 
   Job { name, has_maps: changes.any(change => change is not :absent), setup, calls }
-}
-
-// Mixes the lists as threads would, and keeps the order within each.
-fn interleave(edit rng: random.Rng, take threads: List<List<Call>>) -> List<Call> {
-  var calls = List<Call>()
-  while not threads.is_empty() {
-    at = rng.below(threads.size)
-    count = 1 + rng.below(threads[at].size)
-    calls.extend(threads[at][..count])
-    threads[at].remove_range(0, count)
-    threads.retain(thread => not thread.is_empty())
-  }
-
-  calls
 }
 
 // `broken[n]` is what a reader could have found broken between event n and the next.

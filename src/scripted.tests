@@ -1,4 +1,5 @@
 // Makes traces for tests, by playing the kernel's part for a recorder.
+import random
 import unix
 import ./findings { Finding }
 import ./plan { Step }
@@ -47,6 +48,20 @@ pub fn covers(finding: Finding, number: Int) -> Bool {
   finding.from <= number and not (finding.until is some(until) and until <= number)
 }
 
+// Mixes the lists as threads would, and keeps the order within each.
+pub fn interleave<T: Copy>(edit rng: random.Rng, take threads: List<List<T>>) -> List<T> {
+  var mixed = List<T>()
+  while not threads.is_empty() {
+    at = rng.below(threads.size)
+    count = 1 + rng.below(threads[at].size)
+    mixed.extend(threads[at][..count])
+    threads[at].remove_range(0, count)
+    threads.retain(thread => not thread.is_empty())
+  }
+
+  mixed
+}
+
 // Returns a path's folder and its last name.
 fn split(path: Str) -> (Str, Str) {
   at = path.trim_suffix("/").find_last('/') else return ("", path)
@@ -68,6 +83,7 @@ fn Kernel.run(edit self, step: Str) {
     ["remove", path] => {
       @notify(:removed, path)
       @files.swap_remove(path)
+      @folders.swap_remove(path)
     }
     ["rename", from, to] => {
       @notify_move(from, to)
