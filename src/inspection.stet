@@ -21,11 +21,12 @@ pub data Inspection {
 pub type Doubt =
   | cut_short(Cut)
   | exporter_failed(Ending)
-  | unseen(path: Text)        // It was saved in a new folder before that could be watched.
-  | unexplained(path: Text)   // What's on disk isn't what the events lead to.
+  | unseen(path: Text)  // It was saved in a new folder before that could be watched.
+  | unexplained(path: Text)  // What's on disk isn't what the events lead to.
   | maybe_in_use(path: Text)  // It was excused as temporary, but readers may have used it.
-  | maybe_empty(path: Text)   // A link or an empty file had this name before the real file.
-  | no_references             // No file that changed refers to another, or is referred to.
+  | maybe_empty(path: Text)  // A link or an empty file had this name before the real file.
+  | maybe_renamed(from: Text, to: Text)  // What's taken for a swap may be a rename there and back.
+  | no_references  // No file that changed refers to another, or is referred to.
 
 pub table Verdict | exit_code: u8 {
   clean           | 0
@@ -119,6 +120,12 @@ pub fn inspect(description: Description, run: Run) -> Inspection {
   doubts.append(doubts_about_saves(files))
   for path in unexplained { doubts.push(:unexplained(path)) }
   for path in doubtful_names { doubts.push(:maybe_in_use(path)) }
+  for (from, to) in run.trace.guessed_swaps {
+    if description.describes(from) or description.describes(to) {
+      doubts.push(:maybe_renamed(from, to))
+    }
+  }
+
   if run.trace.cut is some(cut) { doubts.push(:cut_short(cut)) }
   if doubts.is_empty() and not involves_a_change(references, files) { doubts.push(:no_references) }
 

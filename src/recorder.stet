@@ -6,11 +6,12 @@
 import sorted { SortedMap }
 import system
 import unix
+import ./swaps { Pair }
 import ./trace { Action, Cut, Event, EventNumber, Move, Trace, before_run, is_folder }
 
 pub type Recorder {
   pub readonly trace: Trace,
-  // Every name that's known to exist.
+  // Every name that's known to exist, or would if all of `pairs` were swaps.
   tree: SortedMap<Text, Node>,
   watches: Map<WatchId, Text> = Map(),
   // The folders that need a watch, each with the event that put it at that path.
@@ -22,7 +23,14 @@ pub type Recorder {
   departures: Map<Int, Departure> = Map(),
   // The folders that seemed to leave in a swap with an unwatched place, by the same numbers.
   swapped_out: Map<Int, Text> = Map(),
-  last_replacement: Replacement? = none,
+  // By name, for as long as what came is still there.
+  replacements: Map<Text, Replacement> = Map(),
+  // The moves of files that may be swaps, by their second events.
+  pairs: Map<EventNumber, Pair> = Map(),
+  // The events that only completed a swap of folders.
+  second_halves: Set<EventNumber> = Set(),
+  // The watches whose folders went for good, as one does when another is renamed onto it.
+  ended: Set<WatchId> = Set(),
   // The watches that reported something, or were retired, while their folders had no known path.
   strays: Set<WatchId> = Set(),
 }
@@ -38,7 +46,7 @@ type Node = file | watched_folder(WatchId) | unwatched_folder
 // A file, or a folder and all that's in it, by what follows its own path.
 type Subtree = List<(Text, Node)>
 
-type Departure { number: EventNumber, path: Text, subtree: Subtree }
+type Departure { number: EventNumber, path: Text, subtree: Subtree, came_by: Replacement? }
 
 // A rename onto a name that was taken, which may turn out to be half of a swap.
 type Replacement { number: EventNumber, displaced: Subtree }
@@ -112,6 +120,13 @@ pub fn Recorder.stop(edit self, take cut: Cut) {
   if @trace.cut is none { @trace.cut = cut }
 }
 
+// `present` is the files that are on disk at the end.
+pub fn Recorder.finish(take self, present: Set<Text>) -> Trace {
+  claim result.cut == (old self).trace.cut
+
+  swaps.settle(@trace, @pairs, @second_halves, present)
+}
+
 pub fn Recorder.record(edit self, change: unix.Change, time: Duration) {
   claim if change.kind is :events_lost { @trace.cut is not none }
 
@@ -126,6 +141,7 @@ fn Recorder.follow(edit self, change: unix.Change, time: Duration) {
   if change.name.is_empty() {
     // Any other folder's fate is reported by the folder above it.
     if change.kind is :watch_ended and @watches.get(change.id) == "" { @stop(:folder_gone) }
+    if not @watches.has(change.id) { @ended.add(change.id) }
     return
   }
 
@@ -150,7 +166,7 @@ fn Recorder.follow(edit self, change: unix.Change, time: Duration) {
       _ = @detach(path)
     }
     :moved_away => if @is_swap_with_unwatched(path) {
-      @last_replacement = none
+      @replacements.swap_remove(path)
       @swapped_out[change.move_id] = path
     } else {
       @depart(path, change.move_id, time)
@@ -172,9 +188,14 @@ fn Recorder.add_event(
 
 // Records a move out of the tree, which becomes a rename if its second half arrives.
 fn Recorder.depart(edit self, path: Str, move_id: Int, time: Duration) {
+  came_by = @replacements.swap_remove(path)
   subtree = @detach(path)
   number = @add_event(:moved_out(path), time, moves_of(subtree, path, none))
-  @departures[move_id] = Departure { number, path, subtree }
+  if not is_folder(path) and came_by is some(first) and @action_of(first) is :moved_in(_) {
+    @add_pair(Pair { first: first.number, second: number, name: path })
+  }
+
+  @departures[move_id] = Departure { number, path, subtree, came_by }
 }
 
 fn Recorder.arrive(edit self, path: Str, move_id: Int, time: Duration) {
@@ -188,13 +209,23 @@ fn Recorder.arrive(edit self, path: Str, move_id: Int, time: Duration) {
     pushed_out = if is_folder(path) { moves_of(displaced, path, none) } else { [] }
     number = @add_event(:moved_in(path), time, pushed_out + moves_of(subtree, none, path))
     @attach(path, subtree, number)
-    if was_taken { @last_replacement = Replacement { number, displaced } }
+    if was_taken { @replacements[path] = Replacement { number, displaced } }
     return
   }
 
-  if @last_replacement.take() is some(replacement) and @is_swap(replacement, departure, path) {
-    @swap(replacement, departure, path)
-    return
+  // It didn't go back to an unwatched place.
+  if @pairs.swap_remove(departure.number) is some(pair) { _ = @detach(pair.name) }
+
+  // Linux reports RENAME_EXCHANGE as a rename onto a name that's taken, and then a rename back.
+  if not was_taken
+      and departure.came_by is some(first)
+      and @action_of(first) == :renamed(path, departure.path) {
+    if not is_folder(path) {
+      @add_pair(Pair { first: first.number, second: departure.number, name: departure.path })
+    } else if @is_folder_swap(first, departure.number) {
+      @swap_folders(first, departure, path)
+      return
+    }
   }
 
   edit event = @trace.events[departure.number - 1]
@@ -202,29 +233,42 @@ fn Recorder.arrive(edit self, path: Str, move_id: Int, time: Duration) {
   event.moves = moves_of(departure.subtree, departure.path, path)
   @attach(path, departure.subtree, departure.number)
   if was_taken {
-    @last_replacement = Replacement { number: departure.number, displaced }
+    @replacements[path] = Replacement { number: departure.number, displaced }
   }
 }
 
-// Linux reports RENAME_EXCHANGE as a rename onto a name that's taken, and then a rename straight
-// back.
-fn Recorder.is_swap(self, first: Replacement, second: Departure, destination: Str) -> Bool {
-  second.number == first.number + 1
-    and second.number == @trace.events.size
-    and @trace.events[first.number - 1].action == :renamed(destination, second.path)
+fn Recorder.action_of(self, replacement: Replacement) -> read Action {
+  @trace.events[replacement.number - 1].action
+}
+
+fn Recorder.add_pair(edit self, pair: Pair) {
+  @add_name(pair.name, pair.first)
+  @pairs[pair.second] = pair
+}
+
+// A rename only replaces an empty folder, and that folder's watch then says so. If it had no watch,
+// all there is to go by is whether the way back came at once.
+fn Recorder.is_folder_swap(self, first: Replacement, second: Int) -> Bool {
+  match first.displaced[..] {
+    [(_, :watched_folder(id))] => not @ended.has(id)
+    [_] => second == first.number + 1
+    else => true
+  }
 }
 
 // If the other side of a swap has no watch, all that's reported is a move in and then a move out.
 // The new folder stays, so it still needs a watch.
 fn Recorder.is_swap_with_unwatched(self, leaving: Str) -> Bool {
   is_folder(leaving)
-    and @last_replacement?.number == @trace.events.size
-    and @trace.events.last()?.action == :moved_in(leaving)
+    and @replacements.get(leaving) is some(first)
+    and @action_of(first) is :moved_in(_)
+    and @is_folder_swap(first, @trace.events.size + 1)
 }
 
 // What seemed to leave again in fact stays, and what it displaced goes the other way.
-fn Recorder.swap(edit self, first: Replacement, second: Departure, source: Str) {
-  _ = @trace.events.pop()
+fn Recorder.swap_folders(edit self, first: Replacement, second: Departure, source: Str) {
+  @second_halves.add(second.number)
+  @trace.events[second.number - 1].moves.clear()
   edit event = @trace.events[first.number - 1]
   event.action = :swapped(source, second.path)
   event.moves.append(moves_of(first.displaced, second.path, source))
@@ -254,6 +298,7 @@ fn Recorder.attach(edit self, top: Str, subtree: Subtree, since: EventNumber) {
 fn Recorder.detach(edit self, top: Str) -> Subtree {
   if not is_folder(top) or not @tree.has(top) {
     _ = @tree.remove(top)
+    @replacements.swap_remove(top)
     return unknown_subtree(top)
   }
 
@@ -261,6 +306,7 @@ fn Recorder.detach(edit self, top: Str) -> Subtree {
   for (rest, node) in subtree {
     path = top + rest
     _ = @tree.remove(path)
+    @replacements.swap_remove(path)
     @unwatched.swap_remove(path)
     if node is :watched_folder(id) { @watches.swap_remove(id) }
   }

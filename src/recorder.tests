@@ -21,7 +21,9 @@ fn Recorder.rename(edit self, from: Str, to: Str) {
   @hear(1, :moved_here, to, 7)
 }
 
-fn Recorder.actions(self) -> List<Action> { @trace.events.map(event => copy event.action) }
+fn Recorder.actions(self) -> List<Action> {
+  (copy self).finish(Set()).events.map(event => copy event.action)
+}
 
 test "events get whole paths, and a run of writes is one event" {
   var recorder = started()

@@ -177,6 +177,8 @@ fn doubt_text(doubt: Doubt) -> Text {
     :maybe_in_use(path) => "{path} was taken to be temporary, but readers may have used it. Choose temporary names that match no rule."
     :maybe_empty(path) =>
       "{path} was first created with no write, so it was empty unless it was a link."
+    :maybe_renamed(from, to) =>
+      "{from} was taken to be swapped with {to}, but may have been renamed to it and back."
     :no_references => "No rule links a file that changed to another file, so no order was checked."
   }
 }

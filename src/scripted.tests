@@ -33,7 +33,11 @@ pub fn run_of(existing: Str, script: Str) -> Run {
   }
 
   for step in script.split(';') { kernel.run(step) }
-  Run { trace: kernel.recorder.trace, survey: Survey { present: kernel.files }, ending: :exited(0) }
+  Run {
+    trace: kernel.recorder.finish(kernel.files),
+    survey: Survey { present: kernel.files },
+    ending: :exited(0),
+  }
 }
 
 pub fn trace_of(existing: Str, script: Str) -> Trace { run_of(existing, script).trace }

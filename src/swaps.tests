@@ -21,6 +21,17 @@ test "a swap is clean, even with another thread's events between its halves" {
     == :clean
 }
 
+test "a swap that nothing bears out is a doubt" {
+  script = "{each("swap maps/a .bak", "rename maps/a .bak; rename .bak maps/a")}; publish .bak"
+  expect inspected(script).doubts == [:maybe_renamed("maps/a", ".bak")]
+}
+
+test "renames that aren't back to back stay renames, unless something shows a swap" {
+  aside_and_back = "rename a .tmp; rename .tmp a"
+  script = "publish a; rewrite a; {aside_and_back}; {aside_and_back}"
+  expect not trace_of("a", script).events.any(event => event.action is :swapped(_, _))
+}
+
 // Each starts and ends with a file `a` and an empty folder `m/`, in a folder that % stands for.
 table Deed        | script: Str {
   swap_in         | "new %/t; begin-swap %/t %/a; end-swap %/t %/a; remove %/t"

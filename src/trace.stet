@@ -62,7 +62,13 @@ pub spec fn Event.touches(self, path: Str) -> Bool {
 // Why a recording stopped before the exporter did.
 pub type Cut = overflow | folder_gone | cannot_watch(reason: Text)
 
-pub data Trace { files_before: List<Text>, events: List<Event>, cut: Cut? }
+pub data Trace {
+  files_before: List<Text>,
+  events: List<Event>,
+  cut: Cut?,
+  // The names in each swap that may really have been a rename there and back.
+  guessed_swaps: Set<(Text, Text)> = Set(),
+}
 
 // How the exporter ended. If it was `interrupted`, the inspector got that signal and stopped it.
 pub type Ending = exited(Int) | killed(signal: Int) | interrupted(unix.SignalKind)

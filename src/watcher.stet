@@ -60,7 +60,7 @@ pub fn Watcher.finish(take self, ending: Ending) -> Run {
     Survey {}
   }
 
-  Run { trace: @recorder.trace, survey, ending }
+  Run { trace: @recorder.finish(survey.present), survey, ending }
 }
 
 fn Watcher.survey(self) -> Survey {

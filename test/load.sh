@@ -4,7 +4,7 @@ set -eu
 . "$(dirname "$0")/helpers"
 
 cat > export.py <<'END'
-import os, sys, time
+import ctypes, os, sys, time
 from concurrent.futures import ThreadPoolExecutor
 
 def write(path):
@@ -26,6 +26,12 @@ def by_file(job):
     for name in ["a.map", "b.map", "index"]:
         publish(job, name)
 
+def by_swap(job):
+    for name in ["index", "a.map"]:
+        write(f".{job}/{name}")
+    here, exchange = -100, 2
+    assert ctypes.CDLL(None).renameat2(here, f".{job}".encode(), here, job.encode(), exchange) == 0
+
 jobs = [f"job{number}" for number in range(500)]
 if sys.argv[1] == "folders":
     for job in jobs:
@@ -33,6 +39,9 @@ if sys.argv[1] == "folders":
 elif sys.argv[1] == "threads":
     with ThreadPoolExecutor(8) as pool:
         list(pool.map(by_file, jobs))
+elif sys.argv[1] == "swaps":
+    with ThreadPoolExecutor(8) as pool:
+        list(pool.map(by_swap, jobs))
 elif sys.argv[1] == "index-first":
     publish("job", "index")
     for number in range(20000):
@@ -62,6 +71,8 @@ expect_no_findings threads
 fresh
 (cd out; seq -f 'job%g' 0 499 | xargs mkdir)
 inspect 0 'python3 ../export.py threads'
+(cd out; seq -f '.job%g' 0 499 | xargs mkdir)
+inspect 0 'python3 ../export.py swaps'
 
 fresh
 mkdir out/job
