@@ -81,3 +81,27 @@ test "a write in a staging folder doesn't get the name that the folder has later
   ])
   expect not run.trace.events.any(event => event.action == :wrote("job/index"))
 }
+
+// The bursts follow a safe export of south/, so that the run has something to check.
+fn inspected_after(rules: Str, bursts: List<List<Call>>) -> inspection.Inspection {
+  var exporter =
+    Exporter([Call.create("south/"), :create("south/maps/")] + new_file("south/maps/a"))
+  safe = new_file(".tmp") + [Call.rename(".tmp", "south/index")]
+  inspect(Description.parse(rules), exporter.run([safe] + bursts))
+}
+
+test "a job whose folder goes before it's watched isn't clean" {
+  away = Call.rename("north/", each(".sent/", "../sent/"))
+  calls = [Call.create("north/")] + new_file("north/index") + [away]
+  expect inspected_after(`{job}/index -> {job}/maps/*`, [calls]).verdict() == :inconclusive
+}
+
+test "nor is a map in such a folder missing" {
+  calls = [Call.create("north/maps/")]
+    + ["north/maps/a", "north/index"].flat_map(
+      path => new_file(".tmp") + [Call.rename(".tmp", path)]
+    )
+    + [Call.rename("north/", ".sent/")]
+  bursts: List<List<Call>> = [[:create("north/")], calls]
+  expect inspected_after(`{job}/index -> {job}/maps/a`, bursts).verdict() == :inconclusive
+}
