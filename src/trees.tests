@@ -119,7 +119,7 @@ fn if_inside(path: Str) -> Text? {
 }
 
 // Each starts from a job in north/ and an empty south/, after a few drawn changes to those.
-fn draw_export(seed: u32, size: Length) -> Export {
+fn draw_export(seed: u32, size: Length, opening: [Call] = []) -> Export {
   var rng = random.new(seed), tree = Tree {}
   var setup =
     [Call.create("north/"), :create("south/")] + new_file("north/index") + new_file("north/a.map")
@@ -133,8 +133,8 @@ fn draw_export(seed: u32, size: Length) -> Export {
   for path in replace(edit tree.open_files, []) { setup.push(:close(path)) }
 
   var export = Export { setup, before: tree, calls: [], expected: [] }, lookalike: Action? = none
-  while export.calls.size < size {
-    call = tree.draw_call(edit rng) else continue
+  while export.calls.size < opening.size + size {
+    call = copy opening.get(export.calls.size) else tree.draw_call(edit rng) else continue
     if tree.expected(call) is some(expected) {
       if expected.action == lookalike { continue }
 
@@ -327,6 +327,26 @@ test "however the watcher lags, a file that's written in place and stays is neve
         )
     }
   }
+}
+
+test "nor is one that only ever moves with its folder, unless its name is temporary" (
+  seed: u32,
+  size: Length,
+  lag: Lag,
+) {
+  // A new job comes first, as few drawn exporters would make one.
+  opening = [Call.create("west/")] + new_file("west/index")
+  export = draw_export(seed, size, opening)
+  var path = copy "west/index"
+  for call in export.calls {
+    if call is :rename(from, to) | :swap(from, to) and (from == path or to == path) { return }
+    path = destination(call, path) else return
+  }
+
+  inspection = inspected(export.run(lag))
+  expect inspection.temporary_names.has("west/index")
+    or not inspection.findings.is_empty()
+    or inspection.doubts.any(doubt => doubt is not :no_references)
 }
 
 test "following the safer order gives no findings" (seed: u32, size: Length) {
