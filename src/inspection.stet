@@ -5,7 +5,7 @@ import ./ordering
 import ./plan { Plan }
 import ./references { Description, References, refers_to }
 import ./staging { Published }
-import ./trace { Cut, Ending, Run, Survey }
+import ./trace { Cut, Ending, Run, Survey, folders_above, is_folder }
 
 pub data Inspection {
   // The files that the description covers.
@@ -22,6 +22,7 @@ pub type Doubt =
   | cut_short(Cut)
   | exporter_failed(Ending)
   | unseen(path: Text)  // It was saved in a new folder before that could be watched.
+  | missed(path: Text)  // A folder or a file went before it could be watched.
   | unexplained(path: Text)  // What's on disk isn't what the events lead to.
   | maybe_in_use(path: Text)  // It was excused as temporary, but readers may have used it.
   | maybe_empty(path: Text)  // A link or an empty file had this name before the real file.
@@ -55,6 +56,17 @@ pub fn inspect(description: Description, run: Run) -> Inspection {
         if description.describes(path) and not result.temporary_names.has(path) {
           trace.is_created_after(run.trace.events, at + 1, path)
         }
+      }
+    }
+  }
+
+  // Nor if one was only seen to go, or a folder that could hold one was never watched.
+  claim if result.verdict() is :clean {
+    every path in run.trace.missed {
+      if is_folder(path) {
+        not description.reaches_into(path)
+      } else {
+        not description.describes(path)
       }
     }
   }
@@ -120,18 +132,13 @@ pub fn inspect(description: Description, run: Run) -> Inspection {
   doubts.append(doubts_about_saves(files))
   for path in unexplained { doubts.push(:unexplained(path)) }
   for path in doubtful_names { doubts.push(:maybe_in_use(path)) }
-  for (from, to) in run.trace.guessed_swaps {
-    if description.describes(from) or description.describes(to) {
-      doubts.push(:maybe_renamed(from, to))
-    }
-  }
-
+  doubts.append(doubts_about_trace(description, run.trace))
   if run.trace.cut is some(cut) { doubts.push(:cut_short(cut)) }
   if doubts.is_empty() and not involves_a_change(references, files) { doubts.push(:no_references) }
 
   Inspection {
     files,
-    findings: all_findings(run, files, references),
+    findings: all_findings(run, files, not_requiring(references, run.trace.missed)),
     safer_order: plan.safer_order(files, references),
     doubts,
     unmatched_patterns: description.unmatched_patterns(paths),
@@ -151,6 +158,17 @@ fn all_findings(run: Run, files: Histories, references: References) -> List<Find
     + findings.empty_files(run.trace.events, files)
     + ordering.mismatches(run, files, references)
   found.sorted_by(finding => finding.from)
+}
+
+fn doubts_about_trace(description: Description, recorded: trace.Trace) -> List<Doubt> {
+  missed = recorded.missed.keys().filter(path => {
+    if is_folder(path) { description.reaches_into(path) } else { description.describes(path) }
+  })
+
+  guessed = recorded.guessed_swaps.keys()
+    .filter(((from, to)) => description.describes(from) or description.describes(to))
+  missed.map(path => Doubt.missed(path))
+    + guessed.map(((from, to)) => Doubt.maybe_renamed(from, to))
 }
 
 fn doubts_about_saves(files: Histories) -> List<Doubt> {
@@ -197,6 +215,21 @@ fn is_explained(survey: Survey, path: Str, versions: [history.Version]) -> Bool 
 fn without(take references: References, paths: Set<Text>) -> References {
   references.retain((index, _) => not paths.has(index))
   for _, edit targets in references { targets.retain(reference => not paths.has(reference.target)) }
+  references
+}
+
+// A target may have been in a missed folder, so its having no events doesn't show that it was
+// missing.
+fn not_requiring(take references: References, missed: Set<Text>) -> References {
+  for _, edit targets in references {
+    for edit reference in targets {
+      if missed.has(reference.target)
+          or folders_above(reference.target).any(path => missed.has(path)) {
+        reference.is_required = false
+      }
+    }
+  }
+
   references
 }
 

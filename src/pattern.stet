@@ -73,6 +73,16 @@ pub fn Pattern.fill(self, bindings: Bindings) -> Text? {
 
 pub fn Pattern.matches(self, path: Str) -> Bool { not @bindings(path).is_empty() }
 
+// Returns whether it could match a path at any depth in `folder`, which is as in a trace.
+pub fn Pattern.reaches_into(self, folder: Str) -> Bool {
+  names = @text.split('/').list()
+  depth = folder.count("/")
+  if names.size <= depth { return false }
+  if depth == 0 { return true }
+  start = Pattern.parse(names[..depth].join("/")) catch _ { panic("each name is a pattern too") }
+  start.matches(folder.trim_suffix("/"))
+}
+
 // Returns every way to match `path`. In `{job}-*`, the job of a-b-1 may be a or a-b.
 pub fn Pattern.bindings(self, path: Str) -> List<Bindings> {
   var found = List<Bindings>()

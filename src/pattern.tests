@@ -56,3 +56,9 @@ test "stars match as a shell's do" (pattern_pieces: List<Piece>, path_pieces: Li
   expect pattern.matches(path)
     == glob.fnmatch(text, path, glob.Options { is_path: true, literal_leading_dot: true })
 }
+
+test "a pattern reaches into just the folders that its matches could be in" {
+  pattern = Pattern.parse(`{job}/maps-{job}/*.map`)
+  expect pattern.reaches_into(each("", "a/", "a/maps-a/"))
+  expect not pattern.reaches_into(each(".a/", "a/maps-b/", "a/maps-a/x.map/"))
+}

@@ -124,6 +124,7 @@ pub fn Recorder.stop(edit self, take cut: Cut) {
 pub fn Recorder.finish(take self, present: Set<Text>) -> Trace {
   claim result.cut == (old self).trace.cut
 
+  @trace.missed.extend(@unwatched.keys())
   swaps.settle(@trace, @pairs, @second_halves, present)
 }
 
@@ -151,6 +152,7 @@ fn Recorder.follow(edit self, change: unix.Change, time: Duration) {
   }
 
   path = folder + system.decode_file_name(change.name) + (if change.is_folder { "/" } else { "" })
+  if change.kind is :removed | :moved_away and not @tree.has(path) { @trace.missed.add(path) }
   match change.kind {
     :created => {
       number = @add_event(:created(path), time)
@@ -307,7 +309,7 @@ fn Recorder.detach(edit self, top: Str) -> Subtree {
     path = top + rest
     _ = @tree.remove(path)
     @replacements.swap_remove(path)
-    @unwatched.swap_remove(path)
+    if @unwatched.swap_remove(path) is not none { @trace.missed.add(path) }
     if node is :watched_folder(id) { @watches.swap_remove(id) }
   }
 

@@ -167,3 +167,11 @@ test "another thread's write in the middle of a swap isn't lost" {
   recorder.hear(1, :moved_here, "t", 8)
   expect recorder.actions().last() == :wrote("maps/a")
 }
+
+test "a file that goes between its folder's watch and its listing was missed" {
+  var recorder = started()
+  recorder.hear(1, :created, "job/")
+  recorder.add_watch("job/", 3, [])
+  recorder.hear(3, each(:removed, :moved_away), "index")
+  expect recorder.finish(Set()).missed.keys() == ["job/index"]
+}

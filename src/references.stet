@@ -81,6 +81,11 @@ pub fn Description.describes(self, path: Str) -> Bool {
   @rules.any(rule => rule.index.matches(path) or rule.target.matches(path))
 }
 
+// Returns whether readers could use a name at any depth in this folder.
+pub fn Description.reaches_into(self, folder: Str) -> Bool {
+  @rules.any(rule => rule.index.reaches_into(folder) or rule.target.reaches_into(folder))
+}
+
 pub fn Description.is_index(self, path: Str) -> Bool {
   @rules.any(rule => rule.index.matches(path))
 }

@@ -153,7 +153,7 @@ fn note_lines(inspection: Inspection) -> List<Text> {
 
 fn doubt_lines(doubts: [Doubt]) -> List<Text> {
   var lines = doubts.map(doubt_text)
-  if doubts.any(doubt => doubt is :unseen(_)) {
+  if doubts.any(doubt => doubt is :unseen(_) | :missed(_)) {
     lines.push(
       "To see into a new folder, make it inside the watched one, and use --one-cpu or make it before the run."
     )
@@ -172,6 +172,7 @@ fn doubt_text(doubt: Doubt) -> Text {
     :exporter_failed(:killed(signal)) => "The exporter was killed by signal {signal}."
     :exporter_failed(:interrupted(_)) => "The run was interrupted."
     :unseen(path) => "{path} was saved before its folder could be watched."
+    :missed(path) => "{path} couldn't be watched in time."
     :unexplained(path) =>
       "{path} changed with no event to show how, as through a hard link or a mapping."
     :maybe_in_use(path) => "{path} was taken to be temporary, but readers may have used it. Choose temporary names that match no rule."

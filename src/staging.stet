@@ -4,7 +4,7 @@
 // the safe way to save, so it mustn't count as a partial write.
 import ./history { Histories, Version }
 import ./references { Description, refers_to }
-import ./trace { Event, Run, Trace }
+import ./trace { Event, Run, Trace, folders_above }
 
 pub data Published {
   files: Histories,
@@ -126,15 +126,6 @@ fn names_in_use(description: Description, files_before: [Text]) -> Set<Text> {
 
   indexes = files_before.filter(path => description.is_index(path))
   Set.of(indexes).union(references.all_targets(description.references(files_before)))
-}
-
-fn folders_above(path: Str) -> List<Text> {
-  var folders = List<Text>()
-  for at, byte in path.bytes {
-    if byte == '/' { folders.push(path[..at + 1]) }
-  }
-
-  folders
 }
 
 // Returns whether this version lost its name because one of these folders was moved.

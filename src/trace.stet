@@ -10,6 +10,15 @@ pub const before_run = 0
 // A folder's path ends with a slash, apart from the top folder's, which is empty.
 pub fn is_folder(path: Str) -> Bool { path.is_empty() or path.ends_with("/") }
 
+pub fn folders_above(path: Str) -> List<Text> {
+  var folders = List<Text>()
+  for at, byte in path.bytes {
+    if byte == '/' { folders.push(path[..at + 1]) }
+  }
+
+  folders
+}
+
 pub type Action =
   | created(Text)
   | wrote(Text)
@@ -66,6 +75,8 @@ pub data Trace {
   files_before: List<Text>,
   events: List<Event>,
   cut: Cut?,
+  // The folders that never had a watch under these paths, and the names that were only seen to go.
+  missed: Set<Text> = Set(),
   // The names in each swap that may really have been a rename there and back.
   guessed_swaps: Set<(Text, Text)> = Set(),
 }

@@ -58,7 +58,9 @@ expect_no_findings() {
   code=0
   "$PROGRAM" -r rules -f out sh -c "cd out; python3 ../export.py $1" > printed || code=$?
   expected=0
-  if grep -q 'before its folder could be watched' printed; then expected=3; fi
+  if grep -q -e 'before its folder could be watched' -e " stage/ couldn't be watched" printed; then
+    expected=3
+  fi
   [ $code = $expected ] || give_up "$1: expected the exit code $expected, but got $code"
   if grep -e 'no event to show' -e 'Watching failed' printed; then give_up "$1: lost track"; fi
 }
