@@ -84,6 +84,13 @@ test "nor is anything in a temporary folder that matches one" {
   expect inspected(`{job}/index -> {job}/*.map`, "", script).verdict() == :clean
 }
 
+test "nor is one that's renamed into place by way of a name that readers pass over" {
+  script = "new a.part; rename a.part .ready; rename .ready a; publish index"
+  expect inspected("index -> *", "", script).verdict() == :clean
+  by_folder = "create t/; new t/index; new t/a.map; rename t/ .ready/; rename .ready/ job/"
+  expect inspected(jobs, "", by_folder).verdict() == :clean
+}
+
 test "nor is a temporary file whose rename was lost" {
   expect found("index -> *", "", "new a.tmp; overflow; rename a.tmp a").is_empty()
   expect found("index -> *", "", "new a.tmp; rename a.tmp unwatched/a; create job/ a").is_empty()
