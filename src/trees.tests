@@ -357,3 +357,29 @@ test "following the safer order gives no findings" (seed: u32, size: Length) {
     .sorted()
   expect inspected(run_of(existing.join(" "), steps.flat_map(follow).join(";"))).findings.is_empty()
 }
+
+// Places that a finished file may pass through.
+table Stop     | folder: Str | name: Str {
+  matching     | "north/"    | "part#.map"
+  hidden       | "north/"    | ".part#"
+  new_matching | "stage#/"   | "a.map"
+  new_hidden   | ".stage#/"  | "a.map"
+}
+
+test "a finished file has no finding, by whatever way it's renamed into place" (
+  stops: List<Stop>,
+  lag: Lag,
+) {
+  var path = copy "north/new.map", calls = new_file(path)
+  for at, stop in stops.first_items(6) {
+    folder = stop.folder.replace("#", "{at}")
+    if folder != "north/" { calls.push(:create(folder)) }
+    next = folder + stop.name.replace("#", "{at}")
+    calls.push(:rename(path, next))
+    path = next
+  }
+
+  calls.push(:rename(path, "north/a.map"))
+  var exporter = Exporter([Call.create("north/")] + new_file("north/index"))
+  expect inspected(exporter.run(calls.chunks(lag).map(burst => copy burst))).findings.is_empty()
+}
