@@ -101,6 +101,12 @@ test "a file that's left under its temporary name is a partial write" {
     == [(:partial_write("t", :created_in_place), "5..7 #5 #6 #7")]
 }
 
+test "a hidden name excuses nothing if the file goes no further, or only goes back" {
+  ending = each("", "remove .x", "publish .x; rename .x b.map", "rename .x a.map", "overflow")
+  expect found(job, "", "new a.map; rename a.map .x; {ending}")
+    == [(:partial_write("a.map", :created_in_place), "1..3 #1 #2 #3")]
+}
+
 test "moving a file aside doesn't excuse writing it in place" {
   partial = [(Problem.partial_write("index", :created_in_place), copy "1..3 #1 #2 #3")]
   expect found("index -> *", "", "new index; rename index backup") == partial
@@ -147,6 +153,7 @@ test "a temporary name that readers may have used is a doubt, and not a finding"
     "new a.map; publish index; rename a.map b.map; publish index",
     "publish a.map; publish index; rename a.map b.map; publish index",
     "publish a.map; rewrite a.map; rename a.map b.map; publish index",
+    "create logs/; new a.map; rename a.map .x; rename .x ../x; publish b.map; publish index",
     "new a.map; rename a.map old.map; publish a.map; publish index",
     "new a.map; rename a.map ../a.map; create logs/ today; publish b.map; publish index",
   )

@@ -2,9 +2,9 @@
 //
 // A rule such as `maps/*` also matches `maps/north.tmp`. Writing that and renaming it into place is
 // the safe way to save, so it mustn't count as a partial write.
-import ./history { Histories, Version }
+import ./history { Fate, Histories, Version }
 import ./references { Description, refers_to }
-import ./trace { Event, Run, Trace, folders_above }
+import ./trace { Event, Run, Trace, folders_above, is_folder }
 
 pub data Published {
   files: Histories,
@@ -39,10 +39,10 @@ pub fn published(description: Description, run: Run, take histories: Histories) 
       and may_have_left(run.trace, path)
   }
 
-  histories.retain((path, _) => description.describes(path))
   temporaries = find_temporaries(description, run, histories)
-
   doubtful = doubtful_names(description, histories, temporaries)
+
+  histories.retain((path, _) => description.describes(path))
   spec described = histories
   for path, is_staged in temporaries {
     invariant history.are_sound(histories, run.trace.events, run.trace.events.size)
@@ -74,8 +74,7 @@ fn find_temporaries(description: Description, run: Run, files: Histories) -> Tem
 
   // Half of a rename is all that's seen if the other half is lost, or is in an unwatched new
   // folder.
-  may_miss_arrivals =
-    run.trace.cut is not none or run.trace.events.any(event => not event.found.is_empty())
+  may_miss_arrivals = run.trace.cut is not none or run.trace.events.any(brings_a_folder)
 
   var candidates = Map<Text, List<Bool>>()
   for path, versions in files {
@@ -83,11 +82,12 @@ fn find_temporaries(description: Description, run: Run, files: Histories) -> Tem
       not description.spells_out(name) and may_have_left(run.trace, name)
     }
 
-    moved_on = versions.map(version => match version.fate {
-      :renamed(to) => description.describes(to)
-      :moved_out => may_miss_arrivals
-      :kept => run.trace.cut is not none and not run.survey.present.has(path)
-      :removed | :replaced => false
+    if not description.describes(path) { continue }
+    moved_on = versions.map(version => match follow(description, files, path, version) {
+      (_, :renamed(to)) => to != path
+      (_, :moved_out) => may_miss_arrivals
+      (name, :kept) => run.trace.cut is not none and not run.survey.present.has(name)
+      (_, :removed | :replaced) => false
     })
 
     if moved_on.has(true) and not description.spells_out(path) { candidates[path] = moved_on }
@@ -112,6 +112,29 @@ fn find_temporaries(description: Description, run: Run, files: Histories) -> Tem
   }
 
   temporaries
+}
+
+fn brings_a_folder(event: Event) -> Bool {
+  not event.found.is_empty()
+    or (event.action is :created(path) | :moved_in(path) and is_folder(path))
+}
+
+// Follows a file from `path` through any names that readers pass over. Returns the last of these
+// names, and what became of it there.
+fn follow(description: Description, files: Histories, path: Str, version: Version) -> (Text, Fate) {
+  claim version.fate is :renamed(_) or result.1 == version.fate
+
+  var name = copy path, current = copy version
+  while current.fate is :renamed(to) and not description.describes(to) {
+    arrival = current.end else panic("a rename ends a version")
+    name = to
+    versions = history.versions_of(files, name)
+    var at = versions.partition_point(earlier => earlier.start < arrival)
+    while versions.get(at + 1)?.method == :overwritten { at += 1 }
+    current = versions[at]
+  }
+
+  (name, current.fate)
 }
 
 // Returns the names that readers were using before the run: each index, and what it referred to.
@@ -165,8 +188,12 @@ fn doubtful_names(
   temporaries: Temporaries,
 ) -> List<Text> {
   if temporaries.is_empty() { return [] }
-  var doubtful =
-    Set.of(temporaries.keys().filter(path => looks_published(history.versions_of(files, path))))
+  var doubtful = Set.of(temporaries.keys().filter(path => {
+    versions = history.versions_of(files, path)
+    looks_published(versions)
+      or versions.any(version => follow(description, files, path, version).1 is :moved_out)
+  }))
+
   for index, targets in description.references(files.keys()) {
     if temporaries.has(index) { continue }
     index_versions = history.versions_of(files, index)
@@ -182,15 +209,14 @@ fn doubtful_names(
   doubtful.keys()
 }
 
-// Returns whether a file left for an unknown place, or the name was both renamed onto and changed.
+// Returns whether the name was both renamed onto and changed.
 fn looks_published(versions: [Version]) -> Bool {
   was_renamed_onto = versions.any(
     version => version.method is :renamed | :renamed_early | :renamed_with_folder | :moved_in
   )
 
   versions.any(version => {
-    version.fate is :moved_out
-      or (was_renamed_onto and (version.writes is not none or version.method is :created_empty))
+    (was_renamed_onto and (version.writes is not none or version.method is :created_empty))
       or (version.method is :renamed_with_folder and version.fate is :replaced | :removed)
   })
 }

@@ -274,12 +274,19 @@ fn is_described(path: Str) -> Bool {
 // The name was no part of a job before the run, and a file moved on from it.
 fn Export.may_be_temporary(self, path: Str) -> Bool {
   (job, some(_)) = path.cut('/') else return false
-  not (@before.names.has(path) and @before.names.has("{job}/index"))
-    and @expected.any(
-      step => step.moves.any(
-        moved => moved.from == path and (moved.to.map(to => is_described(to)) else true)
-      )
-    )
+  if @before.names.has(path) and @before.names.has("{job}/index") { return false }
+
+  var tree = copy @before, places = List<Text>()
+  for call in @calls {
+    if tree.names.has(path) { places.push_unique(path) }
+    tree = tree.after(call)
+    places = places.filter_map(place => destination(call, place))
+    if places.any(place => place != path and (is_described(place) or not is_inside(place))) {
+      return true
+    }
+  }
+
+  false
 }
 
 test "each write to a described name is in a partial write, unless the name is temporary" (
