@@ -215,6 +215,22 @@ test "neither a temporary index nor what a swap leaves behind makes a doubt" {
   expect inspected("list -> */index\n{jobs}", "{north} next/", script).doubts.is_empty()
 }
 
+test "the order in a staging folder doesn't matter, even if a swap leaves the old job there" {
+  script = "new next/index; new next/a.map; swap next/ north/"
+  expect inspected(`{job}/index -> {job}/a.map`, "{north} next/", script).verdict() == :clean
+}
+
+test "a required map that's later renamed is a doubt, and wasn't missing" {
+  rules = `{job}.xml -> {job}.map`
+  renaming = "remove a.xml; rename a.map b.map; publish b.xml"
+  inspection = inspected(rules, "", "publish a.map; publish a.xml; {renaming}")
+  expect inspection.findings.is_empty() and inspection.doubts == [:maybe_in_use("a.map")]
+  expect found(rules, "", "publish a.xml; publish a.map; {renaming}")
+    == [(:out_of_step(:early_index, "a.xml", ["a.map"]), "4..8 #4 #8")]
+  expect inspected(rules, "", "create a.map; publish a.xml; rewrite a.map; {renaming}").doubts
+    == [:maybe_in_use("a.map")]
+}
+
 test "a required map that's on disk with no event is a doubt, and isn't missing" {
   var run = run_of("", "publish index")
   run.survey.present.add("a.map")
