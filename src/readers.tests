@@ -80,11 +80,13 @@ fn listing(editions: [Str?]) -> Text {
 
 fn one_of<T: Copy>(edit rng: random.Rng, choices: [T]) -> T { choices[rng.below(choices.size)] }
 
-fn draw_job(edit rng: random.Rng, name: Str, methods: [Method]) -> Job {
+fn draw_job(edit rng: random.Rng, name: Str, methods: [Method], needs_a: Bool) -> Job {
   folder = "{name}/"
   site = one_of(edit rng, Site.all)
   is_update = site is :own_folder_renamed or rng.below(3) > 0
-  changes = map_names.map(_ => if is_update {
+  changes = map_names.map(map => if needs_a and map == "a.map" {
+    if is_update { one_of(edit rng, [Change.kept, :replaced]) } else { Change.added }
+  } else if is_update {
     one_of(edit rng, Change.all)
   } else {
     one_of(edit rng, [Change.added, :absent])
@@ -130,10 +132,10 @@ fn draw_job(edit rng: random.Rng, name: Str, methods: [Method]) -> Job {
 // `broken[n]` is what a reader could have found broken between event n and the next.
 type Outcome { inspection: Inspection, broken: List<Set<Text>>, has_maps: Bool }
 
-// Exports two jobs at the same time.
-fn export(seed: u32, methods: [Method]) -> Outcome {
+// Exports two jobs at the same time. With `needs_a`, the rules name a.map outright.
+fn export(seed: u32, methods: [Method], needs_a: Bool = false) -> Outcome {
   var rng = random.new(seed)
-  jobs = ["north", "south"].map(name => draw_job(edit rng, name, methods))
+  jobs = ["north", "south"].map(name => draw_job(edit rng, name, methods, needs_a))
   calls = interleave(edit rng, jobs.map(job => copy job.calls))
 
   var exporter = Exporter(jobs.flat_map(job => copy job.setup)), watcher = Watcher.start("out")
@@ -147,7 +149,8 @@ fn export(seed: u32, methods: [Method]) -> Outcome {
     for job in jobs { broken[broken.size - 1].extend(broken_files(job.name)) }
   }
 
-  description = Description.parse(`{job}/index -> {job}/*.map`)
+  description =
+    Description.parse(`{job}/index -> {job}/*.map` + (if needs_a { `, {job}/a.map` } else { "" }))
   Outcome {
     inspection: inspect(description, watcher.finish(:exited(0))),
     broken,
@@ -169,8 +172,11 @@ fn Outcome.blamed(self, number: Int) -> Set<Text> {
 
 fn job_of(path: Str) -> Text { path.cut('/').0 }
 
-test "whatever a reader could find broken is in a finding at that moment" (seed: u32) {
-  outcome = export(seed, Method.all)
+test "whatever a reader could find broken is in a finding at that moment" (
+  seed: u32,
+  needs_a: Bool,
+) {
+  outcome = export(seed, Method.all, needs_a)
   for number, broken in outcome.broken {
     // An index that's being written stands for its maps until it's closed.
     blamed = outcome.blamed(number)
@@ -184,8 +190,9 @@ const whole_file_methods = [Method.by_rename, :by_matching_name, :remove_first]
 
 test "if files are put in place whole, a job has a finding just while a reader could be hurt" (
   seed: u32,
+  needs_a: Bool,
 ) {
-  outcome = export(seed, whole_file_methods)
+  outcome = export(seed, whole_file_methods, needs_a)
   expect outcome.inspection.findings.all(finding => finding.problem is :out_of_step(_, _, _))
   for number, broken in outcome.broken {
     expect Set.of(outcome.blamed(number).map(job_of)) == Set.of(broken.map(job_of))

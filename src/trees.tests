@@ -390,3 +390,13 @@ test "a finished file has no finding, by whatever way it's renamed into place" (
   var exporter = Exporter([Call.create("north/")] + new_file("north/index"))
   expect inspected(exporter.run(calls.chunks(lag).map(burst => copy burst))).findings.is_empty()
 }
+
+test "a file is only reported as missing if it was" (seed: u32, size: Length) {
+  opening = [Call.create("west/")] + new_file("west/a.map") + new_file("west/index")
+  export = draw_export(seed, size, opening)
+  description = Description.parse(`{job}/index -> {job}/a.map, {job}/*.map`)
+  for finding in inspect(description, export.run(lag: 1)).findings {
+    :out_of_step(:missing_target, _, targets) = finding.problem else continue
+    expect targets.any(target => not export.expected[finding.from - 1].after.names.has(target))
+  }
+}
