@@ -45,7 +45,10 @@ pub fn mismatches(run: Run, files: Histories, references: References) -> List<Fi
       versions: history.versions_of(files, reference.target),
     })
 
+    // Readers pass over a name for as long as it's in use as a temporary one.
+    last_staged = versions.find_last_where(version => version.method is :staged)
     for at, version in versions {
+      if last_staged is some(last) and at <= last { continue }
       if version.method is :unseen { continue }  // Nothing says when it appeared.
       span = Span {
         index: version,

@@ -2,8 +2,9 @@
 //
 // A rule such as `maps/*` also matches `maps/north.tmp`. Writing that and renaming it into place is
 // the safe way to save, so it mustn't count as a partial write.
+import graph
 import ./history { Fate, Histories, Version }
-import ./references { Description, refers_to }
+import ./references { Description, References, refers_to }
 import ./trace { Event, Run, Trace, folders_above, is_folder }
 
 pub data Published {
@@ -40,7 +41,13 @@ pub fn published(description: Description, run: Run, take histories: Histories) 
   }
 
   temporaries = find_temporaries(description, run, histories)
-  doubtful = doubtful_names(description, histories, temporaries)
+  links = if temporaries.is_empty() {
+    References()
+  } else {
+    description.references(histories.keys())
+  }
+
+  doubtful = doubtful_names(description, histories, temporaries, links)
 
   histories.retain((path, _) => description.describes(path))
   spec described = histories
@@ -55,8 +62,17 @@ pub fn published(description: Description, run: Run, take histories: Histories) 
     if edit histories.get(path) is some(versions) { versions = without_writes(versions, is_staged) }
   }
 
-  histories.retain((path, _) => not temporaries.has(path) or run.survey.present.has(path))
+  // Without its history, a name that an index requires would seem never to have been there.
+  lasting =
+    histories.keys().filter(path => not temporaries.has(path) or run.survey.present.has(path))
+  required = graph.reachable(lasting, index => required_targets(links, index))
+  histories.retain((path, _) => not temporaries.has(path) or required.has(path))
   Published { files: histories, temporary_names: temporaries.keys(), doubtful_names: doubtful }
+}
+
+fn required_targets(links: References, index: Str) -> List<Text> {
+  targets = links.get(index) else return []
+  targets.filter(reference => reference.is_required).map(reference => copy reference.target)
 }
 
 fn find_temporaries(description: Description, run: Run, files: Histories) -> Temporaries {
@@ -186,20 +202,21 @@ fn doubtful_names(
   description: Description,
   files: Histories,
   temporaries: Temporaries,
+  links: References,
 ) -> List<Text> {
-  if temporaries.is_empty() { return [] }
   var doubtful = Set.of(temporaries.keys().filter(path => {
     versions = history.versions_of(files, path)
     looks_published(versions)
       or versions.any(version => follow(description, files, path, version).1 is :moved_out)
   }))
 
-  for index, targets in description.references(files.keys()) {
-    if temporaries.has(index) { continue }
+  for index, targets in links {
+    if temporaries.has(index) or not files.has(index) { continue }
     index_versions = history.versions_of(files, index)
     for reference in targets {
-      if temporaries.has(reference.target)
-          and history.versions_of(files, reference.target)
+      if not temporaries.has(reference.target) { continue }
+      if reference.is_required
+          or history.versions_of(files, reference.target)
             .any(version => may_be_listed(version, index_versions)) {
         doubtful.add(reference.target)
       }
