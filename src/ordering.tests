@@ -107,3 +107,12 @@ test "the last index waits for the last save of a map" {
 test "a recording that was cut short doesn't show that a map never came" {
   expect found(named_maps, "", "put a.map; put index; overflow").is_empty()
 }
+
+test "each round of replacements under an unchanged index is judged" {
+  expect found(any_maps, "index a.map b.map", "put a.map; put b.map; put b.map; put a.map") == [
+    "mixed_versions index>a.map,b.map 1..2 #1 #2",
+    "mixed_versions index>b.map,a.map 3..4 #3 #4",
+  ]
+  expect found("index -> m/*", "index m/ m/a m/b n/ n/a n/b", "swap n/ m/; put m/a; put m/b")
+    == ["mixed_versions index>m/a,m/b 2..3 #2 #3"]
+}
