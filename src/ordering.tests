@@ -116,3 +116,27 @@ test "each round of replacements under an unchanged index is judged" {
   expect found("index -> m/*", "index m/ m/a m/b n/ n/a n/b", "swap n/ m/; put m/a; put m/b")
     == ["mixed_versions index>m/a,m/b 2..3 #2 #3"]
 }
+
+// The ways to bring all the maps to their next edition, as the maps that each event replaces.
+table Round | steps: Str {
+  at_once   | "abc"
+  forward   | "a b c"
+  backward  | "c b a"
+  rotated   | "b c a"
+}
+
+test "under an unchanged index, there's a mix just while the maps' editions differ" (
+  rounds: List<Round>,
+) {
+  steps = rounds.flat_map(round => round.steps.words().map(step => copy step))
+  script =
+    steps.map(step => if step == "abc" { copy "swap n/ m/" } else { "rename ../new m/{step}" })
+  run = run_of("index m/ m/a m/b m/c n/ n/a n/b n/c", script.join(";"))
+  files = history.replay(run.trace)
+  rules = Description.parse(each("index -> m/*", "index -> m/a, m/b, m/c"))
+  reported = mismatches(run, files, rules.references(files.keys()))
+  for number in 0..=steps.size {
+    editions = ["a", "b", "c"].map(map => steps[..number].count(step => step.contains(map)))
+    expect reported.any(finding => scripted.covers(finding, number)) == (Set.of(editions).size > 1)
+  }
+}
