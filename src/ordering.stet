@@ -65,7 +65,7 @@ pub fn mismatches(run: Run, files: Histories, references: References) -> List<Fi
 }
 
 fn Span.lapses(self, targets: [Target]) -> List<Lapse> {
-  var lapses = List<Lapse>(), replacements = List<(Str, Version)>()
+  var lapses = List<Lapse>(), replaced = List<Target>()
   for target in targets {
     versions = @versions_within(target.versions)
     held = versions.first_where(version => version.start <= @index.ready())
@@ -78,12 +78,23 @@ fn Span.lapses(self, targets: [Target]) -> List<Lapse> {
     } else if held is some(old_one)
         and versions.get(1) is some(new_one)
         and (is_listed or old_one.end == new_one.start) {
-      replacements.push((target.path, new_one))
+      replaced.push(Target { ..target, versions })
     }
   }
 
-  lapses + @mixes(replacements)
+  // The first round is each target's first replacement, and so on. Its mix lasts to the end of the
+  // span, unless the index is left alone.
+  var round: Size = 1
+  while not replaced.is_empty() {
+    lapses.append(@mixes(replaced.map(target => (target.path, copy target.versions[round]))))
+    round += 1
+    replaced.retain(target => @is_left_alone() and round < target.versions.size)
+  }
+
+  lapses
 }
+
+fn Span.is_left_alone(self) -> Bool { @index.method is :existing and @index.end is none }
 
 // Returns the versions that a reader of this index could have met.
 fn Span.versions_within(self, versions: [Version]) -> [Version] {
@@ -164,7 +175,7 @@ fn Span.mixes(self, replacements: [(Str, Version)]) -> List<Lapse> {
   }
 
   var until = @index.end
-  if @index.method is :existing and @index.end is none {
+  if @is_left_alone() {
     // This export leaves the index alone, so the targets only have to agree with each other.
     if replacements.all(((_, version)) => version.start == replacements[0].1.start) { return [] }
     until = replacements.map(((_, version)) => version.ready()).max()
