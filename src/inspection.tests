@@ -231,6 +231,12 @@ test "a required map that's later renamed is a doubt, and wasn't missing" {
     == [:maybe_in_use("a.map")]
 }
 
+test "a target with no star has to exist, however its index's name can be read" {
+  target = each("boundary.shp", `{job}.shp`)
+  script = "publish a.map; publish north-2027-01.xml"
+  expect inspected("\{job}-*.xml -> *.map, {target}", "", script).verdict() == :unsafe
+}
+
 test "a required map that's on disk with no event is a doubt, and isn't missing" {
   var run = run_of("", "publish index")
   run.survey.present.add("a.map")
