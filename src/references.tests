@@ -43,3 +43,30 @@ test "a mistake is reported with its line" {
 test "any text is read or refused" (text: Text) {
   _ = Description.parse(text) catch _ { return }
 }
+
+table Word | text: Str {
+  plain    | "a"
+  hidden   | ".b"
+}
+
+test "an index requires a target that the rules describe, unless several could serve" (
+  words: List<(Word, Bool)>,
+) {
+  name = words.first_items(4).map(word => word.0.text)
+  var maps = List<Text>()
+  for at in 0..name.size {
+    if words[at].1 { maps.push("{name[..at + 1].join("-")}.map") }
+  }
+
+  index = "job{name.join("-")}-1.xml"
+  description = Description.parse(`job{job}-*.xml -> {job}.map`)
+  required = description.references([copy index] + maps)
+    .values()
+    .flat_map(targets => targets.filter(reference => reference.is_required))
+    .map(reference => copy reference.target)
+  expect required.all(target => description.describes(target))
+  if name.first() == "a" {
+    expect required.size == if maps.size > 1 { 0 } else { 1 }
+    if maps.size == 1 { expect required == maps }
+  }
+}
