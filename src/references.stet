@@ -156,16 +156,16 @@ fn Rule.apply(self, paths: [Text]) -> List<(Text, Reference)> {
   var found = List<(Text, Reference)>()
   for index in paths {
     readings = @index.bindings(index)
+    var matching = Set<Text>()
     for bound in readings {
-      // If the index's name can be read in several ways, no one reading's target is certain.
-      if readings.size == 1 and @target.fill(bound) is some(target) {
-        found.push((index, Reference { target, is_required: true }))
-      } else if targets.get(values_of(names, bound)) is some(matching) {
-        for target in matching {
-          found.push((index, Reference { target, is_required: false }))
-        }
-      }
+      if targets.get(values_of(names, bound)) is some(group) { matching.extend(group) }
     }
+
+    // If the index's name can be read in several ways, it needs the target of one of them.
+    named = readings.filter_map(bound => @target.fill(bound)).filter(path => @target.matches(path))
+    is_required = not named.is_empty() and matching.size <= 1
+    if is_required and matching.is_empty() { matching.add(named[0]) }
+    for target in matching { found.push((index, Reference { target, is_required })) }
   }
 
   found

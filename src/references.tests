@@ -21,8 +21,10 @@ test "a target that's named outright is required, even if there's no such file" 
     == "index>soil.map! index>yield.map index>border!"
 }
 
-test "an ambiguous index requires none of its possible targets" {
-  expect applied(`{job}-*.xml -> {job}.map`, "a-b-1.xml a-b.map") == "a-b-1.xml>a-b.map"
+test "an ambiguous index requires the one target that there is, and neither of two" {
+  rule = `{job}-*.xml -> {job}.map`
+  expect applied(rule, "a-b-1.xml a-b.map") == "a-b-1.xml>a-b.map!"
+  expect applied(rule, "a-b-1.xml a.map a-b.map") == "a-b-1.xml>a.map a-b-1.xml>a-b.map"
 }
 
 test "a file doesn't refer to itself" { expect applied("index -> *", "index a") == "index>a" }
