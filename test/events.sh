@@ -44,6 +44,11 @@ expect_events <<'END'
 #3 close index
 END
 
+# The exporter gets the descriptors that a shell would give it, as for <(...).
+fresh
+inspect 3 'cat <&7' 7< rules
+expect_text 'index -> job/*'
+
 fresh
 options=--one-cpu
 inspect 3 'echo "$(nproc) CPU at niceness $(nice)"'
