@@ -41,6 +41,7 @@ fn start(program: Setting, arguments: [Text], on_one_cpu: Bool) -> exec.Child {
     input: if Terminal.is_terminal(:input) { :discard } else { :inherit },
     output: :inherit,
     error: :inherit,
+    passes_inherited_fds: true,
     // A writer that's left in the background is part of the export.
     group: :tree(forever),
     priority: if on_one_cpu { lowest_priority } else { none },
