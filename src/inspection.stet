@@ -35,7 +35,12 @@ pub table Verdict | exit_code: u8 {
   inconclusive    | 3
 }
 
+// A script that only tests the exit code never takes another run for a clean one.
+claim every verdict: Verdict { (verdict.exit_code == 0) == (verdict is :clean) }
+
 pub fn Inspection.verdict(self) -> Verdict {
+  claim (result is :unsafe) == not @findings.is_empty()
+
   if not @findings.is_empty() {
     :unsafe
   } else if not @doubts.is_empty() {
