@@ -175,3 +175,34 @@ test "a file that goes between its folder's watch and its listing was missed" {
   recorder.hear(3, each(:removed, :moved_away), "index")
   expect recorder.finish(Set()).missed.keys() == ["job/index"]
 }
+
+test "a watch is stale even if its folder couldn't be listed the first time" {
+  var recorder = started()
+  expect not recorder.retire_if_stale(3)
+  expect recorder.retire_if_stale(3)
+}
+
+test "a folder that's swapped with one that has no watch yet gets its new path" {
+  var recorder = started()
+  recorder.hear(1, :created, "new/")
+  recorder.rename("maps/", "new/")
+  recorder.hear(2, :watch_ended, "")
+  recorder.hear(1, :written, "index")
+  recorder.rename("new/", "maps/")
+  recorder.hear(2, :removed, "a")
+  expect recorder.actions()[1..] == [:swapped("maps/", "new/"), :wrote("index"), :removed("new/a")]
+}
+
+test "but not if its own watch says that it moved twice" {
+  var recorder = started()
+  recorder.hear(1, :created, "new/")
+  for (from, to) in [("maps/", "new/"), ("new/", "maps/")] {
+    recorder.rename(from, to)
+    recorder.hear(2, :watch_ended, "")
+  }
+
+  recorder.hear(2, :removed, "a")
+  expect recorder.actions()[1..]
+    == [:renamed("maps/", "new/"), :renamed("new/", "maps/"), :removed("maps/a")]
+  expect recorder.unwatched_folders().is_empty()
+}

@@ -4,7 +4,7 @@ set -eu
 . "$(dirname "$0")/helpers"
 
 cat > export.py <<'END'
-import ctypes, os, sys, time
+import ctypes, os, shutil, sys, time
 from concurrent.futures import ThreadPoolExecutor
 
 def write(path):
@@ -26,11 +26,20 @@ def by_file(job):
     for name in ["a.map", "b.map", "index"]:
         publish(job, name)
 
+renameat2 = ctypes.CDLL(None).renameat2
+
 def by_swap(job):
     for name in ["index", "a.map"]:
         write(f".{job}/{name}")
     here, exchange = -100, 2
-    assert ctypes.CDLL(None).renameat2(here, f".{job}".encode(), here, job.encode(), exchange) == 0
+    assert renameat2(here, job.encode(), here, f".{job}".encode(), exchange) == 0
+
+def by_new_folders(job):
+    os.mkdir(job)
+    for _ in range(300):
+        os.mkdir(f".{job}")
+        by_swap(job)
+        shutil.rmtree(f".{job}")
 
 jobs = [f"job{number}" for number in range(500)]
 if sys.argv[1] == "folders":
@@ -42,6 +51,9 @@ elif sys.argv[1] == "threads":
 elif sys.argv[1] == "swaps":
     with ThreadPoolExecutor(8) as pool:
         list(pool.map(by_swap, jobs))
+elif sys.argv[1] == "new-folders":
+    with ThreadPoolExecutor(8) as pool:
+        list(pool.map(by_new_folders, jobs[:8]))
 elif sys.argv[1] == "index-first":
     publish("job", "index")
     for number in range(20000):
@@ -68,6 +80,7 @@ expect_no_findings() {
 expect_no_findings 'folders .stage'
 expect_no_findings 'folders stage'
 expect_no_findings threads
+expect_no_findings new-folders
 
 # With the folders made beforehand, all is seen.
 fresh
