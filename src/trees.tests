@@ -236,21 +236,27 @@ test "one that's raced records only what was done, in order" (
   export.check_events(export.race(pace, longest))
 }
 
-// Replaces north/ again and again, each time by a new folder of the same name.
-fn restaging(rounds: Int) -> Export {
+// Starts from an empty north/.
+fn export_of(calls: [Call]) -> Export {
   before = Tree { names: ["north/"] }
-  var export = Export { setup: [:create("north/")], before, calls: [], expected: [] }, tree = before
-  for round in 0..rounds {
-    export.calls += [Call.create(".stage/")] + new_file(".stage/index") + new_file(".stage/a.map")
-    export.calls += [Call.rename("north/", ".old{round}/"), :rename(".stage/", "north/")]
-  }
-
-  for call in export.calls {
+  var export = Export { setup: [:create("north/")], before, calls, expected: [] }, tree = before
+  for call in calls {
     export.expected.push(tree.expected(call) else panic("it's inside"))
     tree = tree.after(call)
   }
 
   export
+}
+
+// Replaces north/ again and again, each time by a new folder of the same name.
+fn restaging(rounds: Int) -> Export {
+  var calls = List<Call>()
+  for round in 0..rounds {
+    calls += [Call.create(".stage/")] + new_file(".stage/index") + new_file(".stage/a.map")
+    calls += [Call.rename("north/", ".old{round}/"), :rename(".stage/", "north/")]
+  }
+
+  export_of(calls)
 }
 
 test "however it's raced, it keeps apart the folders that have had one name" (
@@ -398,5 +404,28 @@ test "a file is only reported as missing if it was" (seed: u32, size: Length) {
   for finding in inspect(description, export.run(lag: 1)).findings {
     :out_of_step(:missing_target, _, targets) = finding.problem else continue
     expect targets.any(target => not export.expected[finding.from - 1].after.names.has(target))
+  }
+}
+
+test "a folder's events keep its path, whether it's swapped with a new one or goes there and back" (
+  are_swaps: List<Bool>,
+  pace: u32,
+  longest: Lag,
+) {
+  var calls = List<Call>()
+  for at, is_swap in are_swaps.first_items(10) {
+    calls.push(:create(".stage/"))
+    if is_swap {
+      calls += [Call.swap("north/", ".stage/")] + new_file(".stage/{at}")
+      calls.push(:rename(".stage/", ".old{at}/"))
+    } else {
+      calls += [Call.rename("north/", ".stage/"), :rename(".stage/", "north/")]
+      calls += new_file("north/{at}")
+    }
+  }
+
+  export = export_of(calls)
+  for event in export.race(pace, longest).trace.events {
+    if event.action is :wrote(path) { expect calls.has(:write(path, "data")) }
   }
 }
