@@ -11,7 +11,7 @@ import ./trace { Action, Cut, Event, EventNumber, Move, Trace, before_run, is_fo
 
 pub type Recorder {
   pub readonly trace: Trace,
-  // Every name that's known to exist, or would if all of `pairs` were swaps.
+  // Every name that's known to exist, or that a possible swap would have left.
   tree: SortedMap<Text, Node>,
   watches: Map<WatchId, Text> = Map(),
   // The folders that need a watch, each with the event that put it at that path.
@@ -29,6 +29,8 @@ pub type Recorder {
   pairs: Map<EventNumber, Pair> = Map(),
   // The events that only completed a swap of folders.
   second_halves: Set<EventNumber> = Set(),
+  // The swaps with a folder that had no watch, by the watch that would report a rename back.
+  assumed_swaps: Map<WatchId, Pair> = Map(),
   // The watches whose folders went for good, as one does when another is renamed onto it.
   ended: Set<WatchId> = Set(),
   // The watches that reported something, or were retired, while their folders had no known path.
@@ -70,8 +72,11 @@ pub fn Recorder.unwatched_folders(self) -> List<Text> { @unwatched.keys() }
 
 // Linux gives a folder its old watch again, and what that has queued may be from under another
 // path. Returns whether `id` is such a watch, which the caller then has to replace.
+// Call this for every watch that's added, even if its folder then can't be listed.
 pub fn Recorder.retire_if_stale(edit self, id: WatchId) -> Bool {
-  if @watches.has(id) or not @used_ids.has(id) { return false }
+  is_stale = @used_ids.has(id) and not @watches.has(id)
+  @used_ids.add(id)
+  if not is_stale { return false }
   @new_watches.swap_remove(id)
   @strays.add(id)
   true
@@ -80,12 +85,9 @@ pub fn Recorder.retire_if_stale(edit self, id: WatchId) -> Bool {
 // Notes a watch on one of `unwatched_folders`. `names` is a listing that was made after the watch
 // began, with a slash after each folder's name.
 pub fn Recorder.add_watch(edit self, folder: Str, id: WatchId, take names: List<Text>) {
-  require @watches.has(id) or not @used_ids.has(id)
-
   // A folder that's known by another path has just been moved here, and that event is still queued.
   if @watches.has(id) { return }
   since = @unwatched.get(folder) else panic("the folder is one of unwatched_folders")
-  @used_ids.add(id)
   @new_watches[id] = NewWatch { folder, since, names }
 }
 
@@ -138,6 +140,11 @@ pub fn Recorder.record(edit self, change: unix.Change, time: Duration) {
 fn Recorder.follow(edit self, change: unix.Change, time: Duration) {
   // A watch can only report what happened after it began, so all earlier events have been read.
   @trust_watch(change.id)
+
+  if @assumed_swaps.swap_remove(change.id) is some(pair) and change.kind is :watch_ended {
+    @undo_swap(pair)
+    return
+  }
 
   if change.name.is_empty() {
     // Any other folder's fate is reported by the folder above it.
@@ -193,8 +200,8 @@ fn Recorder.depart(edit self, path: Str, move_id: Int, time: Duration) {
   came_by = @replacements.swap_remove(path)
   subtree = @detach(path)
   number = @add_event(:moved_out(path), time, moves_of(subtree, path, none))
-  if not is_folder(path) and came_by is some(first) and @action_of(first) is :moved_in(_) {
-    @add_pair(Pair { first: first.number, second: number, name: path })
+  if came_by is some(first) and @action_of(first) is :moved_in(_) {
+    @allow_for_swap(first, number, path)
   }
 
   @departures[move_id] = Departure { number, path, subtree, came_by }
@@ -216,55 +223,72 @@ fn Recorder.arrive(edit self, path: Str, move_id: Int, time: Duration) {
   }
 
   // It didn't go back to an unwatched place.
-  if @pairs.swap_remove(departure.number) is some(pair) { _ = @detach(pair.name) }
+  if departure.came_by is some(first) and @action_of(first) is :moved_in(_) {
+    @pairs.swap_remove(departure.number)
+    @forget(departure.path)
+  }
 
   // Linux reports RENAME_EXCHANGE as a rename onto a name that's taken, and then a rename back.
   if not was_taken
       and departure.came_by is some(first)
       and @action_of(first) == :renamed(path, departure.path) {
-    if not is_folder(path) {
-      @add_pair(Pair { first: first.number, second: departure.number, name: departure.path })
-    } else if @is_folder_swap(first, departure.number) {
+    if @is_folder_swap(first, departure) {
       @swap_folders(first, departure, path)
       return
     }
+
+    @allow_for_swap(first, departure.number, departure.path)
   }
 
+  @complete_rename(departure, path)
+  if was_taken {
+    @replacements[path] = Replacement { number: departure.number, displaced }
+  }
+}
+
+fn Recorder.complete_rename(edit self, departure: Departure, path: Str) {
   edit event = @trace.events[departure.number - 1]
   event.action = :renamed(departure.path, path)
   event.moves = moves_of(departure.subtree, departure.path, path)
   @attach(path, departure.subtree, departure.number)
-  if was_taken {
-    @replacements[path] = Replacement { number: departure.number, displaced }
-  }
 }
 
 fn Recorder.action_of(self, replacement: Replacement) -> read Action {
   @trace.events[replacement.number - 1].action
 }
 
-fn Recorder.add_pair(edit self, pair: Pair) {
-  @add_name(pair.name, pair.first)
-  @pairs[pair.second] = pair
+// Keeps `name` in the tree if it may have been swapped, and so still be taken.
+fn Recorder.allow_for_swap(edit self, first: Replacement, second: EventNumber, name: Str) {
+  match first.displaced[0].1 {
+    :file => @pairs[second] = Pair { first: first.number, second, name }
+    :unwatched_folder => {}
+    :watched_folder(_) => return
+  }
+
+  @add_name(name, second)
 }
 
-// A rename only replaces an empty folder, and that folder's watch then says so. If it had no watch,
-// all there is to go by is whether the way back came at once.
-fn Recorder.is_folder_swap(self, first: Replacement, second: Int) -> Bool {
-  match first.displaced[..] {
-    [(_, :watched_folder(id))] => not @ended.has(id)
-    [_] => second == first.number + 1
-    else => true
+// If the displaced folder had no watch, the other's watch will say if this was no swap. If neither
+// had one, all there is to go by is whether the way back came at once.
+fn Recorder.is_folder_swap(self, first: Replacement, second: Departure) -> Bool {
+  if first.displaced[..] is [(_, :unwatched_folder)] {
+    second.subtree[0].1 is :watched_folder(_) or second.number == first.number + 1
+  } else {
+    @has_survived(first.displaced)
   }
+}
+
+// A rename only replaces an empty folder, and that folder's watch then says so.
+fn Recorder.has_survived(self, displaced: Subtree) -> Bool {
+  displaced.size > 1 or (displaced[0].1 is :watched_folder(id) and not @ended.has(id))
 }
 
 // If the other side of a swap has no watch, all that's reported is a move in and then a move out.
 // The new folder stays, so it still needs a watch.
 fn Recorder.is_swap_with_unwatched(self, leaving: Str) -> Bool {
-  is_folder(leaving)
-    and @replacements.get(leaving) is some(first)
+  @replacements.get(leaving) is some(first)
     and @action_of(first) is :moved_in(_)
-    and @is_folder_swap(first, @trace.events.size + 1)
+    and @has_survived(first.displaced)
 }
 
 // What seemed to leave again in fact stays, and what it displaced goes the other way.
@@ -276,6 +300,35 @@ fn Recorder.swap_folders(edit self, first: Replacement, second: Departure, sourc
   event.moves.append(moves_of(first.displaced, second.path, source))
   @attach(second.path, second.subtree, first.number)
   @attach(source, first.displaced, first.number)
+
+  // If it was no swap after all, a watch that was added between the halves has gone back too.
+  @new_watches.retain((_, watch) => watch.since != first.number)
+  if not @has_survived(first.displaced) and second.subtree[0].1 is :watched_folder(id) {
+    @assumed_swaps[id] = Pair { first: first.number, second: second.number, name: second.path }
+  }
+}
+
+// The folder's watch has reported a second move, so it was renamed there and back. But a removal is
+// reported in the same way, so an empty folder needs a new watch.
+fn Recorder.undo_swap(edit self, pair: Pair) {
+  edit event = @trace.events[pair.first - 1]
+  :swapped(source, _) = copy event.action else panic("it was recorded as a swap")
+  event.action = :renamed(source, pair.name)
+
+  subtree = @detach(pair.name)
+  if subtree[..] is [(_, :watched_folder(id))] { @strays.add(id) }
+  @forget(source)
+  @complete_rename(
+    Departure { number: pair.second, path: pair.name, subtree, came_by: none },
+    source,
+  )
+  @second_halves.swap_remove(pair.second)
+}
+
+// Drops a name that only a swap would have left.
+fn Recorder.forget(edit self, path: Str) {
+  @unwatched.swap_remove(path)
+  _ = @detach(path)
 }
 
 fn Recorder.add_name(edit self, path: Str, since: EventNumber) {
@@ -310,7 +363,10 @@ fn Recorder.detach(edit self, top: Str) -> Subtree {
     _ = @tree.remove(path)
     @replacements.swap_remove(path)
     if @unwatched.swap_remove(path) is not none { @trace.missed.add(path) }
-    if node is :watched_folder(id) { @watches.swap_remove(id) }
+    if node is :watched_folder(id) {
+      @watches.swap_remove(id)
+      @assumed_swaps.swap_remove(id)
+    }
   }
 
   subtree

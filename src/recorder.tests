@@ -6,6 +6,7 @@ fn started() -> Recorder {
   var recorder = Recorder.new()
   recorder.add_watch("", 1, ["index", "maps/"])
   recorder.catch_up()
+  expect not recorder.retire_if_stale(2)
   recorder.add_watch("maps/", 2, ["a"])
   recorder.catch_up()
   recorder
@@ -205,4 +206,13 @@ test "but not if its own watch says that it moved twice" {
   expect recorder.actions()[1..]
     == [:renamed("maps/", "new/"), :renamed("new/", "maps/"), :removed("maps/a")]
   expect recorder.unwatched_folders().is_empty()
+}
+
+test "a folder that came from outside onto a new one can still be swapped" {
+  var recorder = started()
+  recorder.hear(1, :created, "new/")
+  recorder.hear(1, :moved_here, "new/", 6)
+  recorder.rename("new/", "maps/")
+  recorder.rename("maps/", "new/")
+  expect recorder.actions()[2..] == [:swapped("new/", "maps/")]
 }
