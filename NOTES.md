@@ -14,9 +14,26 @@
   finished file into place is never a partial write. The report has a note that lists such names.
 - **What if such a name is left over from an earlier run?** If it's an index, or an index that's there
   refers to it, it can't be told from a file that readers use. So overwriting it is a partial write, even
-  if it's then renamed into place.
+  if it's then renamed into place. That goes against the letter of the spec, and also hits an exporter
+  that swaps `next/` with `job/` and reuses `next/`. A line in the rules for names that readers pass over
+  would settle this, and would let a new job that's written in place and then renamed be reported.
 - **Is an empty file broken?** Only if a real file later takes its name, or if it was created under that
-  name and is removed for good. One that stays empty is taken to be meant so, as a marker is.
+  name and is removed for good. One that stays empty is taken to be meant so, as a marker is, even if it
+  was renamed over a real index. That could be a finding instead.
+- **Should a symbolic link to a folder be a doubt?** It's taken as a file. So a job behind one is ignored,
+  and the run can be clean, while a required target behind one is reported as missing. A doubt would also
+  fall on every run that has a link such as `latest`.
+- **Should a hard link be a doubt?** It's taken as a finished file. So linking a file into place and then
+  writing it under its other name is clean, as is writing to a `cp -al` copy that's then swapped in. A doubt
+  would also fall on safe saves by a link.
+- **Is setting only a file's modification time a write?** Linux reports it just as it does a truncation by
+  name. So `touch -m` after a safe rename is a partial write. Both could be doubts instead.
+- **Is a move out and then in a swap?** Taken as no, so the file was missing. A swap with a place outside
+  the watched folder looks just like that if the inside name is given first.
+- **Should the safer order also suit the next export?** It's for the files that the run began with. The
+  order for an empty folder mixes versions if it's used again over its own output.
+- **Do files under different indexes have to agree?** Taken as no, even if one index refers to the other.
+  So replacing one file under each is clean.
 
 ## Rules that must always hold
 1. Every finding cites events that were really observed, in the order in which they happened.
@@ -24,7 +41,7 @@
 3. A run in which the event queue overflowed is never declared clean. Nor is any other run of which the
    inspector knows that it missed a part.
 4. If a described file is written under the name that readers use, I'm told.
-5. If I follow the safer order, the inspector finds nothing wrong with my next run.
+5. If I follow the safer order, the inspector finds nothing wrong with a run from the same files.
 6. The inspector never changes the files that it watches.
 
 ## Other rules
@@ -35,23 +52,27 @@ What an index is taken to list, where a rule has a `*`:
 - The last version of an index also lists the files saved after it, so it was early. That's inferred
   only if the exporter succeeded and the recording is whole.
 - Replacing one map under an index that never changes is safe. Replacing several, one by one, is a mix.
+  The maps' first replacements belong together, then their second ones, and so on.
 
 Saves:
 - A file is finished at its last write, even if it's closed after its rename.
-- A name is temporary if the run saved a file there and renamed it to a described name. It's also taken
-  to be if such a rename may have been missed.
+- A name is temporary if the run saved a file there and renamed it to another described name, perhaps
+  by way of names that no rule matches. It's also taken to be if such a rename may have been missed.
 - A name is never temporary if a rule has that exact path, or if it was in use before the run: an index
   that was there, or a file that one referred to. Renaming a folder that held such a name excuses nothing
   that was saved in it.
-- A temporary name is a doubt if an index that refers to it was published while a finished file lay
-  there, if something was renamed onto it and it was also written (or, in a renamed folder, replaced), or
-  if its file left for an unknown place.
+- A temporary name is a doubt if an index requires it, if one that refers to it was published while a
+  finished file lay there, if something was renamed onto it and it was also written (or, in a renamed
+  folder, replaced), or if its file left for an unknown place.
 - A file that's created with no write or close may be a link or may be empty. That's a doubt if a real
   file later takes its name.
-- A rename onto a name that's taken, followed at once by the reverse rename, is a swap. If its other
-  side has no watch, a folder counts as moved in, and a file as moved in and then out again.
-- Linux reports setting only a file's modification time as a write, so that counts as one.
-- Symbolic links below the watched folder are files, and aren't followed.
+- A rename onto a name that's taken, and then the reverse rename, is a swap if both names stay taken. If
+  its other side has no watch, it counts as a move in.
+- If nothing shows whether they stayed taken, it's a swap only if both sides have a watch and no event came
+  between the two. Such a guess is a doubt if it concerns a described name.
+- If an index's name can be read in several ways and no reading's target is found, the first
+  reading's is reported as missing.
+- A target isn't required under the path of a folder that was never watched.
 - What was already broken before the run isn't a finding.
 
 Runs:
