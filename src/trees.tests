@@ -3,6 +3,7 @@
 import random
 import system { Disks, FakeDisk }
 import unix { FakeWatch }
+import ./findings
 import ./history
 import ./inspection { Inspection, inspect }
 import ./references { Description }
@@ -427,5 +428,66 @@ test "a folder's events keep its path, whether it's swapped with a new one or go
   export = export_of(calls)
   for event in export.race(pace, longest).trace.events {
     if event.action is :wrote(path) { expect calls.has(:write(path, "data")) }
+  }
+}
+
+// Each pair of descriptions gives readers the same names, one with an ignore line and one without.
+table Ignoring | line: Str                 | jobs: Str       | maps: Str {
+  folder       | "ignore north"            | "sout eas"      | "a b"
+  folders      | "ignore s*, east"         | "nort"          | "a b"
+  contents     | "ignore south/*"          | "nort eas"      | "a b"
+  map          | `ignore {job}/b.*`        | "nort sout eas" | "a"
+  near_misses  | "ignore nort, a.map, *.m" | "nort sout eas" | "a b"
+}
+
+// Returns the rules for the jobs whose names begin with `job`. They require a.map.
+fn job_rules(job: Str, maps: Str) -> Text {
+  folder = "{job}\{rest}"
+  targets = maps.words().map(map => "{folder}/{map}*.map") + ["{folder}/a.map"]
+  "index -> {job}*/index\n{folder}/index -> {targets.join(", ")}\n"
+}
+
+fn subjects(problem: findings.Problem) -> List<Text> {
+  match problem {
+    :partial_write(path, _) | :empty_file(path) => [copy path]
+    :out_of_step(_, index, targets) => [copy index] + targets.sorted()
+  }
+}
+
+fn outline(inspection: Inspection) -> List<(Int, Int, List<Text>)> {
+  inspection.findings
+    .map(finding => (Int(finding.from), Int(finding.until else 0), subjects(finding.problem)))
+    .sorted()
+}
+
+test "an ignored name is judged just as one that no rule matches" (
+  seed: u32,
+  size: Length,
+  lag: Lag,
+  ignoring: Ignoring,
+) {
+  run = draw_export(seed, size).run(lag)
+  ignored = inspect(Description.parse(job_rules("", "a b") + ignoring.line), run)
+  narrowed = ignoring.jobs.words().map(job => job_rules(job, ignoring.maps)).join("")
+  unmatched = inspect(Description.parse(narrowed), run)
+  expect outline(ignored) == outline(unmatched)
+  expect ignored.files == unmatched.files and ignored.safer_order == unmatched.safer_order
+  expect ignored.doubts == unmatched.doubts
+}
+
+test "an ignored name is in no finding, and hides no write to another" (seed: u32, size: Length) {
+  export = draw_export(seed, size)
+  (pattern, name) = each(("north", "north/"), ("*/a.map", "/a.map"), ("*/index", "/index"))
+  inspection = inspect(Description.parse("ignore {pattern}\n{job_rules("", "a b")}"), export.run(1))
+  for finding in inspection.findings {
+    expect not subjects(finding.problem).any(path => path.contains(name))
+  }
+
+  for at, step in export.expected {
+    if step.action is :wrote(path) and is_described(path) and not path.contains(name) {
+      expect inspection.temporary_names.has(path) or inspection.findings.any(finding => {
+        finding.problem is :partial_write(named, _) and named == path and covers(finding, at + 1)
+      })
+    }
   }
 }
