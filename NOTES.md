@@ -12,11 +12,6 @@
   reader that opens the old index, and its maps only after a later export, isn't modeled.
 - **Is a temporary name that matches a rule unsafe?** Taken as no, since the spec says that renaming a
   finished file into place is never a partial write. The report has a note that lists such names.
-- **What if such a name is left over from an earlier run?** If it's an index, or an index that's there
-  refers to it, it can't be told from a file that readers use. So overwriting it is a partial write, even
-  if it's then renamed into place. That goes against the letter of the spec, and also hits an exporter
-  that swaps `next/` with `job/` and reuses `next/`. A line in the rules for names that readers pass over
-  would settle this, and would let a new job that's written in place and then renamed be reported.
 - **Is an empty file broken?** Only if a real file later takes its name, or if it was created under that
   name and is removed for good. One that stays empty is taken to be meant so, as a marker is, even if it
   was renamed over a real index. That could be a finding instead.
@@ -37,12 +32,14 @@
 
 ## Rules that must always hold
 1. Every finding cites events that were really observed, in the order in which they happened.
-2. Renaming a finished file into place is never reported as a partial write.
+2. Renaming a finished file into place is never reported as a partial write. A leftover name that
+   matches a rule needs an ignore line for that.
 3. A run in which the event queue overflowed is never declared clean. Nor is any other run of which the
    inspector knows that it missed a part.
 4. If a described file is written under the name that readers use, I'm told.
 5. If I follow the safer order, the inspector finds nothing wrong with a run from the same files.
 6. The inspector never changes the files that it watches.
+7. An ignored name is never the subject of a finding, and ignoring it hides no write to another name.
 
 ## Other rules
 What an index is taken to list, where a rule has a `*`:
@@ -60,7 +57,9 @@ Saves:
   by way of names that no rule matches. It's also taken to be if such a rename may have been missed.
 - A name is never temporary if a rule has that exact path, or if it was in use before the run: an index
   that was there, or a file that one referred to. Renaming a folder that held such a name excuses nothing
-  that was saved in it.
+  that was saved in it. An ignored index refers to nothing.
+- A folder can hold no described file if ignore lines cover it, or cover all that the rules match in it.
+  Only patterns with no placeholder count toward the latter.
 - A temporary name is a doubt if an index requires it, if one that refers to it was published while a
   finished file lay there, if something was renamed onto it and it was also written (or, in a renamed
   folder, replaced), or if its file left for an unknown place.

@@ -3,6 +3,7 @@
 // `*` stands for any part of one name. A placeholder such as `{job}` stands for at least one
 // character of a name, and for the same text wherever it's used. As in a shell, neither can begin a
 // hidden name, since readers pass over those.
+import ./trace { folders_above }
 
 pub type Pattern { pub readonly text: Text, parts: List<Part> }
 
@@ -72,6 +73,26 @@ pub fn Pattern.fill(self, bindings: Bindings) -> Text? {
 }
 
 pub fn Pattern.matches(self, path: Str) -> Bool { not @bindings(path).is_empty() }
+
+// Returns whether it has no `*` or placeholder.
+pub fn Pattern.is_exact(self) -> Bool { @parts.all(part => part is :literal(_)) }
+
+// Returns whether it matches `path`, or a folder above it.
+pub fn Pattern.covers(self, path: Str) -> Bool { @matches(path) or @covers_folder(path) }
+
+fn Pattern.covers_folder(self, path: Str) -> Bool {
+  folders_above(path).any(folder => @matches(folder.trim_suffix("/")))
+}
+
+// Returns whether it's sure to cover all that `other` matches in `folder`, which that reaches into.
+pub fn Pattern.covers_within(self, folder: Str, other: Pattern) -> Bool {
+  if not @placeholders().is_empty() { return @covers_folder(folder) }
+
+  // No literal has a `*` in it, so only a `*` of this pattern can match one in the sample.
+  general = other.parts.map(part => if part is :literal(text) { text[..] } else { "*" }).join("")
+  sample = folder + general.split('/').list()[folder.count("/")..].join("/")
+  @covers(sample)
+}
 
 // Returns whether it could match a path at any depth in `folder`, which is as in a trace.
 pub fn Pattern.reaches_into(self, folder: Str) -> Bool {

@@ -62,3 +62,28 @@ test "a pattern reaches into just the folders that its matches could be in" {
   expect pattern.reaches_into(each("", "a/", "a/maps-a/"))
   expect not pattern.reaches_into(each(".a/", "a/maps-b/", "a/maps-a/x.map/"))
 }
+
+table Token   | text: Str {
+  a           | "a"
+  dot         | "."
+  star        | "*"
+  placeholder | `{x}`
+}
+
+// Returns the pattern for these names in the folder f/, or none if that isn't one.
+fn in_folder(names: [List<Token>]) -> Pattern? {
+  texts = names.first_items(2).map(name => name.first_items(3).map(token => token.text).join(""))
+  Pattern.parse("f/{texts.join("/")}") catch _ { none }
+}
+
+test "a pattern that's said to cover another's matches in a folder covers each of them" (
+  covering: List<List<Token>>,
+  covered: List<List<Token>>,
+) {
+  wide = in_folder(covering) else return
+  narrow = in_folder(covered) else return
+  if not wide.covers_within("f/", narrow) { return }
+  names = ["a", "b", "aa", "ab", "ba", "a.", ".a", ".b", "a.a", "a.b", "b.a", "aba"]
+  paths = names.flat_map(name => ["f/{name}"] + names.map(inner => "f/{name}/{inner}"))
+  expect paths.all(path => wide.covers(path) or not narrow.matches(path))
+}

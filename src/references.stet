@@ -1,10 +1,11 @@
 // The developer's description of which files refer to which.
 //
 // Each line is `INDEX -> TARGET, TARGET`. An *index* is any file that refers to others, and a
-// *target* is a file that it refers to. A file can be both.
+// *target* is a file that it refers to. A file can be both. A line `ignore PATTERN, PATTERN` gives
+// names that readers pass over, which then count as names that no rule matches.
 import ./pattern { Bindings, Pattern }
 
-pub type Description { rules: List<Rule> }
+pub type Description { rules: List<Rule>, ignored: List<Pattern> }
 
 type Rule { index: Pattern, target: Pattern }
 
@@ -37,18 +38,46 @@ pub fn all_targets(references: References) -> Set<Text> {
 pub type DescriptionError = bad_line(number: Int, problem: Text) | no_rules
 
 pub fn Description.parse(text: Str) -> Description {
-  var rules = List<Rule>()
+  var rules = List<Rule>(), ignored = List<(Int, Pattern)>()
   for at, whole_line in text.lines() {
     line = whole_line.trim()
     if line.is_empty() or line.starts_with("#") { continue }
-    rules.append(parse_line(line, at + 1))
+    if line.words().first() == "ignore" and not line.contains("->") {
+      for pattern in parse_ignore_line(line, at + 1) { ignored.push((at + 1, pattern)) }
+    } else {
+      rules.append(parse_rule_line(line, at + 1))
+    }
   }
 
   if rules.is_empty() { fail DescriptionError.no_rules }
-  Description { rules }
+  for (number, pattern) in ignored { refuse_contradiction(rules, pattern, number) }
+  Description { rules, ignored: ignored.map(((_, pattern)) => copy pattern) }
 }
 
-fn parse_line(line: Str, number: Int) -> List<Rule> {
+fn parse_ignore_line(line: Str, number: Int) -> List<Pattern> {
+  patterns = line.trim_prefix("ignore")
+  if patterns.is_empty() {
+    fail DescriptionError.bad_line(number, "expected ignore PATTERN, PATTERN")
+  }
+
+  patterns.split(',').map(text => parse_pattern(text, number))
+}
+
+// Readers can't both use a name and pass over it.
+fn refuse_contradiction(rules: [Rule], ignored: Pattern, number: Int) {
+  for rule in rules {
+    for named in [rule.index, rule.target] {
+      if named.is_exact() and ignored.covers(named.text) {
+        fail DescriptionError.bad_line(
+          number,
+          "{ignored.text} covers {named.text}, which a rule names outright",
+        )
+      }
+    }
+  }
+}
+
+fn parse_rule_line(line: Str, number: Int) -> List<Rule> {
   [left, right] = line.split_text("->").list()
     else fail DescriptionError.bad_line(number, "expected INDEX -> TARGET, TARGET")
 
@@ -76,18 +105,27 @@ fn parse_pattern(text: Str, line_number: Int) -> Pattern {
   Pattern.parse(text.trim()) catch e { fail DescriptionError.bad_line(line_number, e.message) }
 }
 
+pub fn Description.ignores(self, path: Str) -> Bool {
+  @ignored.any(pattern => pattern.covers(path))
+}
+
 // Returns whether readers use this name. Any other is the exporter's own business.
 pub fn Description.describes(self, path: Str) -> Bool {
-  @rules.any(rule => rule.index.matches(path) or rule.target.matches(path))
+  @rules.any(rule => rule.index.matches(path) or rule.target.matches(path)) and not @ignores(path)
 }
 
 // Returns whether readers could use a name at any depth in this folder.
 pub fn Description.reaches_into(self, folder: Str) -> Bool {
-  @rules.any(rule => rule.index.reaches_into(folder) or rule.target.reaches_into(folder))
+  @rules.any(rule => @is_used_in(folder, rule.index) or @is_used_in(folder, rule.target))
+}
+
+fn Description.is_used_in(self, folder: Str, pattern: Pattern) -> Bool {
+  pattern.reaches_into(folder)
+    and not @ignored.any(ignored => ignored.covers_within(folder, pattern))
 }
 
 pub fn Description.is_index(self, path: Str) -> Bool {
-  @rules.any(rule => rule.index.matches(path))
+  @rules.any(rule => rule.index.matches(path)) and not @ignores(path)
 }
 
 // Returns whether a rule has this very path, with no `*` or placeholder.
@@ -128,7 +166,7 @@ pub fn Description.references(self, paths: [Text]) -> References {
 fn Description.direct_references(self, paths: [Text]) -> References {
   var is_required = Map<(Text, Text), Bool>()
   for rule in @rules {
-    for (index, reference) in rule.apply(paths) {
+    for (index, reference) in rule.apply(paths, path => @ignores(path)) {
       edit required = is_required.get_or_insert((index, reference.target), false)
       required = required or reference.is_required
     }
@@ -143,7 +181,9 @@ fn Description.direct_references(self, paths: [Text]) -> References {
   references
 }
 
-fn Rule.apply(self, paths: [Text]) -> List<(Text, Reference)> {
+fn Rule.apply(self, all_paths: [Text], is_ignored: fn(Str) -> Bool) -> List<(Text, Reference)> {
+  paths = all_paths.filter(path => not is_ignored(path))
+
   // Grouping the targets by their placeholders saves comparing each index with every file.
   names = @target.placeholders()
   var targets = Map<List<Text>, List<Text>>()
@@ -162,7 +202,9 @@ fn Rule.apply(self, paths: [Text]) -> List<(Text, Reference)> {
     }
 
     // If the index's name can be read in several ways, it needs the target of one of them.
-    named = readings.filter_map(bound => @target.fill(bound)).filter(path => @target.matches(path))
+    named = readings
+      .filter_map(bound => @target.fill(bound))
+      .filter(path => @target.matches(path) and not is_ignored(path))
     is_required = not named.is_empty() and matching.size <= 1
     if is_required and matching.is_empty() { matching.add(named[0]) }
     for target in matching { found.push((index, Reference { target, is_required })) }

@@ -42,6 +42,50 @@ test "a mistake is reported with its line" {
   expect Description.parse("# nothing\n") fails :no_rules
 }
 
+test "an ignore line covers what it matches and all that's below, wherever it stands" {
+  description = Description.parse("ignore\t*/*.tmp ,next\n*/index -> */*, */.*\nignore old jobs")
+  expect not description.describes(each("a/b.tmp", "next/a", "next/.a", "old jobs/a"))
+  expect description.describes(each("a/b.tmp.map", "a/.b.tmp", "next2/a", "a/next", "old/a"))
+  expect description.is_index("a/index") and not description.is_index("next/index")
+}
+
+test "an ignored name refers to nothing, and is never required" {
+  rules = "\{job}.xml -> \{job}.map, *.shp\nignore a.map, b.xml, b.shp"
+  expect applied(rules, "a.xml a.shp b.xml b.map b.shp {each("", "a.map")}") == "a.xml>a.shp"
+  expect applied(rules.replace(".xml ->", "-*.xml ->"), "a-b-1.xml") == "a-b-1.xml>a-b.map!"
+}
+
+test "a line with an arrow is a rule, even if it begins with ignore" {
+  expect Description.parse("ignore list -> a").is_index("ignore list")
+}
+
+test "an ignore line is refused if it has no pattern, a bad one, or one that covers an exact path" {
+  line = each(
+    "ignore",
+    "ignore ,",
+    "ignore x,",
+    "ignore next/",
+    "ignore **",
+    "ignored x",
+    "ignore x, index",
+    "ignore maps",
+    "ignore */*.map",
+    `ignore {name}`,
+  )
+  expect Description.parse("index -> maps/a.map\n{line}") fails :bad_line(2, _)
+  expect Description.parse("{line}\nindex -> maps/a.map") fails :bad_line(1, _)
+  expect Description.parse("ignore next\nignore *.tmp") fails :no_rules
+  expect not Description.parse("index -> maps/*\nignore maps/*").describes("maps/a")
+}
+
+test "readers use nothing in a folder whose described names are all ignored" {
+  rules = "\{job}/index -> \{job}/maps/\{job}-*.map"
+  all = each("next", `{job}t`, "next/*", "next/index, */maps/*.map")
+  expect not Description.parse("{rules}\nignore {all}").reaches_into("next/")
+  part = each("nex", "next/index", "next/maps", "next/index, */maps/*job*")
+  expect Description.parse("{rules}\nignore {part}").reaches_into("next/")
+}
+
 test "any text is read or refused" (text: Text) {
   _ = Description.parse(text) catch _ { return }
 }
