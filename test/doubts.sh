@@ -51,3 +51,22 @@ expect_text 'Watching failed, so the rest of the run'
 fresh index
 inspect 3 'mkdir ../stage; echo 1 > ../stage/a; mv ../stage maps; echo 2 > .tmp; mv .tmp index'
 expect_text 'maps/a was saved before its folder could be watched'
+
+# A new job that's written in place and then renamed looks just like a staging folder.
+echo '{job}/index.xml -> {job}/*.map' > rules
+fresh south/.keep
+inspect 3 'echo new > south/index.xml; echo new > south/a.map; mv south south-done'
+expect_report <<'END'
+Saving methods
+  south-done/a.map: put in place by renaming its folder
+  south-done/index.xml: put in place by renaming its folder
+
+Doubts
+  These match a rule but were taken to be temporary. If readers pass over them, add an ignore line: south/a.map, south/index.xml.
+
+INCONCLUSIVE: no findings, but see the doubts above.
+END
+
+fresh south/.keep
+inspect 3 'for name in e.map index.xml c.map a.map b.map; do echo new > south/$name; done; mv south done'
+expect_text 'add an ignore line: south/a.map, south/b.map, south/c.map and 2 more.'
