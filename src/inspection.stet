@@ -54,7 +54,15 @@ pub fn inspect(description: Description, run: Run) -> Inspection {
   // Only a whole recording of a successful export is declared clean.
   claim if result.verdict() is :clean { run.trace.cut is none and run.ending == :exited(0) }
 
-  // Nor is a run clean if a described file was saved before its folder was watched.
+  // Nor is a run clean if a name was taken as temporary, or if a described name was written to.
+  claim if result.verdict() is :clean { result.temporary_names.is_empty() }
+  claim if result.verdict() is :clean {
+    every event in run.trace.events {
+      not (event.action is :wrote(path) and description.describes(path))
+    }
+  }
+
+  // Nor if a described file was saved before its folder was watched.
   claim if result.verdict() is :clean {
     every at, event in run.trace.events {
       every path in event.found {
