@@ -10,8 +10,6 @@
   It's unsafe only if another file refers to that index.
 - **Does a reader take time?** Taken as no. A finding is a moment at which the folder was broken. A
   reader that opens the old index, and its maps only after a later export, isn't modeled.
-- **Is a temporary name that matches a rule unsafe?** Taken as no, since the spec says that renaming a
-  finished file into place is never a partial write. The report has a note that lists such names.
 - **Is an empty file broken?** Only if a real file later takes its name, or if it was created under that
   name and is removed for good. One that stays empty is taken to be meant so, as a marker is, even if it
   was renamed over a real index. That could be a finding instead.
@@ -40,6 +38,7 @@
 5. If I follow the safer order, the inspector finds nothing wrong with a run from the same files.
 6. The inspector never changes the files that it watches.
 7. An ignored name is never the subject of a finding, and ignoring it hides no write to another name.
+8. A run with a name taken as temporary is never clean.
 
 ## Other rules
 What an index is taken to list, where a rule has a `*`:
@@ -60,9 +59,6 @@ Saves:
   that was saved in it. An ignored index refers to nothing.
 - A folder can hold no described file if ignore lines cover it, or cover all that the rules match in it.
   Only patterns with no placeholder count toward the latter.
-- A temporary name is a doubt if an index requires it, if one that refers to it was published while a
-  finished file lay there, if something was renamed onto it and it was also written (or, in a renamed
-  folder, replaced), or if its file left for an unknown place.
 - A file that's created with no write or close may be a link or may be empty. That's a doubt if a real
   file later takes its name.
 - A rename onto a name that's taken, and then the reverse rename, is a swap if both names stay taken. If
@@ -77,7 +73,8 @@ Saves:
 Runs:
 - The recording ends at an overflow, or when the watched folder is moved or removed. Findings up to
   then are reported, and any finding makes the verdict unsafe, whatever the doubts.
-- A run is inconclusive if no file that changed is linked to another by a rule.
+- A run is inconclusive if no file that changed is linked to another by a rule. That's only said if
+  there's no other doubt.
 - A run lasts until all that the exporter started has ended. SIGINT, SIGTERM or SIGHUP is passed on, and
   after at most 5 seconds the exporter is killed. The report is printed, and the inspector ends by that
   signal.

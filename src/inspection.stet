@@ -24,7 +24,7 @@ pub type Doubt =
   | unseen(path: Text)  // It was saved in a new folder before that could be watched.
   | missed(path: Text)  // A folder or a file went before it could be watched.
   | unexplained(path: Text)  // What's on disk isn't what the events lead to.
-  | maybe_in_use(path: Text)  // It was excused as temporary, but readers may have used it.
+  | temporary(paths: List<Text>)  // These were excused, but readers may have used them.
   | maybe_empty(path: Text)  // A link or an empty file had this name before the real file.
   | maybe_renamed(from: Text, to: Text)  // What's taken for a swap may be a rename there and back.
   | no_references  // No file that changed refers to another, or is referred to.
@@ -66,9 +66,7 @@ pub fn inspect(description: Description, run: Run) -> Inspection {
   claim if result.verdict() is :clean {
     every at, event in run.trace.events {
       every path in event.found {
-        if description.describes(path) and not result.temporary_names.has(path) {
-          trace.is_created_after(run.trace.events, at + 1, path)
-        }
+        if description.describes(path) { trace.is_created_after(run.trace.events, at + 1, path) }
       }
     }
   }
@@ -97,7 +95,7 @@ pub fn inspect(description: Description, run: Run) -> Inspection {
   // Nor if the described files on disk aren't just those that the report has left there.
   claim if result.verdict() is :clean {
     every path: Text {
-      if description.describes(path) and not result.temporary_names.has(path) {
+      if description.describes(path) {
         run.survey.present.has(path)
           == history.exists_at_end(history.versions_of(result.files, path))
       }
@@ -129,7 +127,7 @@ pub fn inspect(description: Description, run: Run) -> Inspection {
       and staging.may_have_left(run.trace, path)
   }
 
-  Published { files, temporary_names, doubtful_names } =
+  Published { files, temporary_names } =
     staging.published(description, run, history.replay(run.trace))
   paths = files.keys()
   unexplained = if run.trace.cut is none {
@@ -144,7 +142,7 @@ pub fn inspect(description: Description, run: Run) -> Inspection {
   if run.ending != :exited(0) { doubts.push(:exporter_failed(run.ending)) }
   doubts.append(doubts_about_saves(files))
   for path in unexplained { doubts.push(:unexplained(path)) }
-  for path in doubtful_names { doubts.push(:maybe_in_use(path)) }
+  if not temporary_names.is_empty() { doubts.push(:temporary(temporary_names.sorted())) }
   doubts.append(doubts_about_trace(description, run.trace))
   if run.trace.cut is some(cut) { doubts.push(:cut_short(cut)) }
   if doubts.is_empty() and not involves_a_change(references, files) { doubts.push(:no_references) }

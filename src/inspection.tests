@@ -16,6 +16,12 @@ fn found(rules: Str, existing: Str, script: Str) -> List<(Problem, Text)> {
   })
 }
 
+// Checks that there's no finding, and that the only doubt is about these temporary names.
+fn expect_temporary(inspection: Inspection, names: Str) {
+  expect inspection.findings.is_empty()
+  expect inspection.doubts == [:temporary(names.words().map(name => copy name))]
+}
+
 test "a write under a described name is a partial write until the close" {
   expect found(job, "", "new a.map")
     == [(:partial_write("a.map", :created_in_place), "1..3 #1 #2 #3")]
@@ -76,19 +82,20 @@ test "a temporary name that matches a rule isn't a partial write" {
   (existing, saves) =
     each(("", "new a.tmp"), ("", "new a.tmp; rewrite a.tmp"), ("a.tmp", "rewrite a.tmp"))
   inspection = inspected("index -> *", existing, "{saves}; rename a.tmp a; publish index")
-  expect inspection.verdict() == :clean and inspection.temporary_names == ["a.tmp"]
+  expect_temporary(inspection, "a.tmp")
 }
 
 test "nor is anything in a temporary folder that matches one" {
   script = "create t/; new t/index; new t/a.map; rename t/ job/"
-  expect inspected(`{job}/index -> {job}/*.map`, "", script).verdict() == :clean
+  expect_temporary(inspected(jobs, "", script), "t/a.map t/index")
+  expect inspected("{jobs}\nignore t", "", script).verdict() == :clean
 }
 
 test "nor is one that's renamed into place by way of a name that readers pass over" {
   script = "new a.part; rename a.part .ready; rename .ready a; publish index"
-  expect inspected("index -> *", "", script).verdict() == :clean
+  expect_temporary(inspected("index -> *", "", script), "a.part")
   by_folder = "create t/; new t/index; new t/a.map; rename t/ .ready/; rename .ready/ job/"
-  expect inspected(jobs, "", by_folder).verdict() == :clean
+  expect_temporary(inspected(jobs, "", by_folder), "t/a.map t/index")
 }
 
 test "nor is a temporary file whose rename was lost" {
@@ -144,8 +151,7 @@ test "nor does renaming an old index, or a file that one refers to" {
 
 test "a job that's in use can be renamed, and can hold a temporary file" {
   script = "new north/t.map; rename north/t.map north/b.map; publish north/index"
-  inspection = inspected(jobs, north, "{script}; rename north/ north-done/")
-  expect inspection.verdict() == :clean and inspection.temporary_names == ["north/t.map"]
+  expect_temporary(inspected(jobs, north, "{script}; rename north/ north-done/"), "north/t.map")
 }
 
 test "a temporary name that readers may have used is a doubt, and not a finding" {
@@ -157,19 +163,18 @@ test "a temporary name that readers may have used is a doubt, and not a finding"
     "new a.map; rename a.map old.map; publish a.map; publish index",
     "new a.map; rename a.map ../a.map; create logs/ today; publish b.map; publish index",
   )
-  inspection = inspected(job, "", script)
-  expect inspection.findings.is_empty() and inspection.doubts == [:maybe_in_use("a.map")]
+  expect_temporary(inspected(job, "", script), "a.map")
 }
 
 test "so is a job that's published, changed and renamed in one run" {
   change = each("rewrite", "publish")
   script = "create .t/; new .t/index; rename .t/ a/; {change} a/index; rename a/ b/"
-  expect inspected(jobs, "", script).doubts == [:maybe_in_use("a/index")]
+  expect_temporary(inspected(jobs, "", script), "a/index")
 }
 
-test "a temporary name that's used again between indexes is no doubt" {
+test "a temporary name that's used again between indexes is no finding" {
   script = "new t; rename t a; create t; write t; publish index; close t; rename t b; publish index"
-  expect inspected("index -> *", "index", script).verdict() == :clean
+  expect_temporary(inspected("index -> *", "index", script), "t")
 }
 
 test "an empty file is unsafe until it's replaced, filled or removed" {
@@ -193,10 +198,14 @@ test "a marker, a link and an empty temporary file are clean" {
     "create index; close index",
     "create index; close index; remove index; create index; close index",
     "create index; remove index; create index",
-    "create t.map; close t.map; rewrite t.map; rename t.map b.map; publish index",
     "create t; close t; rewrite t; rename t index; publish index",
   )
   expect inspected(job, "", "publish a.map; {script}").verdict() == :clean
+}
+
+test "an empty temporary file that matches a rule is no finding" {
+  script = "create t.map; close t.map; rewrite t.map; rename t.map b.map; publish index"
+  expect_temporary(inspected(job, "", "publish a.map; {script}"), "t.map")
 }
 
 test "a file that's replaced before any write or close is a doubt" {
@@ -210,25 +219,26 @@ test "a swap excuses the folder that comes, and not the one that was in use" {
     == [(:partial_write("north/b.map", :created_in_place), "1..3 #1 #2 #3")]
 }
 
-test "neither a temporary index nor what a swap leaves behind makes a doubt" {
+test "neither a temporary index nor what a swap leaves behind makes a finding" {
   script = "new next/a.map; new next/index; swap next/ north/; publish list"
-  expect inspected("list -> */index\n{jobs}", "{north} next/", script).doubts.is_empty()
+  inspection = inspected("list -> */index\n{jobs}", "{north} next/", script)
+  expect_temporary(inspection, "next/a.map next/index")
 }
 
 test "the order in a staging folder doesn't matter, even if a swap leaves the old job there" {
   script = "new next/index; new next/a.map; swap next/ north/"
-  expect inspected(`{job}/index -> {job}/a.map`, "{north} next/", script).verdict() == :clean
+  inspection = inspected(`{job}/index -> {job}/a.map`, "{north} next/", script)
+  expect_temporary(inspection, "next/a.map next/index")
 }
 
 test "a required map that's later renamed is a doubt, and wasn't missing" {
   rules = `{job}.xml -> {job}.map`
   renaming = "remove a.xml; rename a.map b.map; publish b.xml"
-  inspection = inspected(rules, "", "publish a.map; publish a.xml; {renaming}")
-  expect inspection.findings.is_empty() and inspection.doubts == [:maybe_in_use("a.map")]
+  expect_temporary(inspected(rules, "", "publish a.map; publish a.xml; {renaming}"), "a.map")
   expect found(rules, "", "publish a.xml; publish a.map; {renaming}")
     == [(:out_of_step(:early_index, "a.xml", ["a.map"]), "4..8 #4 #8")]
   expect inspected(rules, "", "create a.map; publish a.xml; rewrite a.map; {renaming}").doubts
-    == [:maybe_in_use("a.map")]
+    == [:temporary(["a.map"])]
 }
 
 test "a target with no star has to exist, however its index's name can be read" {

@@ -130,10 +130,17 @@ fn draw_job(edit rng: random.Rng, name: Str, methods: [Method], needs_a: Bool) -
 }
 
 // `broken[n]` is what a reader could have found broken between event n and the next.
-type Outcome { inspection: Inspection, broken: List<Set<Text>>, has_maps: Bool }
+type Outcome {
+  inspection: Inspection,
+  broken: List<Set<Text>>,
+  has_maps: Bool,
+  // The temporary names that were used, and that the rules describe.
+  temporary_names: List<Text>,
+}
 
-// Exports two jobs at the same time. With `needs_a`, the rules name a.map outright.
-fn export(seed: u32, methods: [Method], needs_a: Bool = false) -> Outcome {
+// Exports two jobs at the same time. With `needs_a`, the rules name a.map outright, and with
+// `ignores` they ignore the temporary names.
+fn export(seed: u32, methods: [Method], needs_a: Bool = false, ignores: Bool = false) -> Outcome {
   var rng = random.new(seed)
   jobs = ["north", "south"].map(name => draw_job(edit rng, name, methods, needs_a))
   calls = interleave(edit rng, jobs.map(job => copy job.calls))
@@ -149,12 +156,22 @@ fn export(seed: u32, methods: [Method], needs_a: Bool = false) -> Outcome {
     for job in jobs { broken[broken.size - 1].extend(broken_files(job.name)) }
   }
 
-  description =
-    Description.parse(`{job}/index -> {job}/*.map` + (if needs_a { `, {job}/a.map` } else { "" }))
+  description = Description.parse(
+    `{job}/index -> {job}/*.map`
+      + (if needs_a { `, {job}/a.map` } else { "" })
+      + (if ignores { "\nignore new-*, */new-*" } else { "" })
+  )
+
+  var temporary = Set<Text>()
+  for call in calls {
+    if call is :create(path) | :rename(_, path) and path.contains("new-") { temporary.add(path) }
+  }
+
   Outcome {
     inspection: inspect(description, watcher.finish(:exited(0))),
     broken,
     has_maps: jobs.any(job => job.has_maps),
+    temporary_names: temporary.keys().filter(path => description.describes(path)).sorted(),
   }
 }
 
@@ -175,8 +192,9 @@ fn job_of(path: Str) -> Text { path.cut('/').0 }
 test "whatever a reader could find broken is in a finding at that moment" (
   seed: u32,
   needs_a: Bool,
+  ignores: Bool,
 ) {
-  outcome = export(seed, Method.all, needs_a)
+  outcome = export(seed, Method.all, needs_a, ignores)
   for number, broken in outcome.broken {
     // An index that's being written stands for its maps until it's closed.
     blamed = outcome.blamed(number)
@@ -191,8 +209,9 @@ const whole_file_methods = [Method.by_rename, :by_matching_name, :remove_first]
 test "if files are put in place whole, a job has a finding just while a reader could be hurt" (
   seed: u32,
   needs_a: Bool,
+  ignores: Bool,
 ) {
-  outcome = export(seed, whole_file_methods, needs_a)
+  outcome = export(seed, whole_file_methods, needs_a, ignores)
   expect outcome.inspection.findings.all(finding => finding.problem is :out_of_step(_, _, _))
   for number, broken in outcome.broken {
     expect Set.of(outcome.blamed(number).map(job_of)) == Set.of(broken.map(job_of))
@@ -200,6 +219,9 @@ test "if files are put in place whole, a job has a finding just while a reader c
 
   if outcome.broken.any(broken => not broken.is_empty()) {
     expect outcome.inspection.verdict() == :unsafe
+  } else if not outcome.temporary_names.is_empty() {
+    expect outcome.inspection.doubts == [:temporary(outcome.temporary_names)]
+    expect outcome.inspection.findings.is_empty()
   } else {
     // With no map at all, no order was checked.
     expect outcome.inspection.doubts == if outcome.has_maps { [] } else { [:no_references] }
@@ -208,12 +230,13 @@ test "if files are put in place whole, a job has a finding just while a reader c
 }
 
 test "two jobs with no maps are inconclusive" {
-  outcome = export(4263027079, whole_file_methods)
+  outcome = export(4263027079, whole_file_methods, ignores: true)
   expect not outcome.has_maps and outcome.inspection.doubts == [:no_references]
 }
 
 test "the drawn exports include clean ones, and each kind of mismatch" {
-  inspections = List.filled_by(30, seed => export(u32(seed), whole_file_methods).inspection)
+  inspections =
+    List.filled_by(30, seed => export(u32(seed), whole_file_methods, ignores: true).inspection)
   expect inspections.any(inspected => inspected.verdict() is :clean)
   found = inspections.flat_map(inspected => copy inspected.findings)
   for kind in Mismatch.all {

@@ -141,14 +141,7 @@ table step_text(kind: StepKind) -> Str {
 }
 
 fn note_lines(inspection: Inspection) -> List<Text> {
-  var lines = inspection.unmatched_patterns.map(pattern => "No file matched {pattern}.")
-  if not inspection.temporary_names.is_empty() {
-    lines.push(
-      "These match a rule but were taken to be temporary, so check that readers pass over them: {file_list(inspection.temporary_names)}."
-    )
-  }
-
-  lines
+  inspection.unmatched_patterns.map(pattern => "No file matched {pattern}.")
 }
 
 fn doubt_lines(doubts: [Doubt]) -> List<Text> {
@@ -175,7 +168,7 @@ fn doubt_text(doubt: Doubt) -> Text {
     :missed(path) => "{path} couldn't be watched in time."
     :unexplained(path) =>
       "{path} changed with no event to show how, as through a hard link or a mapping."
-    :maybe_in_use(path) => "{path} was taken to be temporary, but readers may have used it. Choose temporary names that match no rule."
+    :temporary(paths) => "These match a rule but were taken to be temporary. If readers pass over them, add an ignore line: {file_list(paths)}."
     :maybe_empty(path) =>
       "{path} was first created with no write, so it was empty unless it was a link."
     :maybe_renamed(from, to) =>

@@ -11,8 +11,6 @@ pub data Published {
   files: Histories,
   // The names that match a rule, but were used to prepare a file for another name.
   temporary_names: List<Text>,
-  // Those of them that readers may have used all the same.
-  doubtful_names: List<Text>,
 }
 
 // For each temporary name, which of its versions were being prepared for another name.
@@ -47,8 +45,6 @@ pub fn published(description: Description, run: Run, take histories: Histories) 
     description.references(histories.keys())
   }
 
-  doubtful = doubtful_names(description, histories, temporaries, links)
-
   histories.retain((path, _) => description.describes(path))
   spec described = histories
   for path, is_staged in temporaries {
@@ -67,7 +63,7 @@ pub fn published(description: Description, run: Run, take histories: Histories) 
     histories.keys().filter(path => not temporaries.has(path) or run.survey.present.has(path))
   required = graph.reachable(lasting, index => required_targets(links, index))
   histories.retain((path, _) => not temporaries.has(path) or required.has(path))
-  Published { files: histories, temporary_names: temporaries.keys(), doubtful_names: doubtful }
+  Published { files: histories, temporary_names: temporaries.keys() }
 }
 
 fn required_targets(links: References, index: Str) -> List<Text> {
@@ -194,57 +190,6 @@ fn staged(versions: [Version], moved_on: [Bool]) -> List<Bool> {
   }
 
   marks
-}
-
-// The events don't say whether these names were temporary, so they get neither a finding nor a
-// pass.
-fn doubtful_names(
-  description: Description,
-  files: Histories,
-  temporaries: Temporaries,
-  links: References,
-) -> List<Text> {
-  var doubtful = Set.of(temporaries.keys().filter(path => {
-    versions = history.versions_of(files, path)
-    looks_published(versions)
-      or versions.any(version => follow(description, files, path, version).1 is :moved_out)
-  }))
-
-  for index, targets in links {
-    if temporaries.has(index) or not files.has(index) { continue }
-    index_versions = history.versions_of(files, index)
-    for reference in targets {
-      if not temporaries.has(reference.target) { continue }
-      if reference.is_required
-          or history.versions_of(files, reference.target)
-            .any(version => may_be_listed(version, index_versions)) {
-        doubtful.add(reference.target)
-      }
-    }
-  }
-
-  doubtful.keys()
-}
-
-// Returns whether the name was both renamed onto and changed.
-fn looks_published(versions: [Version]) -> Bool {
-  was_renamed_onto = versions.any(
-    version => version.method is :renamed | :renamed_early | :renamed_with_folder | :moved_in
-  )
-
-  versions.any(version => {
-    (was_renamed_onto and (version.writes is not none or version.method is :created_empty))
-      or (version.method is :renamed_with_folder and version.fate is :replaced | :removed)
-  })
-}
-
-// Returns whether an index was published while this file lay finished under its name. What a swap
-// leaves behind is the old file, which is on its way out.
-fn may_be_listed(version: Version, index_versions: [Version]) -> Bool {
-  next = index_versions.partition_point(index => index.ready() <= version.ready())
-  version.method is not :swapped
-    and index_versions.get(next) is some(index)
-    and not version.has_ended_by(index.ready())
 }
 
 fn without_writes(versions: [Version], is_staged: [Bool]) -> List<Version> {

@@ -343,11 +343,7 @@ test "however the watcher lags, a file that's written in place and stays is neve
   }
 }
 
-test "nor is one that only ever moves with its folder, unless its name is temporary" (
-  seed: u32,
-  size: Length,
-  lag: Lag,
-) {
+test "nor is one that only ever moves with its folder" (seed: u32, size: Length, lag: Lag) {
   // A new job comes first, as few drawn exporters would make one.
   opening = [Call.create("west/")] + new_file("west/index")
   export = draw_export(seed, size, opening)
@@ -358,8 +354,7 @@ test "nor is one that only ever moves with its folder, unless its name is tempor
   }
 
   inspection = inspected(export.run(lag))
-  expect inspection.temporary_names.has("west/index")
-    or not inspection.findings.is_empty()
+  expect not inspection.findings.is_empty()
     or inspection.doubts.any(doubt => doubt is not :no_references)
 }
 

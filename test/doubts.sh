@@ -36,7 +36,7 @@ expect_text 'maps/a changed with no event to show how'
 
 fresh index maps/a
 inspect 3 "echo 1 > maps/c; $safe_export; mv maps/c maps/d; echo 3 > .tmp; mv .tmp index"
-expect_text 'maps/c was taken to be temporary, but readers may have used it'
+expect_text 'add an ignore line: maps/c.'
 
 fresh maps/a
 inspect 3 "exec 3> index; $safe_export; exec 3>&-"

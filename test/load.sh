@@ -64,13 +64,14 @@ END
 echo '{job}/index -> {job}/*.map' > rules
 
 # How much is seen depends on the scheduler. But a safe exporter never has a finding, and the only
-# doubts are about new folders.
+# doubts are about new folders, and a staging folder that matches the rule.
 expect_no_findings() {
   fresh
   code=0
   "$PROGRAM" -r rules -f out sh -c "cd out; python3 ../export.py $1" > printed || code=$?
   expected=0
-  if grep -q -e 'before its folder could be watched' -e " stage/ couldn't be watched" printed; then
+  if grep -q -e 'before its folder could be watched' -e " stage/ couldn't be watched" \
+    -e 'add an ignore line: stage/' printed; then
     expected=3
   fi
   [ $code = $expected ] || give_up "$1: expected the exit code $expected, but got $code"

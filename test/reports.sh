@@ -87,8 +87,8 @@ inspect 1 'exec 3> .tmp; mv .tmp index; echo 1 >&3'
 expect_text 'index: renamed into place before it was finished'
 
 fresh index maps/a
-inspect 0 'echo 1 > maps/b.tmp; mv maps/b.tmp maps/b; echo 2 > .tmp; mv .tmp index'
-expect_text 'check that readers pass over them: maps/b.tmp.'
+inspect 3 'echo 1 > maps/b.tmp; mv maps/b.tmp maps/b; echo 2 > .tmp; mv .tmp index'
+expect_text 'add an ignore line: maps/b.tmp.'
 
 fresh index maps/a
 inspect 1 'rm maps/a index'
@@ -126,8 +126,9 @@ sys.exit(ctypes.CDLL(None).renameat2(here, sys.argv[1].encode(), here, sys.argv[
 END
 echo '{job}/index -> {job}/*.map' >> rules
 fresh job/index job/a.map next/stale
-inspect 0 'rm next/stale; echo 1 > next/index; echo 2 > next/a.map; python3 ../swap.py next job; rm -r next'
+inspect 3 'rm next/stale; echo 1 > next/index; echo 2 > next/a.map; python3 ../swap.py next job; rm -r next'
 expect_text 'job/index: swapped into place'
+expect_text 'add an ignore line: next/a.map, next/index.'
 
 # A folder that's swapped in from outside is watched from then on.
 fresh job/index job/a.map
