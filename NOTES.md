@@ -13,9 +13,6 @@
 - **Is an empty file broken?** Only if a real file later takes its name, or if it was created under that
   name and is removed for good. One that stays empty is taken to be meant so, as a marker is, even if it
   was renamed over a real index. That could be a finding instead.
-- **Should a symbolic link to a folder be a doubt?** It's taken as a file. So a job behind one is ignored,
-  and the run can be clean, while a required target behind one is reported as missing. A doubt would also
-  fall on every run that has a link such as `latest`.
 - **Should a hard link be a doubt?** It's taken as a finished file. So linking a file into place and then
   writing it under its other name is clean, as is writing to a `cp -al` copy that's then swapped in. A doubt
   would also fall on safe saves by a link.
@@ -68,6 +65,8 @@ Saves:
 - If an index's name can be read in several ways and no reading's target is found, the first
   reading's is reported as missing.
 - A target isn't required under the path of a folder that was never watched.
+- Nothing under the path of a link to a folder is reported as missing, even for a part of the run in which
+  the link wasn't there. A link that can't be followed, as for lack of permission, counts as one to a folder.
 - What was already broken before the run isn't a finding.
 
 Runs:

@@ -3,7 +3,7 @@ import ./findings { Finding }
 import ./history { Histories }
 import ./ordering
 import ./plan { Plan }
-import ./references { Description, References, refers_to }
+import ./references { Description, References, all_targets, refers_to }
 import ./staging { Published }
 import ./trace { Cut, Ending, Run, Survey, folders_above, is_folder }
 
@@ -25,6 +25,7 @@ pub type Doubt =
   | missed(path: Text)  // A folder or a file went before it could be watched.
   | unexplained(path: Text)  // What's on disk isn't what the events lead to.
   | temporary(paths: List<Text>)  // These were excused, but readers may have used them.
+  | linked(folder: Text)  // It's a symbolic link, and those aren't followed.
   | maybe_empty(path: Text)  // A link or an empty file had this name before the real file.
   | maybe_renamed(from: Text, to: Text)  // What's taken for a swap may be a rename there and back.
   | no_references  // No file that changed refers to another, or is referred to.
@@ -82,6 +83,11 @@ pub fn inspect(description: Description, run: Run) -> Inspection {
     }
   }
 
+  // Nor if one could lie behind a symbolic link.
+  claim if result.verdict() is :clean {
+    every folder in run.linked_folders { not description.reaches_into(folder) }
+  }
+
   // Nor if one appeared, vanished or changed with no event.
   claim if result.verdict() is :clean {
     every path: Text {
@@ -136,13 +142,17 @@ pub fn inspect(description: Description, run: Run) -> Inspection {
     []
   }
 
-  references = without(description.references(paths), Set.of(unexplained))
+  by_rules = description.references(paths)
+  out_of_sight =
+    all_targets(by_rules).keys().filter(path => run.is_behind_link(path) and not files.has(path))
+  references = without(by_rules, Set.of(unexplained + out_of_sight))
 
   var doubts = List<Doubt>()
   if run.ending != :exited(0) { doubts.push(:exporter_failed(run.ending)) }
   doubts.append(doubts_about_saves(files))
   for path in unexplained { doubts.push(:unexplained(path)) }
   if not temporary_names.is_empty() { doubts.push(:temporary(temporary_names.sorted())) }
+  doubts.append(doubts_about_links(description, run.linked_folders))
   doubts.append(doubts_about_trace(description, run.trace))
   if run.trace.cut is some(cut) { doubts.push(:cut_short(cut)) }
   if doubts.is_empty() and not involves_a_change(references, files) { doubts.push(:no_references) }
@@ -180,6 +190,13 @@ fn doubts_about_trace(description: Description, recorded: trace.Trace) -> List<D
     .filter(((from, to)) => description.describes(from) or description.describes(to))
   missed.map(path => Doubt.missed(path))
     + guessed.map(((from, to)) => Doubt.maybe_renamed(from, to))
+}
+
+fn doubts_about_links(description: Description, folders: Set<Text>) -> List<Doubt> {
+  folders.keys()
+    .sorted()
+    .filter(folder => description.reaches_into(folder))
+    .map(folder => Doubt.linked(folder))
 }
 
 fn doubts_about_saves(files: Histories) -> List<Doubt> {

@@ -254,6 +254,15 @@ test "a required map that's on disk with no event is a doubt, and isn't missing"
   expect inspection.findings.is_empty() and inspection.doubts == [:unexplained("a.map")]
 }
 
+test "what's seen in a folder that's also been a link is still judged, but isn't missing" {
+  script = "remove m/a; publish index; publish m/a; publish m/b"
+  run = Run { ..run_of("index m/ m/a", script), linked_folders: Set.of([copy "m/"]) }
+  inspection = inspect(Description.parse("index -> m/a, m/*, m/c"), run)
+  expect inspection.findings.map(finding => copy finding.problem)
+    == [:out_of_step(:early_index, "index", ["m/a", "m/b"])]
+  expect inspection.doubts == [:linked("m/")]
+}
+
 // The tests below generate exporters, and compare the findings with a plain model of the folder.
 
 table Name  | path: Str | is_described: Bool = true {

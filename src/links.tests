@@ -73,3 +73,11 @@ test "a link to a folder that readers use is a doubt, and only it excuses a miss
       == not (is_linked or job.is_ignored or job.after is :folder)
   }
 }
+
+test "a link that can't be followed is a doubt" {
+  var exporter = Exporter([Call.create("../far/")])
+  file_details.chmod("far", 0)
+  link("../far/job", "job")
+  run = exporter.run([])
+  expect inspect(Description.parse("job/index -> job/*"), run).doubts == [:linked("job/")]
+}

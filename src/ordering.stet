@@ -18,7 +18,8 @@ type Span {
 }
   claim @index.is_dated()
 
-type Target { path: Str, is_required: Bool, versions: [Version] }
+// If it's behind a symbolic link, it may have been there even when its events say that it wasn't.
+type Target { path: Str, is_required: Bool, is_behind_link: Bool, versions: [Version] }
   claim history.are_dated(@versions)
 
 // An interval in which one target was out of step, with the events that show it.
@@ -39,10 +40,14 @@ pub fn mismatches(run: Run, files: Histories, references: References) -> List<Fi
   var found = List<Finding>()
   for index, referred in references {
     versions = history.versions_of(files, index)
-    targets = referred.map(reference => Target {
-      path: reference.target,
-      is_required: reference.is_required,
-      versions: history.versions_of(files, reference.target),
+    targets = referred.map(reference => {
+      is_behind_link = run.is_behind_link(reference.target)
+      Target {
+        path: reference.target,
+        is_required: reference.is_required and not is_behind_link,
+        is_behind_link,
+        versions: history.versions_of(files, reference.target),
+      }
     })
 
     // Readers pass over a name for as long as it's in use as a temporary one.
@@ -71,7 +76,7 @@ fn Span.lapses(self, targets: [Target]) -> List<Lapse> {
     held = versions.first_where(version => version.start <= @index.ready())
     later = versions.filter(version => version.ready() > @index.ready())
     is_listed = target.is_required or (held is some(version) and @was_made_for(version))
-    if is_listed { lapses.append(@gaps(target, versions)) }
+    if is_listed and not target.is_behind_link { lapses.append(@gaps(target, versions)) }
 
     if later.last() is some(last) and @is_waiting_for(target, held is not none, last) {
       lapses.push(@early(target, later))

@@ -169,6 +169,8 @@ fn doubt_text(doubt: Doubt) -> Text {
     :unexplained(path) =>
       "{path} changed with no event to show how, as through a hard link or a mapping."
     :temporary(paths) => "These match a rule but were taken to be temporary. If readers pass over them, add an ignore line: {file_list(paths)}."
+    :linked(folder) =>
+      "{folder.trim_suffix("/")} is a symbolic link, so what's behind it wasn't watched."
     :maybe_empty(path) =>
       "{path} was first created with no write, so it was empty unless it was a link."
     :maybe_renamed(from, to) =>

@@ -88,7 +88,17 @@ pub type Ending = exited(Int) | killed(signal: Int) | interrupted(unix.SignalKin
 // it.
 pub data Survey { present: Set<Text> = Set(), altered: Set<Text> = Set() }
 
-pub data Run { trace: Trace, survey: Survey, ending: Ending }
+pub data Run {
+  trace: Trace,
+  survey: Survey,
+  ending: Ending,
+  // The symbolic links that led to a folder at its start or end, written as folders are.
+  linked_folders: Set<Text> = Set(),
+}
+
+pub fn Run.is_behind_link(self, path: Str) -> Bool {
+  folders_above(path).any(folder => @linked_folders.has(folder))
+}
 
 // Returns whether the exporter did all that it meant to, and the trace goes on to the end of that.
 pub fn Run.is_complete(self) -> Bool { @trace.cut is none and @ending == :exited(0) }

@@ -15,6 +15,7 @@ pub type Watcher {
   recorder: Recorder,
   started: MonotonicTime,
   stats_before: Map<Text, io.Stat>,
+  linked_folders: Set<Text>,
 }
 
 // Returns once every folder that's now in `top` is being watched.
@@ -31,6 +32,7 @@ pub fn Watcher.start(top: Path) -> Watcher {
     recorder: Recorder.new(),
     started: Clock.monotonic(),
     stats_before,
+    linked_folders: linked_folders(top, stats_before),
   }
 
   watcher.read_and_add_watches()
@@ -55,17 +57,19 @@ pub fn Watcher.catch_up(edit self) {
 // Call this once the exporter has ended. A process's events are all queued by then.
 pub fn Watcher.finish(take self, ending: Ending) -> Run {
   @catch_up()
-  survey = @survey() catch e {
+  stats = file_stats(@top) catch e {
     @recorder.stop(:cannot_watch("{e}"))
-    Survey {}
+    Map<Text, io.Stat>()
   }
 
-  Run { trace: @recorder.finish(survey.present), survey, ending }
+  survey = @survey(stats)
+  linked = @linked_folders.union(linked_folders(@top, stats))
+  Run { trace: @recorder.finish(survey.present), survey, ending, linked_folders: linked }
 }
 
-fn Watcher.survey(self) -> Survey {
+fn Watcher.survey(self, stats: Map<Text, io.Stat>) -> Survey {
   var survey = Survey {}
-  for path, stat in file_stats(@top) {
+  for path, stat in stats {
     survey.present.add(path)
     if @stats_before.get(path) != stat { survey.altered.add(path) }
   }
@@ -76,6 +80,21 @@ fn Watcher.survey(self) -> Survey {
 fn file_stats(top: Path) -> Map<Text, io.Stat> {
   files = io.walk(top, _ => true).filter(entry => entry.stat.kind is not :folder)
   Map.of(files, entry => (copy entry.name, entry.stat))
+}
+
+fn linked_folders(top: Path, stats: Map<Text, io.Stat>) -> Set<Text> {
+  Set.of(stats.filter_map((path, stat) => {
+    if stat.kind is :link and may_lead_to_folder(top, path) { "{path}/" } else { none }
+  }))
+}
+
+// This is the only look outside the watched folder, and it opens nothing.
+fn may_lead_to_folder(top: Path, link: Str) -> Bool {
+  path = top.inside(link) else panic("a listing has only valid names")
+
+  // Links that form a loop are invalid. Any other failure leaves open what's there.
+  stat = io.stat(path.any_links()) catch e { return e.reason is not :invalid }
+  stat?.kind == :folder
 }
 
 fn Watcher.read_and_add_watches(edit self) {
