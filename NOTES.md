@@ -10,9 +10,6 @@
   It's unsafe only if another file refers to that index.
 - **Does a reader take time?** Taken as no. A finding is a moment at which the folder was broken. A
   reader that opens the old index, and its maps only after a later export, isn't modeled.
-- **Is an empty file broken?** Only if a real file later takes its name, or if it was created under that
-  name and is removed for good. One that stays empty is taken to be meant so, as a marker is, even if it
-  was renamed over a real index. That could be a finding instead.
 - **Should a hard link be a doubt?** It's taken as a finished file. So linking a file into place and then
   writing it under its other name is clean, as is writing to a `cp -al` copy that's then swapped in. A doubt
   would also fall on safe saves by a link.
@@ -56,6 +53,12 @@ Saves:
   that was saved in it. An ignored index refers to nothing.
 - A folder can hold no described file if ignore lines cover it, or cover all that the rules match in it.
   Only patterns with no placeholder count toward the latter.
+- An empty file is a finding if its name had content earlier, if a real file later takes its name, or if it
+  was created under that name and is removed for good. One that was there before the run isn't, until it's
+  renamed.
+- A file is taken to have content unless it was empty before the run, was created and closed with no write,
+  or is empty at the end and had no write under its last name. So a marker that's moved in from outside
+  twice in one run is reported.
 - A file that's created with no write or close may be a link or may be empty. That's a doubt if a real
   file later takes its name.
 - A rename onto a name that's taken, and then the reverse rename, is a swap if both names stay taken. If

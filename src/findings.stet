@@ -1,7 +1,7 @@
 // What a finding says, and the findings that are about a single file.
 import ./evidence { Evidence, cite }
 import ./history { Histories, Method, Version }
-import ./trace { Event, EventNumber, is_write }
+import ./trace { Event, EventNumber, Run, is_write }
 
 pub type Problem =
   | partial_write(path: Text, method: Method)
@@ -87,30 +87,37 @@ fn partial_write(events: [Event], path: Str, version: Version) -> Finding? {
   }
 }
 
-// Finds each empty file that readers could take for the real one. One that stays empty is meant to
-// be, as a marker is.
-pub fn empty_files(events: [Event], files: Histories) -> List<Finding> {
+// Finds each empty file that readers could take for the real one. One that stays, under a name that
+// never had content, is meant to be empty, as a marker is.
+pub fn empty_files(run: Run, files: Histories) -> List<Finding> {
   proved require every _, versions in files { history.are_dated(versions) }
   claim every finding in result {
-    finding.problem is :empty_file(_) and finding.is_shown_by(events)
+    finding.problem is :empty_file(_) and finding.is_shown_by(run.trace.events)
   }
 
   var findings = List<Finding>()
   for path, versions in files {
     is_abandoned = versions.last()?.fate == :removed
-    last_real = versions.find_last_where(version => version.contents is not :empty) else 0
+    first_real = versions.find_where(version => {
+      not is_empty(run, path, version) and version.method is not :staged
+    })
+
+    last_real = versions.find_last_where(version => not is_empty(run, path, version)) else 0
     for at, version in versions {
-      if version.contents is :empty
-          and (at < last_real or (is_abandoned and version.method is :created_empty))
-          and version.end is some(until)
-          and version.start < until {
+      is_misleading = (first_real is some(first) and first < at)
+        or at < last_real
+        or (is_abandoned and version.method is :created_empty)
+      if is_misleading
+          and is_empty(run, path, version)
+          and version.method is not :existing
+          and not version.has_ended_by(version.start) {
         findings.push(Finding {
           problem: :empty_file(path),
           from: version.start,
-          until,
+          until: version.end,
           evidence: cite(
-            events,
-            [version.start, until] + present([version.opened, version.closed]),
+            run.trace.events,
+            [version.start] + present([version.end, version.opened, version.closed]),
           ),
         })
       }
@@ -118,6 +125,16 @@ pub fn empty_files(events: [Event], files: Histories) -> List<Finding> {
   }
 
   findings
+}
+
+// Events don't show that a file is empty if it was truncated or came from outside. But if it's
+// empty at the end, and wasn't written under this name, then it has been since it came.
+fn is_empty(run: Run, path: Str, version: Version) -> Bool {
+  version.contents is :empty
+    or (version.end is none
+      and version.writes is none
+      and run.trace.cut is none
+      and run.survey.empty.has(path))
 }
 
 // Returns whether a file that may have been empty came before a real one. Linux doesn't report the

@@ -40,8 +40,8 @@ pub data Version {
 pub type Fate = kept | replaced | removed | renamed(to: Text) | moved_out
 
 pub type Contents =
-  | filled   // It was written to, or it came from somewhere unobserved.
-  | empty    // It was created and closed with no write, perhaps under an earlier name.
+  | filled  // It was written to, or it came from somewhere unobserved.
+  | empty  // It was empty before the run, or was created and closed with no write, under any name.
   | unknown  // It was only created, so it's either a link or an empty file.
 
 fn Version.is_open(self) -> Bool { @opened is not none and @closed is none }
@@ -70,7 +70,13 @@ pub fn is_changed(versions: [Version]) -> Bool {
   versions.any(version => version.method is not :existing or version.end is not none)
 }
 
-const old_file = Version { method: :existing, start: before_run }
+fn old_file(is_empty: Bool) -> Version {
+  Version {
+    method: :existing,
+    start: before_run,
+    contents: if is_empty { :empty } else { :filled },
+  }
+}
 
 pub fn replay(trace: Trace) -> Histories {
   claim are_sound(result, trace.events, trace.events.size)
@@ -83,9 +89,9 @@ pub fn replay(trace: Trace) -> Histories {
   var histories = Histories()
   for at, path in trace.files_before {
     invariant every name: Text { histories.has(name) == trace.files_before[..at].has(name) }
-    invariant every _, versions in histories { versions == [old_file] }
+    invariant every _, versions in histories { is_untouched(versions) }
 
-    histories[path] = [old_file]
+    histories[path] = [old_file(trace.empty_before.has(path))]
   }
 
   for at in 0..trace.events.size {

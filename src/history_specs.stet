@@ -3,8 +3,7 @@ part of history
 
 // Each number that marks it can be cited, apart from the start of a file from before the run.
 pub spec fn Version.is_dated(self) -> Bool {
-  (@start > before_run
-      or (@method is :existing and @contents is :filled and @opened is none and @writes is none))
+  (@start > before_run or (@method is :existing and @opened is none and @writes is none))
     and (@method is not :unseen or @opened is none)
     and @end != before_run
     and @closed != before_run
@@ -80,9 +79,16 @@ pub spec fn record_all_found(files: Histories, events: [Event], now: Int) -> Boo
   }
 }
 
+pub spec fn is_untouched(versions: [Version]) -> Bool {
+  versions.size == 1
+    and versions[0].method is :existing
+    and versions[0].end is none
+    and versions[0].opened is none
+}
+
 pub spec fn is_as_before(files: Histories, trace: Trace, path: Str) -> Bool {
   if files.get(path) is some(versions) {
-    trace.files_before.has(path) and versions == [old_file]
+    trace.files_before.has(path) and is_untouched(versions)
   } else {
     not trace.files_before.has(path)
   }
@@ -101,7 +107,8 @@ spec fn carries_over(before: Histories, after: Histories, event: Event) -> Bool 
       }
     })
     and every path: Text {
-      if not event.touches(path) and (not before.has(path) or before.get(path) == [old_file]) {
+      if not event.touches(path)
+          and not (before.get(path) is some(versions) and not is_untouched(versions)) {
         after.get(path) == before.get(path)
       }
     }

@@ -176,7 +176,7 @@ fn all_findings(run: Run, files: Histories, references: References) -> List<Find
   claim findings.report_all_writes(result, files)
 
   found = findings.partial_writes(run.trace.events, files)
-    + findings.empty_files(run.trace.events, files)
+    + findings.empty_files(run, files)
     + ordering.mismatches(run, files, references)
   found.sorted_by(finding => finding.from)
 }

@@ -193,6 +193,23 @@ test "an empty file is unsafe until it's replaced, filled or removed" {
   ]
 }
 
+test "an empty file under a name that had content is unsafe until it goes" {
+  (existing, real, script, interval) = each(
+    ("index", "", "create t; close t; rename t index", "3.. #3"),
+    ("index", "", "create t; close t; rename t index; overflow; publish index", "3.. #3"),
+    ("index", "", "create t; close t; rename t index; rename index .old", "3..4 #3 #4"),
+    ("index", "", "remove index; create index; close index", "2.. #2 #3"),
+    ("", "publish index", "create t; close t; rename t index; remove index", "7..8 #7 #8"),
+  )
+  expect found(job, existing, "{real}; {script}") == [(:empty_file("index"), copy interval)]
+}
+
+test "a file that's empty on disk after an overflow may have been full until then" {
+  var run = run_of("index", "publish index; overflow")
+  run.survey.empty.add("index")
+  expect inspect(Description.parse(job), run).findings.is_empty()
+}
+
 test "a marker, a link and an empty temporary file are clean" {
   script = each(
     "create index; close index",
@@ -206,6 +223,7 @@ test "a marker, a link and an empty temporary file are clean" {
 test "an empty temporary file that matches a rule is no finding" {
   script = "create t.map; close t.map; rewrite t.map; rename t.map b.map; publish index"
   expect_temporary(inspected(job, "", "publish a.map; {script}"), "t.map")
+  expect found(job, "", "{script}; create t.map; close t.map; publish index").is_empty()
 }
 
 test "a file that's replaced before any write or close is a doubt" {

@@ -73,6 +73,8 @@ pub type Cut = overflow | folder_gone | cannot_watch(reason: Text)
 
 pub data Trace {
   files_before: List<Text>,
+  // Those of them that were empty.
+  empty_before: Set<Text> = Set(),
   events: List<Event>,
   cut: Cut?,
   // The folders that never had a watch under these paths, and the names that were only seen to go.
@@ -84,9 +86,9 @@ pub data Trace {
 // How the exporter ended. If it was `interrupted`, the inspector got that signal and stopped it.
 pub type Ending = exited(Int) | killed(signal: Int) | interrupted(unix.SignalKind)
 
-// The files that are on disk after the run, and those of them that aren't just as they were before
-// it.
-pub data Survey { present: Set<Text> = Set(), altered: Set<Text> = Set() }
+// The files that are on disk after the run, those of them that aren't just as they were before it,
+// and those that are empty.
+pub data Survey { present: Set<Text> = Set(), altered: Set<Text> = Set(), empty: Set<Text> = Set() }
 
 pub data Run {
   trace: Trace,

@@ -7,7 +7,7 @@ import system
 import tasks
 import unix
 import ./recorder { Recorder, WatchId }
-import ./trace { Ending, Run, Survey }
+import ./trace { Ending, Run, Survey, Trace }
 
 pub type Watcher {
   top: Path,
@@ -64,11 +64,13 @@ pub fn Watcher.finish(take self, ending: Ending) -> Run {
 
   survey = @survey(stats)
   linked = @linked_folders.union(linked_folders(@top, stats))
-  Run { trace: @recorder.finish(survey.present), survey, ending, linked_folders: linked }
+  empty_before = empty_files(@stats_before)
+  trace = Trace { ..@recorder.finish(survey.present), empty_before }
+  Run { trace, survey, ending, linked_folders: linked }
 }
 
 fn Watcher.survey(self, stats: Map<Text, io.Stat>) -> Survey {
-  var survey = Survey {}
+  var survey = Survey { empty: empty_files(stats) }
   for path, stat in stats {
     survey.present.add(path)
     if @stats_before.get(path) != stat { survey.altered.add(path) }
@@ -80,6 +82,12 @@ fn Watcher.survey(self, stats: Map<Text, io.Stat>) -> Survey {
 fn file_stats(top: Path) -> Map<Text, io.Stat> {
   files = io.walk(top, _ => true).filter(entry => entry.stat.kind is not :folder)
   Map.of(files, entry => (copy entry.name, entry.stat))
+}
+
+fn empty_files(stats: Map<Text, io.Stat>) -> Set<Text> {
+  Set.of(stats.filter_map((path, stat) => {
+    if stat.kind is :file and stat.size == 0 { copy path } else { none }
+  }))
 }
 
 fn linked_folders(top: Path, stats: Map<Text, io.Stat>) -> Set<Text> {
