@@ -22,6 +22,8 @@ A safer order
        maps/b
   3. Rename into place:
        index
+  If a later export uses these names again, first remove:
+       index
 
 UNSAFE: 1 finding.
 END
@@ -114,9 +116,16 @@ A safer order
        maps/a
   3. Rename into place:
        index
+  If a later export uses these names again, first remove:
+       index
 
 UNSAFE: 1 finding.
 END
+
+# Over its own output, that order mixes old and new files unless the index goes first.
+export='echo 1 > .tmp; mv .tmp maps/a; echo 2 > .tmp; mv .tmp index'
+inspect 1 "$export"
+inspect 0 "rm index; $export"
 
 # Swapping a whole folder replaces an export in one step.
 cat > swap.py <<'END'
