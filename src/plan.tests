@@ -1,5 +1,7 @@
+import ./inspection { inspect }
 import ./references { Description }
-import ./scripted { trace_of }
+import ./report
+import ./scripted { follow, run_of, trace_of }
 
 fn planned(rules: Str, existing: Str, script: Str) -> Text {
   files = history.replay(trace_of(existing, script))
@@ -37,4 +39,74 @@ test "files that are required and missing are added, and other jobs are left alo
 
 test "a cycle has no safe order" {
   expect planned("a -> b\nb -> a", "", "new a; new b") == "cycle a b"
+}
+
+// Three levels of indexes, with targets that are shared, required or both.
+table Rules | text: Str {
+  starred   | "top -> *.list\n*.list -> *.job\n\{job}.job -> \{job}*.map"
+  named     | "top -> a.list, b.job\na.list -> a.job\n\{job}.job -> \{job}.map"
+  shared    | "top -> *.job, a.map\na.list -> *.job\n*.job -> *.map, b.map"
+}
+
+table File | path: Str {
+  top      | "top"
+  list     | "a.list"
+  a_job    | "a.job"
+  b_job    | "b.job"
+  a_map    | "a.map"
+  b_map    | "b.map"
+}
+
+// What an exporter that saves in place does with one file.
+data Change { existed: Bool, is_touched: Bool, stays: Bool }
+
+test "the printed order is safe for the next export too, and asks for no more than that takes" (
+  rules: Rules,
+  changes: [Change; 6],
+) {
+  var existing = List<Str>(), script = List<Text>()
+  for at, change in changes {
+    path = File.all[at].path
+    if change.existed { existing.push(path) }
+    if not change.is_touched { continue }
+    script.push(if change.existed { "rewrite {path}" } else { "new {path}" })
+    if not change.stays { script.push("remove {path}") }
+  }
+
+  description = Description.parse(rules.text)
+  first = inspect(description, run_of(existing.join(" "), script.join(";")))
+  :steps(steps) = first.safer_order else panic("these rules have no cycle")
+  followed = run_of(existing.join(" "), steps.flat_map(follow).join(";"))
+  expect inspect(description, followed).findings.is_empty()
+
+  output = followed.survey.present
+  needed = to_remove_first(report.text(first))
+  expect is_safe_again(description, output, needed, steps)
+  for path in needed {
+    expect not is_safe_again(description, output, needed.filter(other => other != path), steps)
+  }
+
+  expect needed.is_empty() == is_safe_again(description, output, [], steps)
+}
+
+fn to_remove_first(printed: Str) -> List<Text> {
+  (_, some(rest)) =
+    printed.cut_text("If a later export uses these names again, first remove:\n") else return []
+  rest.cut_text("\n\n").0.words().map(path => copy path)
+}
+
+// Starts from `files`, removes `first`, and takes the steps. What's gone isn't removed again.
+fn is_safe_again(description: Description, files: Set<Text>, first: [Text], steps: [Step]) -> Bool {
+  var script = List<Text>(), left = copy files
+  for step in [Step { kind: :take_down, paths: first }] + steps {
+    var paths = List<Text>()
+    for path in step.paths {
+      if step.kind is :publish or left.has(path) { paths.push(path) }
+      left.swap_remove(path)
+    }
+
+    script += follow(Step { kind: step.kind, paths })
+  }
+
+  inspect(description, run_of(files.keys().join(" "), script.join(";"))).findings.is_empty()
 }
