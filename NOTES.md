@@ -17,8 +17,6 @@
   name. So `touch -m` after a safe rename is a partial write. Both could be doubts instead.
 - **Is a move out and then in a swap?** Taken as no, so the file was missing. A swap with a place outside
   the watched folder looks just like that if the inside name is given first.
-- **Should the safer order also suit the next export?** It's for the files that the run began with. The
-  order for an empty folder mixes versions if it's used again over its own output.
 - **Do files under different indexes have to agree?** Taken as no, even if one index refers to the other.
   So replacing one file under each is clean.
 
@@ -29,7 +27,7 @@
 3. A run in which the event queue overflowed is never declared clean. Nor is any other run of which the
    inspector knows that it missed a part.
 4. If a described file is written under the name that readers use, I'm told.
-5. If I follow the safer order, the inspector finds nothing wrong with a run from the same files.
+5. If I publish real files in the safer order, there's no finding, then or when I export again.
 6. The inspector never changes the files that it watches.
 7. An ignored name is never the subject of a finding, and ignoring it hides no write to another name.
 8. A run with a name taken as temporary is never clean.
@@ -71,6 +69,10 @@ Saves:
 - Nothing under the path of a link to a folder is reported as missing, even for a part of the run in which
   the link wasn't there. A link that can't be followed, as for lack of permission, counts as one to a folder.
 - What was already broken before the run isn't a finding.
+
+The safer order:
+- It ends with the indexes to remove before a later export, just where repeating it would be unsafe without
+  that. An index that a step removes anyway is listed there only if it refers to another on the list.
 
 Runs:
 - The recording ends at an overflow, or when the watched folder is moved or removed. Findings up to

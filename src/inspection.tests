@@ -462,7 +462,7 @@ test "following the safer order makes the same changes with no findings" (
 ) {
   exporter = model(existing, acts)
   first = exporter.inspected(rules)
-  :steps(steps) = first.safer_order else panic("these rules have no cycle")
+  :steps(steps, _) = first.safer_order else panic("these rules have no cycle")
   second = inspected(rules.text, exporter.existing, steps.flat_map(follow).join(";"))
   expect second.findings.is_empty()
 

@@ -3,8 +3,11 @@ import graph
 import ./history { Histories }
 import ./references { References }
 
-// With a cycle of references, whichever file comes first refers to one that hasn't come yet.
-pub type Plan = steps(List<Step>) | cycle(List<Text>)
+pub type Plan =
+  // To take the steps again over their own output, first remove those indexes in that order.
+  | steps(List<Step>, before_repeating: List<Text>)
+  // Whichever of these files comes first refers to one that hasn't come yet.
+  | cycle(List<Text>)
 
 // A step's files don't refer to each other, so they can go in any order.
 pub data Step { kind: StepKind, paths: List<Text> }
@@ -52,12 +55,24 @@ pub fn safer_order(files: Histories, references: References) -> Plan {
     path => linked(indexes_of, path).filter(index => existed.has(index)),
   )
 
+  // Next time, each file that's published replaces an old one, so every index above it has to go.
+  // An index that a step takes down has to go sooner if it refers to one of the others.
+  new_indexes = involved.keys()
+    .filter(path => wanted.has(path))
+    .flat_map(path => linked(indexes_of, path))
+    .filter(index => wanted.has(index) and not taken_down.has(index))
+  in_the_way = graph.reachable(
+    new_indexes,
+    path => linked(indexes_of, path).filter(index => wanted.has(index)),
+  )
+
   bottom_up = layers(involved, indexes_of) catch Cycle(cycle) { return :cycle(cycle.paths) }
   top_down = bottom_up.reversed()
   :steps(
     steps(:take_down, top_down, path => taken_down.has(path))
       + steps(:publish, bottom_up, path => wanted.has(path))
-      + steps(:clean_up, top_down, path => not wanted.has(path) and not taken_down.has(path))
+      + steps(:clean_up, top_down, path => not wanted.has(path) and not taken_down.has(path)),
+    steps(:take_down, top_down, path => in_the_way.has(path)).flat_map(step => copy step.paths),
   )
 }
 

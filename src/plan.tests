@@ -6,7 +6,7 @@ import ./scripted { follow, run_of, trace_of }
 fn planned(rules: Str, existing: Str, script: Str) -> Text {
   files = history.replay(trace_of(existing, script))
   match safer_order(files, Description.parse(rules).references(files.keys())) {
-    :steps(steps) => steps.map(step => "{step.kind.name} {step.paths.join(" ")}").join("; ")
+    :steps(steps, _) => steps.map(step => "{step.kind.name} {step.paths.join(" ")}").join("; ")
     :cycle(paths) => "cycle {Set.of(paths).keys().sorted().join(" ")}"
   }
 }
@@ -35,6 +35,20 @@ test "an export is removed from the top" {
 test "files that are required and missing are added, and other jobs are left alone" {
   expect planned("list -> index\nindex -> a.map\nother -> b.map", "other", "new list")
     == "publish a.map; publish index; publish list"
+}
+
+test "an index that's taken down anyway is only listed for next time if it's above one that isn't" {
+  rules = "list -> *.job\n\{job}.job -> \{job}*.map"
+  existing = "list a.job a.map"
+  (script, expected) = each(
+    ("rewrite a.map", ""),
+    ("rewrite list", ""),
+    ("rewrite a.job; remove a.map", ""),
+    ("new a2.map", "list a.job"),
+    ("rewrite a.map; new b.map; new b.job", "list b.job"),
+  )
+  inspection = inspect(Description.parse(rules), run_of(existing, script))
+  expect to_remove_first(report.text(inspection)).join(" ") == expected
 }
 
 test "a cycle has no safe order" {
@@ -75,7 +89,7 @@ test "the printed order is safe for the next export too, and asks for no more th
 
   description = Description.parse(rules.text)
   first = inspect(description, run_of(existing.join(" "), script.join(";")))
-  :steps(steps) = first.safer_order else panic("these rules have no cycle")
+  :steps(steps, _) = first.safer_order else panic("these rules have no cycle")
   followed = run_of(existing.join(" "), steps.flat_map(follow).join(";"))
   expect inspect(description, followed).findings.is_empty()
 

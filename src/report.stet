@@ -4,7 +4,7 @@ import ./evidence { Citation }
 import ./findings { Finding, Problem }
 import ./history { Histories, Version }
 import ./inspection { Doubt, Inspection }
-import ./plan { Plan, StepKind }
+import ./plan { Plan, Step, StepKind }
 import ./trace { Action, Event }
 
 pub fn text(inspection: Inspection) -> Text {
@@ -107,14 +107,16 @@ fn finding_lines(finding: Finding) -> List<Text> {
 const folder_advice = "build the export in a new folder, and rename or swap that into place."
 
 fn plan_lines(plan: Plan) -> List<Text> {
-  steps = match plan {
-    :steps(steps) => steps
-    :cycle(paths) => return [
+  match plan {
+    :steps(steps, before_repeating) => step_lines(steps) + repeat_lines(before_repeating)
+    :cycle(paths) => [
       "No order of single files is safe, as these refer to each other: {file_list(paths)}.",
       "So {folder_advice}",
     ]
   }
+}
 
+fn step_lines(steps: [Step]) -> List<Text> {
   var lines = List<Text>()
   if steps.is_empty() or steps.any(step => step.kind is :publish) {
     lines.push("1. Write and close each file under a temporary name that readers pass over.")
@@ -123,7 +125,7 @@ fn plan_lines(plan: Plan) -> List<Text> {
   first_number = lines.size + 1
   for at, step in steps {
     lines.push("{first_number + at}. {step_text(step.kind)}")
-    for path in step.paths { lines.push("     {path}") }
+    lines.append(path_lines(step.paths))
   }
 
   if steps.any(step => step.kind is :take_down) {
@@ -133,6 +135,13 @@ fn plan_lines(plan: Plan) -> List<Text> {
 
   lines
 }
+
+fn repeat_lines(indexes: [Text]) -> List<Text> {
+  if indexes.is_empty() { return [] }
+  [copy "If a later export uses these names again, first remove:"] + path_lines(indexes)
+}
+
+fn path_lines(paths: [Text]) -> List<Text> { paths.map(path => "     {path}") }
 
 table step_text(kind: StepKind) -> Str {
   :take_down => "Remove, so that readers find no export until it's whole again:"

@@ -360,7 +360,8 @@ test "nor is one that only ever moves with its folder" (seed: u32, size: Length,
 
 test "following the safer order gives no findings" (seed: u32, size: Length) {
   export = draw_export(seed, size)
-  :steps(steps) = inspected(export.run(lag: 1)).safer_order else panic("these rules have no cycle")
+  :steps(steps, _) =
+    inspected(export.run(lag: 1)).safer_order else panic("these rules have no cycle")
   existing = Set.of(export.before.names.filter(is_inside) + folder_names.map(name => copy name))
     .keys()
     .sorted()
