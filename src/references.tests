@@ -21,6 +21,26 @@ test "a target that's named outright is required, even if there's no such file" 
     == "index>soil.map! index>yield.map index>border!"
 }
 
+table Target | text: Str   | names: Str? = none {
+  edge       | "edge.map"  | "edge.map"
+  own        | `{job}.map` | "a.map"
+  any_map    | "*.map"
+  any_edge   | "edge.*"
+}
+
+test "just the targets that are named outright are required, whatever else matches them" (
+  first: Target,
+  others: List<Target>,
+) {
+  targets = [first] + others.first_items(5)
+  separator = each(", ", "\n\{job}.xml -> ")
+  rules = "\{job}.xml -> {targets.map(target => target.text).join(separator)}"
+  references = applied(rules, each("a.xml", "a.xml edge.map", "a.xml edge.map a.map b.map"))
+  for map in ["edge.map", "a.map", "b.map"] {
+    expect references.contains("a.xml>{map}!") == targets.any(target => target.names == map)
+  }
+}
+
 test "an ambiguous index requires the one target that there is, and neither of two" {
   rule = `{job}-*.xml -> {job}.map`
   expect applied(rule, "a-b-1.xml a-b.map") == "a-b-1.xml>a-b.map!"

@@ -167,3 +167,9 @@ expect_text 'Finding 1: partial write of north/index'
 fresh index maps/a
 inspect 1 'echo 1 > "$(printf "maps/\377\nCLEAN")"'
 if grep -q '^CLEAN' printed; then give_up "a name broke its line"; fi
+
+# A map that's named outright is required, though a star matches it too.
+echo 'index.xml -> maps/edge.map, maps/*.map' > rules
+fresh maps/.keep
+inspect 1 'echo new > .t; mv .t maps/a.map; echo new > .t; mv .t index.xml'
+expect_text 'A reader could follow it and not find maps/edge.map.'
