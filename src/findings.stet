@@ -57,6 +57,9 @@ pub fn partial_writes(events: [Event], files: Histories) -> List<Finding> {
   proved require history.are_sound(files, events, events.size)
   claim every finding in result { cites_its_write(finding) and finding.is_shown_by(events) }
   claim report_all_writes(result, files)
+  claim every finding in result {
+    finding.problem is :partial_write(path, _) and files.has(path)
+  }
 
   var findings = List<Finding>()
   for path, versions in files {
@@ -71,6 +74,10 @@ pub fn partial_writes(events: [Event], files: Histories) -> List<Finding> {
 fn partial_write(events: [Event], path: Str, version: Version) -> Finding? {
   proved require version.is_dated() and version.has_real_writes(events, path, events.size)
   claim (result is not none) == (version.writes is not none)
+  claim if result is some(finding) {
+    finding.problem is :partial_write(named, _) and named == path
+  }
+
   claim if result is some(finding) { cites_its_write(finding) and finding.is_shown_by(events) }
   claim if result is some(finding) and version.writes is some((first, last)) {
     finding.reports_write(path, first) and finding.reports_write(path, last)
@@ -92,7 +99,9 @@ fn partial_write(events: [Event], path: Str, version: Version) -> Finding? {
 pub fn empty_files(run: Run, files: Histories) -> List<Finding> {
   proved require every _, versions in files { history.are_dated(versions) }
   claim every finding in result {
-    finding.problem is :empty_file(_) and finding.is_shown_by(run.trace.events)
+    finding.problem is :empty_file(path)
+      and files.has(path)
+      and finding.is_shown_by(run.trace.events)
   }
 
   var findings = List<Finding>()

@@ -115,6 +115,13 @@ pub fn inspect(description: Description, run: Run) -> Inspection {
   // begins with a rename that comes after the file's last write.
   claim every finding in result.findings { findings.cites_its_write(finding) }
 
+  // No partial write or empty file is reported under an ignored name.
+  claim every finding in result.findings {
+    if finding.problem is :partial_write(path, _) | :empty_file(path) {
+      not description.ignores(path)
+    }
+  }
+
   // Every write to a described name is in a partial write of that name, unless the name is listed
   // as temporary.
   claim every at, event in run.trace.events {
@@ -174,6 +181,9 @@ fn all_findings(run: Run, files: Histories, references: References) -> List<Find
   }
 
   claim findings.report_all_writes(result, files)
+  claim every finding in result {
+    if finding.problem is :partial_write(path, _) | :empty_file(path) { files.has(path) }
+  }
 
   found = findings.partial_writes(run.trace.events, files)
     + findings.empty_files(run, files)
