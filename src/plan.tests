@@ -51,6 +51,14 @@ test "an index that's taken down anyway is only listed for next time if it's abo
   expect to_remove_first(report.text(inspection)).join(" ") == expected
 }
 
+test "an index that changed with no event still comes down before its maps are replaced" {
+  var run = run_of("index a.map b.map", "rewrite a.map; rewrite b.map")
+  run.survey.altered.add("index")
+  :steps(steps, _) = inspect(Description.parse(job), run).safer_order else panic("it has no cycle")
+  expect steps.flat_map(follow)
+    == ["remove index", "publish a.map", "publish b.map", "publish index"]
+}
+
 test "a cycle has no safe order" {
   expect planned("a -> b\nb -> a", "", "new a; new b") == "cycle a b"
 }
