@@ -85,6 +85,7 @@ data Change { existed: Bool, is_touched: Bool, stays: Bool }
 test "the printed order is safe for the next export too, and asks for no more than that takes" (
   rules: Rules,
   changes: [Change; 6],
+  changed_unseen: File?,
 ) {
   var existing = List<Str>(), script = List<Text>()
   for at, change in changes {
@@ -96,7 +97,9 @@ test "the printed order is safe for the next export too, and asks for no more th
   }
 
   description = Description.parse(rules.text)
-  first = inspect(description, run_of(existing.join(" "), script.join(";")))
+  var run = run_of(existing.join(" "), script.join(";"))
+  if changed_unseen is some(file) { run.survey.altered.add(file.path) }
+  first = inspect(description, run)
   :steps(steps, _) = first.safer_order else panic("these rules have no cycle")
   followed = run_of(existing.join(" "), steps.flat_map(follow).join(";"))
   expect inspect(description, followed).findings.is_empty()
