@@ -142,17 +142,14 @@ pub fn inspect(description: Description, run: Run) -> Inspection {
 
   Published { files, temporary_names } =
     staging.published(description, run, history.replay(run.trace))
-  paths = files.keys()
   unexplained = if run.trace.cut is none {
     unexplained_paths(description, files, run.survey)
   } else {
     []
   }
 
-  by_rules = description.references(paths)
-  out_of_sight =
-    all_targets(by_rules).keys().filter(path => run.is_behind_link(path) and not files.has(path))
-  references = without(by_rules, Set.of(unexplained + out_of_sight))
+  references = references_in_sight(description, run, files)
+  explained = without(references, Set.of(unexplained))
 
   var doubts = List<Doubt>()
   if run.ending != :exited(0) { doubts.push(:exporter_failed(run.ending)) }
@@ -162,16 +159,24 @@ pub fn inspect(description: Description, run: Run) -> Inspection {
   doubts.append(doubts_about_links(description, run.linked_folders))
   doubts.append(doubts_about_trace(description, run.trace))
   if run.trace.cut is some(cut) { doubts.push(:cut_short(cut)) }
-  if doubts.is_empty() and not involves_a_change(references, files) { doubts.push(:no_references) }
+  if doubts.is_empty() and not involves_a_change(explained, files) { doubts.push(:no_references) }
 
   Inspection {
     files,
-    findings: all_findings(run, files, not_requiring(references, run.trace.missed)),
+    findings: all_findings(run, files, not_requiring(explained, run.trace.missed)),
     safer_order: plan.safer_order(files, references),
     doubts,
-    unmatched_patterns: description.unmatched_patterns(paths),
+    unmatched_patterns: description.unmatched_patterns(files.keys()),
     temporary_names,
   }
+}
+
+// A required target that was never seen may well be there, if its path is behind a link.
+fn references_in_sight(description: Description, run: Run, files: Histories) -> References {
+  references = description.references(files.keys())
+  out_of_sight =
+    all_targets(references).keys().filter(path => run.is_behind_link(path) and not files.has(path))
+  without(references, Set.of(out_of_sight))
 }
 
 fn all_findings(run: Run, files: Histories, references: References) -> List<Finding> {
