@@ -1,24 +1,12 @@
 # Notes
 
 ## Open questions about the spec
-- **Which maps does one version of an index list?** The spec says to judge from the order of events, so
-  no file is opened. Where a rule has a `*`, the list is inferred, as below. So if an exporter publishes
-  an index that lists a new map, then the map, and then the index again, that's only caught by a rule
-  that names the map with no `*`. And removing a stale map before the old index goes is reported, even
-  if that index didn't list it.
-- **Is a moment with no index unsafe?** Taken as no: the reader finds no export, and not a broken one.
-  It's unsafe only if another file refers to that index.
-- **Does a reader take time?** Taken as no. A finding is a moment at which the folder was broken. A
-  reader that opens the old index, and its maps only after a later export, isn't modeled.
-- **Should a hard link be a doubt?** It's taken as a finished file. So linking a file into place and then
-  writing it under its other name is clean, as is writing to a `cp -al` copy that's then swapped in. A doubt
-  would also fall on safe saves by a link.
-- **Is setting only a file's modification time a write?** Linux reports it just as it does a truncation by
-  name. So `touch -m` after a safe rename is a partial write. Both could be doubts instead.
-- **Is a move out and then in a swap?** Taken as no, so the file was missing. A swap with a place outside
-  the watched folder looks just like that if the inside name is given first.
-- **Do files under different indexes have to agree?** Taken as no, even if one index refers to the other.
-  So replacing one file under each is clean.
+- **Should an empty file of unknown past be a doubt?** A file that came from outside, or was truncated, is
+  taken to have had content if it's gone by the end. So a marker that's renewed in that way twice in one run
+  is reported as empty. A doubt would also fall on a real index that a failed generator then replaces.
+- **Does an index need one of its targets if its name can be read in several ways?** If the run saw two
+  readings' targets, they count as matches of a `*`, and both may go. The safer order then publishes the
+  index without either, and a run that follows it, seeing neither, reports one as missing, against rule 5.
 
 ## Rules that must always hold
 1. Every finding cites events that were really observed, in the order in which they happened.
@@ -33,10 +21,19 @@
 8. A run with a name taken as temporary is never clean.
 
 ## Other rules
-What an index is taken to list, where a rule has a `*`:
-- An index from before the run lists every matching file that was there.
+Readers:
+- A finding is a moment at which the folder was broken. A reader takes no time, so one that opens the old
+  index, and its maps only after a later export, doesn't count.
+- A moment with no index is safe, unless another file refers to that index.
+- Files under different indexes needn't agree, even if one index refers to the other. So replacing one file
+  under each is clean.
+
+No file is opened, so where a rule has a `*`, what an index lists is inferred:
+- An index from before the run lists every matching file that was there. So removing a stale map before
+  that index goes is reported.
 - An index that the run publishes lists the files saved since its previous version, and older ones
-  that stay. Removing an older one afterward is cleaning up.
+  that stay. Removing an older one afterward is cleaning up. Publishing an index, a new map and the index
+  again is clean, unless a rule names that map outright.
 - The last version of an index also lists the files saved after it, so it was early. That's inferred
   only if the exporter succeeded and the recording is whole.
 - Replacing one map under an index that never changes is safe. Replacing several, one by one, is a mix.
@@ -44,6 +41,9 @@ What an index is taken to list, where a rule has a `*`:
 
 Saves:
 - A file is finished at its last write, even if it's closed after its rename.
+- Setting only a file's modification time is a write.
+- A hard link is a finished file, and no doubt. Writing it under its other name is clean, as is writing to
+  a `cp -al` copy that's then swapped in, unless a described file that had no events changes on disk.
 - A name is temporary if the run saved a file there and renamed it to another described name, perhaps
   by way of names that no rule matches. It's also taken to be if such a rename may have been missed.
 - A name is never temporary if a rule has that exact path, or if it was in use before the run: an index
@@ -55,12 +55,13 @@ Saves:
   was created under that name and is removed for good. One that was there before the run isn't, until it's
   renamed.
 - A file is taken to have content unless it was empty before the run, was created and closed with no write,
-  or is empty at the end and had no write under its last name. So a marker that's moved in from outside
-  twice in one run is reported.
+  or is empty at the end and had no write under its last name.
+- Truncating a marker in place is a partial write, even if it was empty already.
 - A file that's created with no write or close may be a link or may be empty. That's a doubt if a real
   file later takes its name.
 - A rename onto a name that's taken, and then the reverse rename, is a swap if both names stay taken. If
   its other side has no watch, it counts as a move in.
+- A move out and then in isn't a swap, so the file was missing between the two.
 - If nothing shows whether they stayed taken, it's a swap only if both sides have a watch and no event came
   between the two. Such a guess is a doubt if it concerns a described name.
 - If an index's name can be read in several ways and no reading's target is found, the first
