@@ -1,12 +1,10 @@
 # Notes
 
 ## Open questions about the spec
-- **Should an empty file of unknown past be a doubt?** A file that came from outside, or was truncated, is
-  taken to have had content if it's gone by the end. So a marker that's renewed in that way twice in one run
-  is reported as empty. A doubt would also fall on a real index that a failed generator then replaces.
-- **Does an index need one of its targets if its name can be read in several ways?** If the run saw two
-  readings' targets, they count as matches of a `*`, and both may go. The safer order then publishes the
-  index without either, and a run that follows it, seeing neither, reports one as missing, against rule 5.
+- **Should a run that only removes a map which nothing lists be clean?** It has no finding, but it's
+  inconclusive, as no file that changed is linked to another. A mistyped text would look just the same.
+- **Does a temporary index keep what it lists from being temporary?** It's taken not to. Otherwise a job
+  that's built in a staging folder would have partial writes, against rule 2.
 
 ## Rules that must always hold
 1. Every finding cites events that were really observed, in the order in which they happened.
@@ -19,6 +17,10 @@
 6. The inspector never changes the files that it watches.
 7. An ignored name is never the subject of a finding, and ignoring it hides no write to another name.
 8. A run with a name taken as temporary is never clean.
+9. No version of an index is judged by another's contents, and a run with an unread version is never clean.
+10. A run is never clean if it made an index list a missing file that isn't ignored.
+11. The inspector reads no file's contents but the rules and the indexes of `listed as` rules, and never an
+    index through a link.
 
 ## Other rules
 Readers:
@@ -28,7 +30,7 @@ Readers:
 - Files under different indexes needn't agree, even if one index refers to the other. So replacing one file
   under each is clean.
 
-No file is opened, so where a rule has a `*`, what an index lists is inferred:
+A rule with a `*` opens no file, so what its index lists is inferred:
 - An index from before the run lists every matching file that was there. So removing a stale map before
   that index goes is reported.
 - An index that the run publishes lists the files saved since its previous version, and older ones
@@ -38,6 +40,18 @@ No file is opened, so where a rule has a `*`, what an index lists is inferred:
   only if the exporter succeeded and the recording is whole.
 - Replacing one map under an index that never changes is safe. Replacing several, one by one, is a mix.
   The maps' first replacements belong together, then their second ones, and so on.
+
+Under `listed as`, each version of an index has its own list:
+- The words count after the arrow, with white space around them. White space at the ends of the text is
+  dropped, and a brace that's no part of a placeholder stands for itself.
+- A listed name that isn't UTF-8 names the file with those bytes.
+- A version is unread if it was written in place and never closed, if it's written in place within 50 ms
+  of being read, or if a second look finds other contents with no event between.
+- A version that's taken as temporary needn't be read.
+- A name that any version lists is temporary at no time in the run, unless that index's own name is.
+- A saved file isn't called unlisted if an unread index that's there at the end could list it, or if the
+  recording was cut short.
+- A rule links an index only to the files that some version of it lists.
 
 Saves:
 - A file is finished at its last write, even if it's closed after its rename.
@@ -55,7 +69,8 @@ Saves:
   was created under that name and is removed for good. One that was there before the run isn't, until it's
   renamed.
 - A file is taken to have content unless it was empty before the run, was created and closed with no write,
-  or is empty at the end and had no write under its last name.
+  or is empty at the end and had no write under its last name. So a marker that's renewed twice in one run,
+  from outside or by truncating a temporary file, is reported as empty.
 - Truncating a marker in place is a partial write, even if it was empty already.
 - A file that's created with no write or close may be a link or may be empty. That's a doubt if a real
   file later takes its name.
@@ -64,14 +79,19 @@ Saves:
 - A move out and then in isn't a swap, so the file was missing between the two.
 - If nothing shows whether they stayed taken, it's a swap only if both sides have a watch and no event came
   between the two. Such a guess is a doubt if it concerns a described name.
-- If an index's name can be read in several ways and no reading's target is found, the first
-  reading's is reported as missing.
+- An index whose name can be read in several ways needs at least one reading's target at every moment. The
+  one that went last is reported as missing, or else the first reading's, among those that the run saw if any.
 - A target isn't required under the path of a folder that was never watched.
 - Nothing under the path of a link to a folder is reported as missing, even for a part of the run in which
   the link wasn't there. A link that can't be followed, as for lack of permission, counts as one to a folder.
 - What was already broken before the run isn't a finding.
 
 The safer order:
+- Old indexes are removed by what they listed before the run, and new ones are published by what their last
+  versions list. An index that's unread, or never came, is taken to list every file that its target matches,
+  apart from that rule's other indexes.
+- If the run leaves no reading's target for an index whose name can be read in several ways, the order
+  publishes the first that the run saw.
 - It ends with the indexes to remove before a later export, just where repeating it would be unsafe without
   that. An index that a step removes anyway is listed there only if it refers to another on the list.
 
