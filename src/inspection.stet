@@ -257,7 +257,10 @@ fn is_explained(survey: Survey, path: Str, versions: [history.Version]) -> Bool 
 // Leaves out the files whose events don't tell the whole story, so that no order is read into them.
 fn without(take references: References, paths: Set<Text>) -> References {
   references.retain((index, _) => not paths.has(index))
-  for _, edit targets in references { targets.retain(reference => not paths.has(reference.target)) }
+  for _, edit targets in references {
+    targets.retain(reference => not reference.choices().any(path => paths.has(path)))
+  }
+
   references
 }
 
@@ -266,14 +269,15 @@ fn without(take references: References, paths: Set<Text>) -> References {
 fn not_requiring(take references: References, missed: Set<Text>) -> References {
   for _, edit targets in references {
     for edit reference in targets {
-      if missed.has(reference.target)
-          or folders_above(reference.target).any(path => missed.has(path)) {
-        reference.is_required = false
-      }
+      if reference.choices().any(path => was_missed(missed, path)) { reference.is_required = false }
     }
   }
 
   references
+}
+
+fn was_missed(missed: Set<Text>, path: Str) -> Bool {
+  missed.has(path) or folders_above(path).any(folder => missed.has(folder))
 }
 
 fn involves_a_change(references: References, files: Histories) -> Bool {

@@ -476,3 +476,38 @@ test "following the safer order makes the same changes with no findings" (
     }
   }
 }
+
+test "an index with three readings is reported while it has no target, and its safer order has one" (
+  existing: List<Name>,
+  acts: List<Act>,
+) {
+  exporter = model(existing, acts)
+  rules = `{job}-*.xml -> {job}.map`
+  first =
+    inspected(rules, with_readings(exporter.existing), with_readings(exporter.script.join(";")))
+  is_broken = exporter.moments.map(names => {
+    names.has("index") and not ["a.map", "b.map", "list"].any(name => names.has(name))
+  })
+
+  for number in 1..is_broken.size {
+    if is_broken[number] and is_broken[..number].has(false) and first.temporary_names.is_empty() {
+      expect first.findings.any(finding => covers(finding, number))
+    }
+  }
+
+  :steps(steps, _) = first.safer_order else panic("this rule has no cycle")
+  script = steps.flat_map(follow).join(";")
+  expect inspected(rules, with_readings(exporter.existing), script).findings.is_empty()
+}
+
+// Renames the model's files, so that the job in its index's name may be a, a-b or a-b-c.
+fn with_readings(names: Str) -> Text {
+  names.replace("index", "a-b-c-1.xml").replace("b.map", "a-b.map").replace("list", "a-b-c.map")
+}
+
+test "the safer order brings back a target for an index that lost both of its readings'" {
+  script = "publish a-b-1.xml; remove a.map; remove a-b.map"
+  :steps(steps, _) = inspected(`{job}-*.xml -> {job}.map`, "a.map a-b.map", script).safer_order
+    else panic("this rule has no cycle")
+  expect steps.flat_map(follow) == ["publish a.map", "publish a-b-1.xml", "remove a-b.map"]
+}

@@ -5,7 +5,7 @@
 import ./evidence { cite }
 import ./findings { Finding, Mismatch }
 import ./history { Histories, Version }
-import ./references { References }
+import ./references { Reference, References }
 import ./trace { EventNumber, Run, before_run }
 
 type Span {
@@ -21,6 +21,12 @@ type Span {
 // If it's behind a symbolic link, it may have been there even when its events say that it wasn't.
 type Target { path: Str, is_required: Bool, is_behind_link: Bool, versions: [Version] }
   claim history.are_dated(@versions)
+
+type Needs {
+  targets: List<Target> = [],
+  // The sets of targets of which the index needs at least one.
+  choices: List<List<Target>> = [],
+}
 
 // An interval in which one target was out of step, with the events that show it.
 type Lapse {
@@ -40,15 +46,7 @@ pub fn mismatches(run: Run, files: Histories, references: References) -> List<Fi
   var found = List<Finding>()
   for index, referred in references {
     versions = history.versions_of(files, index)
-    targets = referred.map(reference => {
-      is_behind_link = run.is_behind_link(reference.target)
-      Target {
-        path: reference.target,
-        is_required: reference.is_required and not is_behind_link,
-        is_behind_link,
-        versions: history.versions_of(files, reference.target),
-      }
-    })
+    needs = needs_of(run, files, referred)
 
     // Readers pass over a name for as long as it's in use as a temporary one.
     last_staged = versions.find_last_where(version => version.method is :staged)
@@ -62,11 +60,44 @@ pub fn mismatches(run: Run, files: Histories, references: References) -> List<Fi
         is_recorded_in_full: run.trace.cut is none,
       }
 
-      for group in overlapping(span.lapses(targets)) { found.push(span.finding(run, index, group)) }
+      for group in overlapping(
+        span.lapses(needs.targets) + needs.choices.flat_map(choice => span.absences(choice))
+      ) {
+        found.push(span.finding(run, index, group))
+      }
     }
   }
 
   found
+}
+
+fn needs_of(run: Run, files: Histories, referred: [Reference]) -> Needs {
+  proved require every _, versions in files { history.are_dated(versions) }
+
+  var needs = Needs {}
+  for reference in referred {
+    if reference.stand_ins.is_empty() {
+      needs.targets.push(target_at(run, files, reference.target, reference.is_required))
+    } else {
+      var choice: List<Target> = [target_at(run, files, reference.target, reference.is_required)]
+      for path in reference.stand_ins { choice.push(target_at(run, files, path, true)) }
+      if choice.all(target => target.is_required) { needs.choices.push(choice) }
+    }
+  }
+
+  needs
+}
+
+fn target_at(run: Run, files: Histories, path: Str, is_required: Bool) -> Target {
+  proved require every _, versions in files { history.are_dated(versions) }
+
+  is_behind_link = run.is_behind_link(path)
+  Target {
+    path,
+    is_required: is_required and not is_behind_link,
+    is_behind_link,
+    versions: history.versions_of(files, path),
+  }
 }
 
 fn Span.lapses(self, targets: [Target]) -> List<Lapse> {
@@ -147,30 +178,55 @@ fn Span.gaps(self, target: Target, versions: [Version]) -> List<Lapse> {
 
   // A recording that was cut short may not have listed the target's folder yet.
   if versions.is_empty() and @index.method is not :existing and @is_recorded_in_full {
-    gaps.push(Lapse {
-      kind: :missing_target,
-      target: target.path,
-      from: @index.ready(),
-      until: @index.end,
-      numbers: [],
-    })
+    gaps.push(missing(target.path, @index.ready(), @index.end))
   }
 
   for at, version in versions {
     if version.end is some(end) and not @index.has_ended_by(end) {
       back = versions.get(at + 1)?.start
       if back == end { continue }
-      gaps.push(Lapse {
-        kind: :missing_target,
-        target: target.path,
-        from: end,
-        until: back else @index.end,
-        numbers: [],
-      })
+      gaps.push(missing(target.path, end, back else @index.end))
     }
   }
 
   gaps
+}
+
+// Returns the intervals in which none of these targets was there.
+fn Span.absences(self, targets: [Target]) -> List<Lapse> {
+  var stays = List<Stay>()
+  for target in targets {
+    for version in @versions_within(target.versions) { stays.push(Stay { target, version }) }
+  }
+
+  stays.sort_by(stay => stay.version.start)
+  first = stays.first() else return @gaps(targets[0], [])
+
+  var lapses = List<Lapse>(), longest = first
+  if first.version.start > @index.ready() and @index.method is not :existing {
+    lapses.push(@early(first.target, [first.version]))
+  }
+
+  for stay in stays {
+    end = longest.version.end else return lapses
+    if end < stay.version.start {
+      lapses.push(missing(longest.target.path, end, stay.version.start))
+    }
+
+    if not stay.version.has_ended_by(end) { longest = stay }
+  }
+
+  lapses + @gaps(longest.target, [longest.version])
+}
+
+// One version of a target.
+type Stay { target: Target, version: Version }
+  claim @version.is_dated()
+
+fn missing(target: Str, from: EventNumber, until: EventNumber?) -> Lapse {
+  proved require from != before_run and until != before_run
+
+  Lapse { kind: :missing_target, target, from, until, numbers: [] }
 }
 
 // Once a listed file has been replaced, the set is part old and part new until the index goes too.

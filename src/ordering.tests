@@ -140,3 +140,16 @@ test "under an unchanged index, there's a mix just while the maps' editions diff
     expect reported.any(finding => scripted.covers(finding, number)) == (Set.of(editions).size > 1)
   }
 }
+
+const either_map = `{job}-*.xml -> {job}.map`
+
+test "an index whose name can be read in two ways needs one reading's target at every moment" {
+  expect found(either_map, "a.map a-b.map", "put a-b-1.xml; remove a-b.map; remove a.map")
+    == ["missing_target a-b-1.xml>a.map 3.. #1 #3"]
+  expect found(either_map, "a.map a-b.map", "remove a.map; remove a-b.map; put a-b-1.xml")
+    == ["missing_target a-b-1.xml>a.map 3.. #3"]
+  expect found(either_map, "", "put a-b-1.xml; put a-b.map; put a.map; put a-b-1.xml")
+    == ["early_index a-b-1.xml>a-b.map 1..2 #1 #2"]
+  expect found(either_map, "a.map", "put a-b-1.xml; put a-b.map; remove a.map; put a-b-1.xml")
+    .is_empty()
+}

@@ -20,16 +20,19 @@ pub type StepKind =
 type Links = Map<Text, List<Text>>
 
 pub fn safer_order(files: Histories, references: References) -> Plan {
+  existed = paths_where(files, history.existed_at_start)
+  remaining = paths_where(files, history.exists_at_end)
+
   var indexes_of = Links(), required_by = Links()
   for index, targets in references {
     for reference in targets {
       indexes_of.get_or_insert(reference.target, []).push(index)
-      if reference.is_required { required_by.get_or_insert(index, []).push(reference.target) }
+      if reference.is_required and not reference.stand_ins.any(path => remaining.has(path)) {
+        required_by.get_or_insert(index, []).push(reference.target)
+      }
     }
   }
 
-  existed = paths_where(files, history.existed_at_start)
-  remaining = paths_where(files, history.exists_at_end)
   wanted = graph.reachable(remaining.keys(), path => linked(required_by, path))
 
   // A change calls for a new version of each index above it, and of any missing file that those

@@ -11,7 +11,14 @@ type Rule { index: Pattern, target: Pattern }
 
 // A rule with no `*` on its right names the target outright, so the index can't do without it. With
 // a `*`, the index may list any of the files that match.
-pub data Reference { target: Text, is_required: Bool }
+pub data Reference {
+  target: Text,
+  is_required: Bool,
+  // The targets of the other ways to read the index's name. Any one will do in place of this one.
+  stand_ins: List<Text> = [],
+}
+
+pub fn Reference.choices(self) -> List<Text> { [copy @target] + @stand_ins }
 
 // What each index refers to.
 pub type References = Map<Text, List<Reference>>
@@ -164,18 +171,19 @@ pub fn Description.references(self, paths: [Text]) -> References {
 }
 
 fn Description.direct_references(self, paths: [Text]) -> References {
-  var is_required = Map<(Text, Text), Bool>()
+  var is_required = Map<(Text, Text, List<Text>), Bool>()
   for rule in @rules {
     for (index, reference) in rule.apply(paths, path => @ignores(path)) {
-      edit required = is_required.get_or_insert((index, reference.target), false)
+      edit required =
+        is_required.get_or_insert((index, reference.target, reference.stand_ins), false)
       required = required or reference.is_required
     }
   }
 
   var references = References()
-  for (index, target), required in is_required {
+  for (index, target, stand_ins), required in is_required {
     if index == target { continue }
-    references.get_or_insert(index, []).push(Reference { target, is_required: required })
+    references.get_or_insert(index, []).push(Reference { target, is_required: required, stand_ins })
   }
 
   references
@@ -201,16 +209,33 @@ fn Rule.apply(self, all_paths: [Text], is_ignored: fn(Str) -> Bool) -> List<(Tex
       if targets.get(values_of(names, bound)) is some(group) { matching.extend(group) }
     }
 
-    // If the index's name can be read in several ways, it needs the target of one of them.
-    named = readings
-      .filter_map(bound => @target.fill(bound))
-      .filter(path => @target.matches(path) and not is_ignored(path))
-    is_required = not named.is_empty() and matching.size <= 1
-    if is_required and matching.is_empty() { matching.add(named[0]) }
-    for target in matching { found.push((index, Reference { target, is_required })) }
+    named = @named_targets(readings, is_ignored)
+    referred = if named.is_empty() { optional(matching.keys()) } else { one_of(named, matching) }
+    for reference in referred { found.push((index, reference)) }
   }
 
   found
+}
+
+// Returns the path that the target names outright under each reading of its index's name.
+fn Rule.named_targets(self, readings: [Bindings], is_ignored: fn(Str) -> Bool) -> List<Text> {
+  readings
+    .filter_map(bound => @target.fill(bound))
+    .filter(path => @target.matches(path) and not is_ignored(path))
+}
+
+// An index needs one of the targets in `named`. If several are `known`, it may list any of those.
+fn one_of(named: [Text], known: Set<Text>) -> List<Reference> {
+  seen = Set.of(named.filter(path => known.has(path))).keys()
+  if seen.size <= 1 {
+    return [Reference { target: seen.first() else named[0], is_required: true }]
+  }
+
+  optional(seen) + [Reference { target: seen[0], is_required: true, stand_ins: seen[1..] }]
+}
+
+fn optional(paths: [Text]) -> List<Reference> {
+  paths.map(target => Reference { target, is_required: false })
 }
 
 fn values_of(names: [Text], bound: Bindings) -> List<Text> {

@@ -1,10 +1,12 @@
-// Lists each reference as "index>target", with a ! after a required one.
+// Lists each reference as "index>target", with a | before each stand-in and a ! if it's required.
 fn applied(rules: Str, paths: Str) -> Text {
   var lines = List<Text>()
   for index, references in Description.parse(rules)
       .references(paths.words().map(word => copy word)) {
     for reference in references {
-      lines.push("{index}>{reference.target}{if reference.is_required { "!" } else { "" }}")
+      lines.push(
+        "{index}>{reference.choices().join("|")}{if reference.is_required { "!" } else { "" }}"
+      )
     }
   }
 
@@ -41,10 +43,11 @@ test "just the targets that are named outright are required, whatever else match
   }
 }
 
-test "an ambiguous index requires the one target that there is, and neither of two" {
+test "an ambiguous index requires the one target that there is, and either of two" {
   rule = `{job}-*.xml -> {job}.map`
   expect applied(rule, "a-b-1.xml a-b.map") == "a-b-1.xml>a-b.map!"
-  expect applied(rule, "a-b-1.xml a.map a-b.map") == "a-b-1.xml>a.map a-b-1.xml>a-b.map"
+  expect applied(rule, "a-b-1.xml a.map a-b.map")
+    == "a-b-1.xml>a.map a-b-1.xml>a-b.map a-b-1.xml>a.map|a-b.map!"
 }
 
 test "a file doesn't refer to itself" { expect applied("index -> *", "index a") == "index>a" }
@@ -115,7 +118,7 @@ table Word | text: Str {
   hidden   | ".b"
 }
 
-test "an index requires a target that the rules describe, unless several could serve" (
+test "an index requires a target that the rules describe, or any of several that could serve" (
   words: List<(Word, Bool)>,
 ) {
   name = words.first_items(4).map(word => word.0.text)
@@ -129,10 +132,10 @@ test "an index requires a target that the rules describe, unless several could s
   required = description.references([copy index] + maps)
     .values()
     .flat_map(targets => targets.filter(reference => reference.is_required))
-    .map(reference => copy reference.target)
+    .flat_map(reference => reference.choices())
   expect required.all(target => description.describes(target))
   if name.first() == "a" {
-    expect required.size == if maps.size > 1 { 0 } else { 1 }
-    if maps.size == 1 { expect required == maps }
+    expect required.size == max(maps.size, 1)
+    if not maps.is_empty() { expect required == maps }
   }
 }

@@ -69,7 +69,7 @@ pub fn published(description: Description, run: Run, take histories: Histories) 
 
 fn required_targets(links: References, index: Str) -> List<Text> {
   targets = links.get(index) else return []
-  targets.filter(reference => reference.is_required).map(reference => copy reference.target)
+  targets.filter(reference => reference.is_required).flat_map(reference => reference.choices())
 }
 
 fn find_temporaries(description: Description, run: Run, files: Histories) -> Temporaries {
