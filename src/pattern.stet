@@ -45,7 +45,7 @@ pub fn Pattern.parse(text: Str) -> Pattern {
   Pattern { text, parts }
 }
 
-fn is_placeholder_name(name: Str) -> Bool {
+pub fn is_placeholder_name(name: Str) -> Bool {
   not name.is_empty() and name.bytes.all(c => c.is_letter() or c.is_digit() or c == '_')
 }
 
