@@ -131,12 +131,19 @@ fn search(parts: [Part], path: Str, at: Int, bound: Bindings, edit found: List<B
       search(parts[1..], path, at + piece.size, bound, edit found)
     }
     :placeholder(name) => for piece in starts_of_name(rest) {
+      if not may_begin(parts[1..], rest[piece.size..]) { continue }
       if piece.is_empty() or (bound.get(name) is some(earlier) and earlier != piece) { continue }
       var extended = copy bound
       extended[name] = piece
       search(parts[1..], path, at + piece.size, extended, edit found)
     }
   }
+}
+
+// A name that's read from an index may be very long, so this saves copying each prefix of it.
+fn may_begin(parts: [Part], rest: Str) -> Bool {
+  part = parts.first() else return rest.is_empty()
+  if part is :literal(text) { rest.starts_with(text) } else { true }
 }
 
 // Returns each prefix of the first name in `path`, from the empty one to the whole name.

@@ -2,12 +2,14 @@
 //
 // Each line is `INDEX -> TARGET, TARGET`. An *index* is any file that refers to others, and a
 // *target* is a file that it refers to. A file can be both. A line `ignore PATTERN, PATTERN` gives
-// names that readers pass over, which then count as names that no rule matches.
+// names that readers pass over, which then count as names that no rule matches. A rule that
+// ends with `listed as TEXT` says how its index names the targets, and that index is then read.
 import ./pattern { Bindings, Pattern }
+import ./template { Template }
 
 pub type Description { rules: List<Rule>, ignored: List<Pattern> }
 
-type Rule { index: Pattern, target: Pattern }
+type Rule { index: Pattern, target: Pattern, listed_as: Template? }
 
 // A rule with no `*` on its right names the target outright, so the index can't do without it. With
 // a `*`, the index may list any of the files that match.
@@ -85,7 +87,8 @@ fn refuse_contradiction(rules: [Rule], ignored: Pattern, number: Int) {
 }
 
 fn parse_rule_line(line: Str, number: Int) -> List<Rule> {
-  [left, right] = line.split_text("->").list()
+  (rule, listed_as) = cut_listed_as(line, number)
+  [left, right] = rule.split_text("->").list()
     else fail DescriptionError.bad_line(number, "expected INDEX -> TARGET, TARGET")
 
   if left.has(',') {
@@ -95,17 +98,47 @@ fn parse_rule_line(line: Str, number: Int) -> List<Rule> {
   index = parse_pattern(left, number)
   var rules = List<Rule>()
   for text in right.split(',') {
-    target = parse_pattern(text, number)
-    for name in target.placeholders() {
-      if not index.placeholders().has(name) {
-        fail DescriptionError.bad_line(number, "\{{name}} has to be on the left of the arrow too")
-      }
+    rules.push(Rule { index, target: parse_pattern(text, number), listed_as })
+    if rules[rules.size - 1].problem() is some(problem) {
+      fail DescriptionError.bad_line(number, problem)
     }
-
-    rules.push(Rule { index, target })
   }
 
   rules
+}
+
+const keyword = "listed as"
+
+// Returns the line up to `listed as`, and the text after that.
+fn cut_listed_as(line: Str, number: Int) -> (Str, Template?) {
+  arrow = line.find_bytes("->") else return (line, none)
+  for at in arrow + 2..line.size {
+    after = line.bytes[at..].strip_prefix(keyword) else continue
+    if not line[at - 1].is_space() or not (after.is_empty() or after[0].is_space()) { continue }
+    template = Template.parse(line[at + keyword.size..].trim()) else fail DescriptionError.bad_line(
+      number,
+      "the text after listed as needs exactly one placeholder, such as \{map}",
+    )
+    return (line[..at], template)
+  }
+
+  (line, none)
+}
+
+fn Rule.problem(self) -> Text? {
+  var bound = @index.placeholders()
+  if @listed_as?.placeholder is some(name) {
+    if bound.has(name) {
+      return "\{{name}} is read from the index, so it can't be left of the arrow"
+    }
+
+    if not @target.placeholders().has(name) { return "\{{name}} has to be in every target" }
+    if @target.text.has('*') { return "a target can't have both a * and listed as" }
+    bound.push(name)
+  }
+
+  name = try @target.placeholders().first_where(name => not bound.has(name))
+  "\{{name}} has to be on the left of the arrow too"
 }
 
 fn parse_pattern(text: Str, line_number: Int) -> Pattern {
@@ -135,6 +168,33 @@ pub fn Description.is_index(self, path: Str) -> Bool {
   @rules.any(rule => rule.index.matches(path)) and not @ignores(path)
 }
 
+// Returns whether it's the index of a rule with `listed as`. No other file is read.
+pub fn Description.reads(self, path: Str) -> Bool {
+  @rules.any(rule => rule.listed_as is not none and rule.index.matches(path)) and not @ignores(path)
+}
+
+// Returns what an index with these contents lists. `known` is the paths that the run saw.
+pub fn Description.listed_by(
+  self,
+  index: Str,
+  contents: [u8],
+  known: Set<Text>,
+) -> List<Reference> {
+  var listed = List<Reference>()
+  for rule in @rules {
+    template = rule.listed_as else continue
+    var readings = rule.index.bindings(index)
+    if readings.is_empty() { continue }
+    for value in Set.of(template.find_all(contents)) {
+      for edit bound in readings { bound[template.placeholder] = value }
+      named = rule.named_targets(readings, path => @ignores(path))
+      if not named.is_empty() and not named.has(index) { listed.append(one_of(named, known)) }
+    }
+  }
+
+  listed
+}
+
 // Returns whether a rule has this very path, with no `*` or placeholder.
 pub fn Description.spells_out(self, path: Str) -> Bool {
   @rules.any(rule => rule.index.text == path or rule.target.text == path)
@@ -151,7 +211,8 @@ pub fn Description.unmatched_patterns(self, paths: [Text]) -> List<Text> {
   unmatched
 }
 
-// Applies the rules to `paths`. A required target is included even if it isn't among them.
+// Applies the rules without `listed as` to `paths`. A required target is included even if it isn't
+// among them.
 pub fn Description.references(self, paths: [Text]) -> References {
   var known = Set.of(paths), references = @direct_references(paths)
 
@@ -173,6 +234,7 @@ pub fn Description.references(self, paths: [Text]) -> References {
 fn Description.direct_references(self, paths: [Text]) -> References {
   var is_required = Map<(Text, Text, List<Text>), Bool>()
   for rule in @rules {
+    if rule.listed_as is not none { continue }
     for (index, reference) in rule.apply(paths, path => @ignores(path)) {
       edit required =
         is_required.get_or_insert((index, reference.target, reference.stand_ins), false)

@@ -139,3 +139,73 @@ test "an index requires a target that the rules describe, or any of several that
     if not maps.is_empty() { expect required == maps }
   }
 }
+
+// Lists what the index lists, with a | before each stand-in and a ! after what's required.
+fn listed(rules: Str, index: Str, contents: Str, known: Str = "") -> Text {
+  Description.parse(rules)
+    .listed_by(index, contents, Set.of(known.words().map(word => copy word)))
+    .map(
+      reference => reference.choices().join("|") + (if reference.is_required { "!" } else { "" })
+    )
+    .join(" ")
+}
+
+test "each match fills in all of its line's targets" {
+  rules = `{job}/index -> {job}/{log}.xml, {job}/{log}.bin listed as log={log};`
+    + "\n"
+    + `{job}/index -> {grid}.bin listed as grid={grid};`
+  expect listed(rules, "a/index", "log=1; grid=2; log=3; log=1;")
+    == "a/1.xml! a/3.xml! a/1.bin! a/3.bin! 2.bin!"
+  expect listed(rules, "index", "log=1; grid=2;") == ""
+}
+
+test "the text is the rest of the line, with its commas and arrows" {
+  expect listed(
+    `index -> {map}.map listed as  a, b -> {map} listed as `,
+    "index",
+    "a, b -> c listed as",
+  ) == "c.map!"
+}
+
+test "a hidden name, an ignored one and the index itself aren't listed" {
+  rules = "index -> \{file} listed as \{file}\nignore *.log"
+  expect listed(rules, "index", ".hidden\n..\na.log\nindex\na.map\n") == "a.map!"
+}
+
+test "an index whose name can be read in several ways lists one reading's file" {
+  rule = `{job}-*.xml -> {job}/{map} listed as {map}`
+  expect listed(rule, "a-b-1.xml", "m") == "a/m!"
+  expect listed(rule, "a-b-1.xml", "m", known: "a-b/m") == "a-b/m!"
+  expect listed(rule, "a-b-1.xml", "m", known: "a/m a-b/m") == "a/m a-b/m a/m|a-b/m!"
+}
+
+test "a very long name is listed too" {
+  name = "a".repeat(200_000)
+  expect listed(`index -> {map}.map listed as {map}`, "index", name) == "{name}.map!"
+}
+
+test "a rule with listed as is refused unless its one placeholder is in just the targets" {
+  line = each(
+    `index -> a.map listed as`,
+    `index -> {map}.map listed as`,
+    `index -> a.map listed as src=*`,
+    `index -> {map}.map listed as {map} {map}`,
+    `{job}/index -> {job}/{map}.map listed as {job} {map}`,
+    `{map}.xml -> {map}.map listed as {map}`,
+    `index -> maps/{map}.map, boundary.shp listed as src="{map}"`,
+    `index -> {map}.* listed as {map}`,
+    `index -> {job}/{map}.map listed as {map}`,
+    `index -> listed as {map}`,
+    `index -> a -> {map} listed as {map}`,
+    `index listed as {map}`,
+  )
+  expect Description.parse("a -> b\n{line}") fails :bad_line(2, _)
+}
+
+test "only the index of a rule with listed as is read, and it lists nothing by its name alone" {
+  rules = "\{job}.xml -> \{map}.map listed as \{map}\nlisted as -> unlisted as, a listed aside\nignore b.*"
+  description = Description.parse(rules)
+  expect description.reads("a.xml") and not description.reads(each("b.xml", "a.map", "listed as"))
+  expect description.describes(each("a.map", "listed as", "unlisted as", "a listed aside"))
+  expect applied(rules, "a.xml a.map") == ""
+}
