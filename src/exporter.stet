@@ -4,6 +4,7 @@ import sockets
 import system
 import tasks
 import unix
+import ./references { Description }
 import ./trace { Ending, Run }
 import ./watcher { Watcher }
 
@@ -15,10 +16,16 @@ const grace = 5s
 const lowest_priority: i8 = 19
 
 // Returns once the exporter and all that it started have ended.
-pub fn observe(folder: Path, program: Setting, arguments: [Text], on_one_cpu: Bool) -> Run {
+pub fn observe(
+  folder: Path,
+  description: Description,
+  program: Setting,
+  arguments: [Text],
+  on_one_cpu: Bool,
+) -> Run {
   if on_one_cpu { keep_to_one_cpu() }
   sockets.receive_signals([:int, :term, :hup], signals => {
-    var watcher = Watcher.start(folder)
+    var watcher = Watcher.start(folder, description)
     child = start(program, arguments, on_one_cpu)
     ending = watch_until_end(edit watcher, child, signals)
     watcher.finish(ending)

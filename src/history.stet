@@ -65,6 +65,16 @@ pub fn exists_at_end(versions: [Version]) -> Bool {
   versions.last() is some(last) and last.end is none
 }
 
+// Readers pass over a name for as long as it's in use as a temporary one. Returns the position of
+// the first version after that.
+pub fn first_in_use(versions: [Version]) -> Size {
+  if versions.find_last_where(version => version.method is :staged) is some(last) {
+    last + 1
+  } else {
+    0
+  }
+}
+
 // Returns whether any event touched this name.
 pub fn is_changed(versions: [Version]) -> Bool {
   versions.any(version => version.method is not :existing or version.end is not none)

@@ -1,6 +1,7 @@
 // Judges a run.
 import ./findings { Finding }
 import ./history { Histories }
+import ./listings
 import ./ordering
 import ./plan { Plan }
 import ./references { Description, References, all_targets, refers_to }
@@ -25,6 +26,7 @@ pub type Doubt =
   | missed(path: Text)  // A folder or a file went before it could be watched.
   | unexplained(path: Text)  // What's on disk isn't what the events lead to.
   | temporary(paths: List<Text>)  // These were excused, but readers may have used them.
+  | unread(index: Text)  // What one of its versions listed isn't known.
   | linked(folder: Text)  // It's a symbolic link, and those aren't followed.
   | maybe_empty(path: Text)  // A link or an empty file had this name before the real file.
   | maybe_renamed(from: Text, to: Text)  // What's taken for a swap may be a rename there and back.
@@ -140,8 +142,9 @@ pub fn inspect(description: Description, run: Run) -> Inspection {
       and staging.may_have_left(run.trace, path)
   }
 
-  Published { files, temporary_names } =
-    staging.published(description, run, history.replay(run.trace))
+  histories = history.replay(run.trace)
+  contents = listings.contents_of(description, run.trace, histories)
+  Published { files, temporary_names } = staging.published(description, run, histories)
   unexplained = if run.trace.cut is none {
     unexplained_paths(description, files, run.survey)
   } else {
@@ -156,6 +159,7 @@ pub fn inspect(description: Description, run: Run) -> Inspection {
   doubts.append(doubts_about_saves(files))
   for path in unexplained { doubts.push(:unexplained(path)) }
   if not temporary_names.is_empty() { doubts.push(:temporary(temporary_names.sorted())) }
+  for path in listings.unread_indexes(contents, files) { doubts.push(:unread(path)) }
   doubts.append(doubts_about_links(description, run.linked_folders))
   doubts.append(doubts_about_trace(description, run.trace))
   if run.trace.cut is some(cut) { doubts.push(:cut_short(cut)) }

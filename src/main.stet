@@ -44,6 +44,7 @@ fn inspect_exporter(options: Options) -> u8 {
   description = read_description(options.rules.path(), options.rules.text())
   run = exporter.observe(
     options.folder.path(),
+    description,
     options.program.setting(),
     options.arguments.texts(),
     options.one_cpu,

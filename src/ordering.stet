@@ -48,10 +48,9 @@ pub fn mismatches(run: Run, files: Histories, references: References) -> List<Fi
     versions = history.versions_of(files, index)
     needs = needs_of(run, files, referred)
 
-    // Readers pass over a name for as long as it's in use as a temporary one.
-    last_staged = versions.find_last_where(version => version.method is :staged)
+    first_in_use = history.first_in_use(versions)
     for at, version in versions {
-      if last_staged is some(last) and at <= last { continue }
+      if at < first_in_use { continue }
       if version.method is :unseen { continue }  // Nothing says when it appeared.
       span = Span {
         index: version,

@@ -7,7 +7,7 @@ import sorted { SortedMap }
 import system
 import unix
 import ./swaps { Pair }
-import ./trace { Action, Cut, Event, EventNumber, Move, Trace, before_run, is_folder }
+import ./trace { Action, Cut, Event, EventNumber, Move, Snapshot, Trace, before_run, is_folder }
 
 pub type Recorder {
   pub readonly trace: Trace,
@@ -35,6 +35,8 @@ pub type Recorder {
   ended: Set<WatchId> = Set(),
   // The watches that reported something, or were retired, while their folders had no known path.
   strays: Set<WatchId> = Set(),
+  // The names that a file has taken, or been closed under, since the caller last asked.
+  saved_names: List<Text> = [],
 }
   // Once the recording has been cut short, nothing makes it whole again.
   claim every method {
@@ -93,6 +95,10 @@ pub fn Recorder.add_watch(edit self, folder: Str, id: WatchId, take names: List<
 
 pub fn Recorder.has_new_watches(self) -> Bool { not @new_watches.is_empty() }
 
+pub fn Recorder.take_saved_names(edit self) -> List<Text> { replace(edit @saved_names, []) }
+
+pub fn Recorder.add_snapshot(edit self, take snapshot: Snapshot) { @trace.snapshots.push(snapshot) }
+
 // Call this when the queue is empty.
 pub fn Recorder.catch_up(edit self) {
   for id in @new_watches.keys() { @trust_watch(id) }
@@ -113,6 +119,7 @@ fn Recorder.trust_watch(edit self, id: WatchId) {
       @trace.files_before.push(path)
     } else {
       @trace.events[since - 1].found.push(path)
+      @saved_names.push(path)
     }
   }
 }
@@ -169,7 +176,10 @@ fn Recorder.follow(edit self, change: unix.Change, time: Duration) {
     :written => if @trace.events.last()?.action != :wrote(path) {
       _ = @add_event(:wrote(path), time)
     }
-    :closed_after_write => _ = @add_event(:closed(path), time)
+    :closed_after_write => {
+      _ = @add_event(:closed(path), time)
+      @saved_names.push(path)
+    }
     :removed => {
       _ = @add_event(:removed(path), time)
       _ = @detach(path)
@@ -343,6 +353,7 @@ fn Recorder.attach(edit self, top: Str, subtree: Subtree, since: EventNumber) {
       _ = @tree.put(path, node)
     } else if node is :file {
       _ = @tree.put(path, :file)
+      @saved_names.push(path)
     } else {
       @unwatched[path] = since
       _ = @tree.put(path, :unwatched_folder)

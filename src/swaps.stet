@@ -58,6 +58,12 @@ pub fn settle(
     events.push(event)
   }
 
+  dropped = second_halves.keys().sorted()
+  for edit snapshot in trace.snapshots {
+    snapshot.earliest -= dropped.partition_point(number => number <= snapshot.earliest)
+    snapshot.latest -= dropped.partition_point(number => number <= snapshot.latest)
+  }
+
   Trace { ..trace, events }
 }
 

@@ -68,6 +68,17 @@ pub spec fn Event.touches(self, path: Str) -> Bool {
     or any moved in @moves { moved.from == path or moved.to == path }
 }
 
+// What was under an index's name at some moment when the events up to `earliest` had happened, and
+// none after `latest` had.
+pub data Snapshot {
+  path: Text,
+  contents: List<u8>,
+  earliest: EventNumber,
+  latest: EventNumber,
+  // When the read ended, from the start of the run.
+  time: Duration = 0s,
+}
+
 // Why a recording stopped before the exporter did.
 pub type Cut = overflow | folder_gone | cannot_watch(reason: Text)
 
@@ -81,6 +92,7 @@ pub data Trace {
   missed: Set<Text> = Set(),
   // The names in each swap that may really have been a rename there and back.
   guessed_swaps: Set<(Text, Text)> = Set(),
+  snapshots: List<Snapshot> = [],
 }
 
 // How the exporter ended. If it was `interrupted`, the inspector got that signal and stopped it.

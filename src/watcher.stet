@@ -1,13 +1,14 @@
-// Feeds a recorder from inotify.
+// Feeds a recorder from inotify, and reads the indexes that list their files.
 //
 // This uses the `Watch` port and not `file_watch`, which makes up events for the files that it
 // finds in a new folder. Here those have to stay apart from what was observed.
 import io
 import system
 import tasks
-import unix
+import unix { FileInfo }
 import ./recorder { Recorder, WatchId }
-import ./trace { Ending, Run, Survey, Trace }
+import ./references { Description }
+import ./trace { Ending, Run, Snapshot, Survey, Trace }
 
 pub type Watcher {
   top: Path,
@@ -16,10 +17,15 @@ pub type Watcher {
   started: MonotonicTime,
   stats_before: Map<Text, io.Stat>,
   linked_folders: Set<Text>,
+  description: Description?,
+  // Each name of an index to read, and those of them that may have changed since they were.
+  indexes: Set<Text> = Set(),
+  stale_indexes: Set<Text> = Set(),
 }
 
-// Returns once every folder that's now in `top` is being watched.
-pub fn Watcher.start(top: Path) -> Watcher {
+// Returns once every folder that's now in `top` is being watched, and the indexes that
+// `description` asks for have been read.
+pub fn Watcher.start(top: Path, take description: Description? = none) -> Watcher {
   stats_before = file_stats(top)
   queue = match Watch.open() {
     :ok(opened) => opened
@@ -33,29 +39,38 @@ pub fn Watcher.start(top: Path) -> Watcher {
     started: Clock.monotonic(),
     stats_before,
     linked_folders: linked_folders(top, stats_before),
+    description,
   }
 
   watcher.read_and_add_watches()
+  watcher.read_indexes()
   watcher.started = Clock.monotonic()
   watcher
 }
 
-// Waits until something has been reported, or the task is canceled.
+// Waits until there's something to catch up with, or the task is canceled.
 pub fn Watcher.wait(edit self) {
-  if @recorder.trace.cut is none {
-    _ = @record(Watch.read(@queue))
-  } else {
+  if @recorder.trace.cut is not none {
     _ = tasks.sleep(forever)
+  } else if @stale_indexes.is_empty() {
+    _ = @record(Watch.read(@queue))
   }
 }
 
-// Records all that's queued, and watches any new folders.
+// Records all that's queued, watches any new folders, and reads any new versions of indexes.
 pub fn Watcher.catch_up(edit self) {
-  @read_and_add_watches() catch e { @recorder.stop(:cannot_watch("{e}")) }
+  {
+    @read_and_add_watches()
+    @read_indexes()
+  } catch e {
+    @recorder.stop(:cannot_watch("{e}"))
+  }
 }
 
 // Call this once the exporter has ended. A process's events are all queued by then.
 pub fn Watcher.finish(take self, ending: Ending) -> Run {
+  // A second look shows whether an index has changed with no event.
+  @stale_indexes.add_all(@indexes)
   @catch_up()
   stats = file_stats(@top) catch e {
     @recorder.stop(:cannot_watch("{e}"))
@@ -118,6 +133,12 @@ fn Watcher.read_and_add_watches(edit self) {
 pub fn Watcher.read_queue(edit self) {
   while @record(read_without_waiting(@queue)) {}
   if @recorder.trace.cut is none { @recorder.catch_up() }
+  for path in @recorder.take_saved_names() {
+    if @description is some(description) and description.reads(path) {
+      @indexes.add(path)
+      @stale_indexes.add(path)
+    }
+  }
 }
 
 pub fn Watcher.add_watches(edit self) {
@@ -125,6 +146,41 @@ pub fn Watcher.add_watches(edit self) {
     // If the folder has been moved or removed, the event that says so is on its way.
     @add_watch(folder) catch io.Error { reason: :missing | :not_folder, .. } {}
   }
+}
+
+// An index that changes meanwhile is left for the next round, so that a busy exporter can't keep
+// the inspector from its signals.
+pub fn Watcher.read_indexes(edit self) {
+  for path in replace(edit @stale_indexes, Set()) {
+    if @recorder.trace.cut is not none { return }
+    earliest = @recorder.trace.events.size
+
+    // Whatever the reason, a version with no snapshot becomes a doubt.
+    contents = read_index(io.Folder.open_to_read(@top), path) catch _ { continue }
+    time = Clock.monotonic() - @started
+
+    // The queue shows whether the name had already passed to another version.
+    @read_and_add_watches()
+    if @recorder.trace.cut is none {
+      latest = @recorder.trace.events.size
+      @recorder.add_snapshot(Snapshot { path, contents, earliest, latest, time })
+    }
+  }
+}
+
+// A Folder follows no link, and refuses a pipe without opening it.
+fn read_index(folder: io.Folder, path: Str) -> List<u8> {
+  (name, rest) = path.cut('/')
+  contents = if rest is some(below) {
+    read_index(folder.subfolder(name), below)
+  } else {
+    folder.read(name)
+  }
+
+  // A rename takes effect before its event is queued, but its folder is locked until then. Listing
+  // a few names waits for that lock, so any rename that this read saw is in the queue afterward.
+  if FileInfo.read_names(folder.handle, true) is :failed(reason) { fail folder.error("", reason) }
+  contents
 }
 
 // The read starts first, and is canceled only if it has to wait. A short time limit wouldn't do, as

@@ -1,0 +1,61 @@
+// Gives each version of an index the contents that were read while it was there.
+import ./history { Histories, Version }
+import ./references { Description }
+import ./trace { Event, Snapshot, Trace, before_run }
+
+// For each index that's read, the contents of each of its versions, or none if they aren't known.
+pub type Contents = Map<Text, List<List<u8>?>>
+
+// Linux queues a write's event after the write, and nothing waits for that. So a read may have seen
+// part of a write that's reported this much later.
+const write_delay = 50ms
+
+pub fn contents_of(description: Description, trace: Trace, files: Histories) -> Contents {
+  var contents = Contents(), doubted = Set<(Text, Size)>()
+  for path, versions in files {
+    if description.reads(path) { contents[path] = List.filled(versions.size, none) }
+  }
+
+  for snapshot in trace.snapshots {
+    edit known = contents.get(snapshot.path) else continue
+    at = version_in(snapshot, history.versions_of(files, snapshot.path), trace.events) else continue
+
+    // Two snapshots differ if the file was written through a hard link or a mapping.
+    if known[at] is some(earlier) and earlier != snapshot.contents {
+      doubted.add((snapshot.path, at))
+    }
+
+    known[at] = if doubted.has((snapshot.path, at)) { none } else { snapshot.contents }
+  }
+
+  contents
+}
+
+// Returns the position of the version that the snapshot shows, if that's certain.
+fn version_in(snapshot: Snapshot, versions: [Version], events: [Event]) -> Size? {
+  at = try Size.of(versions.partition_point(version => version.start <= snapshot.earliest) - 1)
+  version = versions[at]
+  is_finished =
+    version.ready() <= snapshot.earliest and (version.writes is none or version.closed is not none)
+  may_be_torn = snapshot.earliest != before_run
+    and version.end is some(end)
+    and events[end - 1].action is :wrote(_)
+    and events[end - 1].time < snapshot.time + write_delay
+  if is_finished and not version.has_ended_by(snapshot.latest) and not may_be_torn {
+    at
+  } else {
+    none
+  }
+}
+
+// Returns the indexes in `files` that had a version which readers could use, and which wasn't read.
+pub fn unread_indexes(contents: Contents, files: Histories) -> List<Text> {
+  var paths = List<Text>()
+  for path, versions in files {
+    if contents.get(path) is some(known) and known[history.first_in_use(versions)..].has(none) {
+      paths.push(path)
+    }
+  }
+
+  paths.sorted()
+}
