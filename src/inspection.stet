@@ -4,7 +4,7 @@ import ./history { Histories }
 import ./listings
 import ./ordering
 import ./plan { Plan }
-import ./references { Description, References, all_targets, refers_to }
+import ./references { Description, References, all_targets, merged, refers_to }
 import ./staging { Published }
 import ./trace { Cut, Ending, Run, Survey, folders_above, is_folder }
 
@@ -144,14 +144,15 @@ pub fn inspect(description: Description, run: Run) -> Inspection {
 
   histories = history.replay(run.trace)
   contents = listings.contents_of(description, run.trace, histories)
-  Published { files, temporary_names } = staging.published(description, run, histories)
+  lists = listings.lists_of(description, contents, histories)
+  Published { files, temporary_names } = staging.published(description, run, histories, lists)
   unexplained = if run.trace.cut is none {
     unexplained_paths(description, files, run.survey)
   } else {
     []
   }
 
-  references = references_in_sight(description, run, files)
+  references = in_sight(run, files, all_references(description, files, lists))
   explained = without(references, Set.of(unexplained))
 
   var doubts = List<Doubt>()
@@ -175,9 +176,19 @@ pub fn inspect(description: Description, run: Run) -> Inspection {
   }
 }
 
+// A file that's listed and never came may be the index of another rule.
+fn all_references(
+  description: Description,
+  files: Histories,
+  take lists: References,
+) -> References {
+  lists.retain((index, _) => files.has(index))
+  never_came = all_targets(lists).keys().filter(path => not files.has(path))
+  merged(description.references(files.keys() + never_came), lists)
+}
+
 // A required target that was never seen may well be there, if its path is behind a link.
-fn references_in_sight(description: Description, run: Run, files: Histories) -> References {
-  references = description.references(files.keys())
+fn in_sight(run: Run, files: Histories, take references: References) -> References {
   out_of_sight =
     all_targets(references).keys().filter(path => run.is_behind_link(path) and not files.has(path))
   without(references, Set.of(out_of_sight))

@@ -1,6 +1,6 @@
-// Gives each version of an index the contents that were read while it was there.
+// Gives each version of an index the contents that were read while it was there, and so its list.
 import ./history { Histories, Version }
-import ./references { Description }
+import ./references { Description, Reference, References }
 import ./trace { Event, Snapshot, Trace, before_run }
 
 // For each index that's read, the contents of each of its versions, or none if they aren't known.
@@ -58,4 +58,20 @@ pub fn unread_indexes(contents: Contents, files: Histories) -> List<Text> {
   }
 
   paths.sorted()
+}
+
+// Returns what each version lists. One that wasn't read lists nothing.
+pub fn lists_of(description: Description, contents: Contents, files: Histories) -> References {
+  if contents.is_empty() { return References() }
+  seen = Set.of(files.keys())
+  var lists = References()
+  for index, known in contents {
+    for at, bytes in known {
+      for reference in description.listed_by(index, bytes else continue, seen) {
+        lists.get_or_insert(index, []).push(Reference { ..reference, version: at })
+      }
+    }
+  }
+
+  lists
 }

@@ -52,16 +52,9 @@ fn calls_of(save: Save, edition: Str) -> List<Call> {
 
 test "a watcher that keeps up reads every version, however it came" (all_saves: List<Save>) {
   saves = all_saves.first_items(6)
-  var exporter = old_job(), watcher = Watcher.start("out", rules())
-  for at, save in saves {
-    for call in calls_of(save, "new{at}") {
-      exporter.make(call)
-      watcher.catch_up()
-      _ = tasks.sleep(1s)
-    }
-  }
-
-  run = watcher.finish(:exited(0))
+  calls = List.filled_by(saves.size, at => calls_of(saves[at], "new{at}"))
+  var exporter = old_job()
+  run = exporter.run_slowly(rules(), calls.flat_map(save => copy save))
   expect editions(run) == [copy "old"] + List.filled_by(saves.size, at => "new{at}")
   expect not is_doubted(run)
 }

@@ -1,7 +1,8 @@
 // Finds the intervals in which an index and the files that it refers to were out of step.
 //
 // Each version of an index is judged over its *span*: from when it was ready until it was replaced
-// or removed. What a version lists isn't known, so NOTES.md says how that's inferred.
+// or removed. Under a rule with a `*`, what a version lists isn't known, so NOTES.md says how
+// that's inferred.
 import ./evidence { cite }
 import ./findings { Finding, Mismatch }
 import ./history { Histories, Version }
@@ -46,12 +47,14 @@ pub fn mismatches(run: Run, files: Histories, references: References) -> List<Fi
   var found = List<Finding>()
   for index, referred in references {
     versions = history.versions_of(files, index)
-    needs = needs_of(run, files, referred)
+    by_version = referred.group_by(reference => reference.version)
+    of_every_version = by_version.get(none) else []
 
     first_in_use = history.first_in_use(versions)
     for at, version in versions {
       if at < first_in_use { continue }
       if version.method is :unseen { continue }  // Nothing says when it appeared.
+      needs = needs_of(run, files, of_every_version + (by_version.get(at) else []))
       span = Span {
         index: version,
         previous: if at == 0 { before_run } else { versions[at - 1].ready() },

@@ -18,6 +18,8 @@ pub data Reference {
   is_required: Bool,
   // The targets of the other ways to read the index's name. Any one will do in place of this one.
   stand_ins: List<Text> = [],
+  // If it's from the list of one version of the index, that version's position in its history.
+  version: Size? = none,
 }
 
 pub fn Reference.choices(self) -> List<Text> { [copy @target] + @stand_ins }
@@ -42,6 +44,11 @@ pub fn all_targets(references: References) -> Set<Text> {
   }
 
   paths
+}
+
+pub fn merged(take references: References, more: References) -> References {
+  for index, targets in more { references.get_or_insert(index, []).extend(targets) }
+  references
 }
 
 pub type DescriptionError = bad_line(number: Int, problem: Text) | no_rules

@@ -3,6 +3,8 @@
 import io
 import sim
 import system
+import tasks
+import ./references { Description }
 import ./trace { Run, is_folder }
 import ./watcher { Watcher }
 
@@ -83,6 +85,18 @@ pub fn Exporter.run(edit self, bursts: [List<Call>]) -> Run {
   for burst in bursts {
     watcher.catch_up()
     for call in burst { @make(call) }
+  }
+
+  watcher.finish(:exited(0))
+}
+
+// The watcher has time to read the indexes after every call.
+pub fn Exporter.run_slowly(edit self, description: Description, calls: [Call]) -> Run {
+  var watcher = Watcher.start("out", description)
+  for call in calls {
+    @make(call)
+    watcher.catch_up()
+    _ = tasks.sleep(1s)
   }
 
   watcher.finish(:exited(0))

@@ -22,7 +22,13 @@ pub spec fn may_have_left(trace: Trace, path: Str) -> Bool {
   }
 }
 
-pub fn published(description: Description, run: Run, take histories: Histories) -> Published {
+// `lists` is what the indexes that were read list.
+pub fn published(
+  description: Description,
+  run: Run,
+  take histories: Histories,
+  lists: References,
+) -> Published {
   proved require history.are_sound(histories, run.trace.events, run.trace.events.size)
   claim history.are_sound(result.files, run.trace.events, run.trace.events.size)
   claim every path, _ in result.files { not description.ignores(path) }
@@ -39,11 +45,11 @@ pub fn published(description: Description, run: Run, take histories: Histories) 
       and may_have_left(run.trace, path)
   }
 
-  temporaries = find_temporaries(description, run, histories)
+  temporaries = without_listed(find_temporaries(description, run, histories, lists), lists)
   links = if temporaries.is_empty() {
     References()
   } else {
-    description.references(histories.keys())
+    references.merged(description.references(histories.keys()), lists)
   }
 
   histories.retain((path, _) => description.describes(path))
@@ -72,7 +78,21 @@ fn required_targets(links: References, index: Str) -> List<Text> {
   targets.filter(reference => reference.is_required).flat_map(reference => reference.choices())
 }
 
-fn find_temporaries(description: Description, run: Run, files: Histories) -> Temporaries {
+// What an index lists isn't temporary, unless the index itself is, as in a staging folder.
+fn without_listed(take temporaries: Temporaries, lists: References) -> Temporaries {
+  if temporaries.is_empty() { return temporaries }
+  real_indexes = lists.keys().filter(index => not temporaries.has(index))
+  listed = graph.reachable(real_indexes, index => required_targets(lists, index))
+  temporaries.retain((path, _) => not listed.has(path))
+  temporaries
+}
+
+fn find_temporaries(
+  description: Description,
+  run: Run,
+  files: Histories,
+  lists: References,
+) -> Temporaries {
   proved require history.are_sound(files, run.trace.events, run.trace.events.size)
   claim every path, _ in result {
     not description.spells_out(path)
@@ -108,7 +128,7 @@ fn find_temporaries(description: Description, run: Run, files: Histories) -> Tem
 
   // Most runs have none, which saves applying the rules to all the old files.
   if candidates.is_empty() { return Map() }
-  in_use = names_in_use(description, run.trace.files_before)
+  in_use = names_in_use(description, run.trace.files_before).union(listed_at_start(files, lists))
   folders_in_use = Set.of(in_use.keys().flat_map(folders_above))
 
   var temporaries = Temporaries()
@@ -162,6 +182,18 @@ fn names_in_use(description: Description, files_before: [Text]) -> Set<Text> {
 
   indexes = files_before.filter(path => description.is_index(path))
   Set.of(indexes).union(references.all_targets(description.references(files_before)))
+}
+
+fn listed_at_start(files: Histories, lists: References) -> Set<Text> {
+  var paths = Set<Text>()
+  for index, listed in lists {
+    if not history.existed_at_start(history.versions_of(files, index)) { continue }
+    for reference in listed {
+      if reference.version == 0 { paths.add(reference.target) }
+    }
+  }
+
+  paths
 }
 
 // Returns whether this version lost its name because one of these folders was moved.

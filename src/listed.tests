@@ -1,0 +1,151 @@
+// Checks how a run is judged by what its indexes list, on a simulated disk.
+import system { Disks, FakeDisk }
+import unix { FakeWatch }
+import ./inspection { Inspection, inspect }
+import ./references { Description }
+import ./simulated { Call, Exporter, new_file }
+import ./trace { is_folder }
+
+with Fs, Disk, Disks, FileInfo, FileControl = FakeDisk.new(), Watch = FakeWatch.new()
+
+const job = `index -> {map}.map listed as [{map}]`
+
+// Returns the calls that make a folder such as `north/`, or a file such as `a.map` or `index=[a]`.
+fn make(name: Str) -> List<Call> {
+  (path, contents) = name.cut('=')
+  if is_folder(path) { [:create(path)] } else { new_file(path, contents else "data") }
+}
+
+// In a script, `put` is a single event that puts a finished file in place, and `new` writes in
+// place.
+fn calls_of(step: Str) -> List<Call> {
+  match step.words().list() {
+    [] => []
+    ["new", name] => make(name)
+    ["put", name] => {
+      (path, contents) = name.cut('=')
+      new_file("../new", contents else "data") + [Call.rename("../new", path)]
+    }
+    ["remove", path] => [:remove(path)]
+    ["rename", from, to] => [:rename(from, to)]
+    ["swap", first, second] => [:swap(first, second)]
+    else => panic("unknown step: {step}")
+  }
+}
+
+fn run_of(rules: Str, existing: Str, script: Str) -> trace.Run {
+  var exporter = Exporter(existing.words().list().flat_map(make))
+  exporter.run_slowly(Description.parse(rules), script.split(';').list().flat_map(calls_of))
+}
+
+fn inspected(rules: Str, existing: Str, script: Str) -> Inspection {
+  inspect(Description.parse(rules), run_of(rules, existing, script))
+}
+
+fn outline(inspection: Inspection) -> List<Text> {
+  inspection.findings.map(finding => {
+    subject = match finding.problem {
+      :out_of_step(kind, index, targets) => "{kind.name} {index}>{targets.sorted().join(",")}"
+      :partial_write(path, _) => "partial_write {path}"
+      :empty_file(path) => "empty_file {path}"
+    }
+
+    "{subject} {finding.from}..{finding.until.map(number => "{number}") else ""}"
+  })
+}
+
+fn found(rules: Str, existing: Str, script: Str) -> List<Text> {
+  outline(inspected(rules, existing, script))
+}
+
+test "a listed map can be missing, late or mixed" {
+  expect found(job, "", "put a.map; put index=[a][b]") == ["missing_target index>b.map 2.."]
+  expect found(job, "", "put index=[a]; put a.map; put index=[a]")
+    == ["early_index index>a.map 1..2"]
+  expect found(job, "index=[a] a.map", "put a.map; put index=[a]")
+    == ["mixed_versions index>a.map 1..2"]
+}
+
+test "each version is judged by its own list" {
+  expect found(job, "index=[a] a.map", "remove a.map; put b.map; put index=[b]")
+    == ["missing_target index>a.map 1..3"]
+  expect found(job, "a.map", "put index=[a][b]; put index=[a]; put index=[c]")
+    == ["missing_target index>b.map 1..2", "missing_target index>c.map 3.."]
+  script = "remove stale.map; put b.map; put b.map; put index=[b]; remove a.map"
+  expect inspected(job, "index=[a] a.map stale.map", script).verdict() == :clean
+}
+
+test "what was missing before the run is only a finding once a new version lists it" {
+  expect found(job, "index=[a]", "").is_empty()
+  expect found(job, "index=[a]", "put index=[a]") == ["missing_target index>a.map 1.."]
+}
+
+test "an unlisted map has no finding about order, but can be a partial write" {
+  expect found(job, "a.map", "put index=[a]; put b.map; put b.map; remove b.map").is_empty()
+  expect found(job, "a.map", "put index=[a]; new b.map") == ["partial_write b.map 2..4"]
+}
+
+test "an ignored name is never required" {
+  expect inspected("{job}\nignore b.*", "", "put a.map; put index=[a][b]").verdict() == :clean
+}
+
+test "a version that wasn't read lists nothing" {
+  var run = run_of(job, "index=[a] a.map", "put index=[b]; remove a.map; put index=[c]; put index=")
+  run.trace.snapshots.retain(snapshot => snapshot.earliest is not 1 | 2 | 3)
+  inspection = inspect(Description.parse(job), run)
+  expect outline(inspection) == ["empty_file index 4.."] and inspection.doubts == [:unread("index")]
+}
+
+test "an index's other rules apply too, and a listed file may be an index" {
+  expect found("{job}\nindex -> border, *.shp", "a.map", "put index=[a]; put a.shp")
+    == ["early_index index>a.shp 1..2", "missing_target index>border 1.."]
+  expect found(
+    "{job}\n*.map -> \{grid}.bin listed as [\{grid}]",
+    "",
+    "put a.map=[g]; put index=[a]",
+  ) == ["missing_target a.map>g.bin 1.."]
+}
+
+test "a listed name is never temporary, and an unlisted one may be" {
+  script = "new a.map; put index=[a]; put index=[]; rename a.map b.map; put index=[b]"
+  inspection = inspected(job, "", script)
+  expect outline(inspection) == ["partial_write a.map 1..3"] and inspection.doubts.is_empty()
+
+  unlisted = inspected(job, "index=[] t.map", "new t.map; rename t.map b.map; put index=[b]")
+  expect unlisted.findings.is_empty() and unlisted.doubts == [:temporary(["t.map"])]
+}
+
+const jobs = `{job}/index -> {job}/{map}.map listed as [{map}]`
+const north = "north/ north/index=[a] north/a.map"
+
+test "a job that arrives with its folder is judged by its list" {
+  arrival = each("swap .next/ north/", "rename north/ .old/; rename .next/ north/")
+  staged = "new .next/; new .next/b.map; new .next/index"
+  expect inspected(jobs, north, "{staged}=[b]; {arrival}").verdict() == :clean
+  expect inspected(jobs, north, "{staged}=[a][b]; {arrival}").findings
+      .map(finding => copy finding.problem)
+    == [:out_of_step(:missing_target, "north/index", ["north/a.map"])]
+}
+
+test "a temporary index doesn't make partial writes of what it lists" {
+  arrival = each("swap next/ north/", "rename next/ south/")
+  inspection = inspected(jobs, "{north} next/", "new next/index=[a]; new next/a.map; {arrival}")
+  expect inspection.findings.is_empty()
+  expect inspection.doubts == [:temporary(["next/a.map", "next/index"])]
+}
+
+test "but a listed index does" {
+  script = "new a/m.map; put a/index=[m]; put list=[a]; remove list; rename a/ b/; put list=[b]"
+  expect found("{jobs}\nlist -> \{job}/index listed as [\{job}]", "a/", script)
+    == ["partial_write a/m.map 1..3"]
+}
+
+test "renaming a folder that held a listed file excuses nothing in it" {
+  rules = `index -> {job}/a.map listed as [{job}]` + "\n" + `index -> {job}/b.map listed as ({job})`
+  script = "new x/b.map; remove index; rename x/ y/"
+  expect found(rules, "index=[x] x/ x/a.map", script) == ["partial_write x/b.map 1..3"]
+}
+
+test "a run that changes nothing listed checks no order" {
+  expect inspected(job, "index=[a] a.map b.map", "remove b.map").doubts == [:no_references]
+}
