@@ -153,6 +153,7 @@ pub fn inspect(description: Description, run: Run) -> Inspection {
   }
 
   references = in_sight(run, files, all_references(description, files, lists))
+  possible = listings.with_guesses(description, contents, files, references)
   explained = without(references, Set.of(unexplained))
 
   var doubts = List<Doubt>()
@@ -169,7 +170,7 @@ pub fn inspect(description: Description, run: Run) -> Inspection {
   Inspection {
     files,
     findings: all_findings(run, files, not_requiring(explained, run.trace.missed)),
-    safer_order: plan.safer_order(files, references),
+    safer_order: plan.safer_order(files, possible),
     doubts,
     unmatched_patterns: description.unmatched_patterns(files.keys()),
     temporary_names,

@@ -149,3 +149,43 @@ test "renaming a folder that held a listed file excuses nothing in it" {
 test "a run that changes nothing listed checks no order" {
   expect inspected(job, "index=[a] a.map b.map", "remove b.map").doubts == [:no_references]
 }
+
+fn planned(inspection: Inspection) -> Text {
+  :steps(steps, before_repeating) = inspection.safer_order else return "cycle"
+  lines = steps.map(step => "{step.kind.name} {step.paths.join(" ")}")
+  "{lines.join("; ")} | {before_repeating.join(" ")}"
+}
+
+test "the safer order includes a listed file that never came, and what that requires" {
+  expect planned(inspected(job, "", "put index=[c]; put index=[a][b]; put a.map"))
+    == "publish a.map b.map; publish index | index"
+  expect planned(inspected("{job}\n*.map -> border", "", "put index=[a]"))
+    == "publish border; publish a.map; publish index | index a.map"
+}
+
+test "an old index only comes down for a file that it lists" {
+  existing = "index=[a] a.map b.map"
+  expect planned(inspected(job, existing, "remove a.map; put index=[b]; new b.map"))
+    == "publish b.map; publish index; clean_up a.map | index"
+  expect planned(inspected(job, existing, "new a.map"))
+    == "take_down index; publish a.map; publish index | "
+  expect planned(inspected(job, existing, "new b.map")) == "publish b.map | "
+}
+
+const nested = `*.xml -> {part}.xml listed as [{part}]`
+
+test "two indexes that change places make no cycle" {
+  expect planned(inspected(nested, "a.xml=[b] b.xml", "put b.xml=[a]; put a.xml"))
+    == "take_down a.xml; publish a.xml; publish b.xml | b.xml"
+  expect planned(inspected(nested, "", "put b.xml=[a]; put a.xml=[b]")) == "cycle"
+}
+
+test "an index that's unread, or never came, goes after all that it may list" {
+  var run = run_of(job, "", "put index=[a]; new a.map; new b.map")
+  run.trace.snapshots.clear()
+  expect planned(inspect(Description.parse(job), run))
+    == "publish a.map b.map; publish index | index"
+  expect planned(inspected("list -> index\n{job}", "", "put list; put a.map"))
+    == "publish a.map; publish index; publish list | list index"
+  expect planned(inspected(nested, "", "put a.xml=[b]")) == "publish b.xml; publish a.xml | a.xml"
+}

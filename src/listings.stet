@@ -1,6 +1,6 @@
 // Gives each version of an index the contents that were read while it was there, and so its list.
 import ./history { Histories, Version }
-import ./references { Description, Reference, References }
+import ./references { Description, Reference, References, all_targets }
 import ./trace { Event, Snapshot, Trace, before_run }
 
 // For each index that's read, the contents of each of its versions, or none if they aren't known.
@@ -74,4 +74,39 @@ pub fn lists_of(description: Description, contents: Contents, files: Histories) 
   }
 
   lists
+}
+
+// Adds all that an index may list where its first or last version wasn't read, or it never came.
+// That makes for careful advice, but no finding may rest on it.
+pub fn with_guesses(
+  description: Description,
+  contents: Contents,
+  files: Histories,
+  take references: References,
+) -> References {
+  var unknown = Map<Text, List<Size?>>()
+  for index, known in contents {
+    if not files.has(index) { continue }
+    for at, bytes in known {
+      if bytes is none and (at == 0 or at == known.size - 1) {
+        unknown.get_or_insert(index, []).push(at)
+      }
+    }
+  }
+
+  for path in all_targets(references) {
+    if not files.has(path) and description.reads(path) { unknown[path] = [none] }
+  }
+
+  if unknown.is_empty() { return references }
+  possible = description.possible_lists(unknown.keys(), files.keys())
+  for index, versions in unknown {
+    listed = possible.get(index) else panic("a rule reads it")
+    for version in versions {
+      references.get_or_insert(index, [])
+        .append(listed.map(guess => Reference { ..guess, version }))
+    }
+  }
+
+  references
 }

@@ -23,9 +23,16 @@ pub fn safer_order(files: Histories, references: References) -> Plan {
   existed = paths_where(files, history.existed_at_start)
   remaining = paths_where(files, history.exists_at_end)
 
-  var indexes_of = Links(), required_by = Links()
+  // An index that's read may list other files at the end than it did before the run.
+  var old_indexes_of = Links(), indexes_of = Links(), required_by = Links()
   for index, targets in references {
+    last = history.versions_of(files, index).size - 1
     for reference in targets {
+      if reference.version is none or (reference.version == 0 and existed.has(index)) {
+        old_indexes_of.get_or_insert(reference.target, []).push(index)
+      }
+
+      if not reference.holds_for(last) { continue }
       indexes_of.get_or_insert(reference.target, []).push(index)
       if reference.is_required and not reference.stand_ins.any(path => remaining.has(path)) {
         required_by.get_or_insert(index, []).push(reference.target)
@@ -51,32 +58,53 @@ pub fn safer_order(files: Histories, references: References) -> Plan {
 
   old_indexes = involved.keys()
     .filter(path => wanted.has(path) and existed.has(path))
-    .flat_map(path => linked(indexes_of, path))
+    .flat_map(path => linked(old_indexes_of, path))
     .filter(index => existed.has(index))
   taken_down = graph.reachable(
     old_indexes,
-    path => linked(indexes_of, path).filter(index => existed.has(index)),
+    path => linked(old_indexes_of, path).filter(index => existed.has(index)),
   )
 
+  (bottom_up, top_down) = (
+    layers(involved, indexes_of),
+    layers(involved, old_indexes_of).reversed(),
+  ) catch Cycle(cycle) {
+    return :cycle(cycle.paths)
+  }
+
+  take_downs = steps(:take_down, top_down, path => taken_down.has(path))
+  var taken_down_at = Map<Text, Size>()
+  for at, step in take_downs {
+    for path in step.paths { taken_down_at[path] = at }
+  }
+
   // Next time, each file that's published replaces an old one, so every index above it has to go.
-  // An index that a step takes down has to go sooner if it refers to one of the others.
+  // An index that a step takes down has to go sooner if it refers to one of the others, or has come
+  // to list one that the steps take down no later.
   new_indexes = involved.keys()
     .filter(path => wanted.has(path))
-    .flat_map(path => linked(indexes_of, path))
-    .filter(index => wanted.has(index) and not taken_down.has(index))
+    .flat_map(path => linked(indexes_of, path).filter(index => {
+      wanted.has(index) and not goes_first(taken_down_at, index, path)
+    }))
+
   in_the_way = graph.reachable(
     new_indexes,
     path => linked(indexes_of, path).filter(index => wanted.has(index)),
   )
 
-  bottom_up = layers(involved, indexes_of) catch Cycle(cycle) { return :cycle(cycle.paths) }
-  top_down = bottom_up.reversed()
   :steps(
-    steps(:take_down, top_down, path => taken_down.has(path))
+    take_downs
       + steps(:publish, bottom_up, path => wanted.has(path))
       + steps(:clean_up, top_down, path => not wanted.has(path) and not taken_down.has(path)),
-    steps(:take_down, top_down, path => in_the_way.has(path)).flat_map(step => copy step.paths),
+    steps(:take_down, bottom_up.reversed(), path => in_the_way.has(path))
+      .flat_map(step => copy step.paths),
   )
+}
+
+// Returns whether a step takes `index` down, and does so before any that takes `target` down.
+fn goes_first(taken_down_at: Map<Text, Size>, index: Str, target: Str) -> Bool {
+  taken_down_at.get(index) is some(at)
+    and not (taken_down_at.get(target) is some(other) and other <= at)
 }
 
 data Cycle { paths: List<Text> }

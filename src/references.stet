@@ -22,6 +22,8 @@ pub data Reference {
   version: Size? = none,
 }
 
+pub fn Reference.holds_for(self, version: Int) -> Bool { @version is none or @version == version }
+
 pub fn Reference.choices(self) -> List<Text> { [copy @target] + @stand_ins }
 
 // What each index refers to.
@@ -202,6 +204,22 @@ pub fn Description.listed_by(
   listed
 }
 
+// Returns which of `paths` these indexes may list, for when their contents aren't known. A rule's
+// other indexes are left out, or any two would seem to refer to each other.
+pub fn Description.possible_lists(self, indexes: [Text], paths: [Text]) -> References {
+  var lists = References()
+  for rule in @rules {
+    if rule.listed_as is none { continue }
+    targets = rule.group_targets(paths.filter(path => not rule.index.matches(path)))
+    for index in indexes {
+      matching = targets.under(rule.index.bindings(index))
+      lists.get_or_insert(index, []).append(optional(matching.keys()))
+    }
+  }
+
+  lists
+}
+
 // Returns whether a rule has this very path, with no `*` or placeholder.
 pub fn Description.spells_out(self, path: Str) -> Bool {
   @rules.any(rule => rule.index.text == path or rule.target.text == path)
@@ -261,29 +279,45 @@ fn Description.direct_references(self, paths: [Text]) -> References {
 fn Rule.apply(self, all_paths: [Text], is_ignored: fn(Str) -> Bool) -> List<(Text, Reference)> {
   paths = all_paths.filter(path => not is_ignored(path))
 
-  // Grouping the targets by their placeholders saves comparing each index with every file.
-  names = @target.placeholders()
-  var targets = Map<List<Text>, List<Text>>()
-  for path in paths {
-    for bound in @target.bindings(path) {
-      targets.get_or_insert(values_of(names, bound), []).push(path)
-    }
-  }
-
+  targets = @group_targets(paths)
   var found = List<(Text, Reference)>()
   for index in paths {
     readings = @index.bindings(index)
-    var matching = Set<Text>()
-    for bound in readings {
-      if targets.get(values_of(names, bound)) is some(group) { matching.extend(group) }
-    }
-
+    matching = targets.under(readings)
     named = @named_targets(readings, is_ignored)
     referred = if named.is_empty() { optional(matching.keys()) } else { one_of(named, matching) }
     for reference in referred { found.push((index, reference)) }
   }
 
   found
+}
+
+// Grouping the targets by the placeholders that they share with the index saves comparing each
+// index with every file.
+type TargetGroups { names: List<Text>, by_values: Map<List<Text>, List<Text>> = Map() }
+
+fn Rule.group_targets(self, paths: [Text]) -> TargetGroups {
+  var groups = TargetGroups {
+    names: @target.placeholders().filter(name => @index.placeholders().has(name)),
+  }
+
+  for path in paths {
+    for bound in @target.bindings(path) {
+      groups.by_values.get_or_insert(values_of(groups.names, bound), []).push(path)
+    }
+  }
+
+  groups
+}
+
+// Returns the targets that go with any of these readings of an index's name.
+fn TargetGroups.under(self, readings: [Bindings]) -> Set<Text> {
+  var matching = Set<Text>()
+  for bound in readings {
+    if @by_values.get(values_of(@names, bound)) is some(group) { matching.extend(group) }
+  }
+
+  matching
 }
 
 // Returns the path that the target names outright under each reading of its index's name.
