@@ -27,6 +27,7 @@ pub type Doubt =
   | unexplained(path: Text)  // What's on disk isn't what the events lead to.
   | temporary(paths: List<Text>)  // These were excused, but readers may have used them.
   | unread(index: Text)  // What one of its versions listed isn't known.
+  | unlisted(paths: List<Text>)  // These were saved, so a rule's text may be mistyped.
   | linked(folder: Text)  // It's a symbolic link, and those aren't followed.
   | maybe_empty(path: Text)  // A link or an empty file had this name before the real file.
   | maybe_renamed(from: Text, to: Text)  // What's taken for a swap may be a rename there and back.
@@ -162,6 +163,13 @@ pub fn inspect(description: Description, run: Run) -> Inspection {
   for path in unexplained { doubts.push(:unexplained(path)) }
   if not temporary_names.is_empty() { doubts.push(:temporary(temporary_names.sorted())) }
   for path in listings.unread_indexes(contents, files) { doubts.push(:unread(path)) }
+  unlisted = if run.trace.cut is none {
+    listings.unlisted(description, files, possible)
+  } else {
+    []
+  }
+
+  if not unlisted.is_empty() { doubts.push(:unlisted(unlisted)) }
   doubts.append(doubts_about_links(description, run.linked_folders))
   doubts.append(doubts_about_trace(description, run.trace))
   if run.trace.cut is some(cut) { doubts.push(:cut_short(cut)) }

@@ -189,3 +189,25 @@ test "an index that's unread, or never came, goes after all that it may list" {
     == "publish a.map; publish index; publish list | list index"
   expect planned(inspected(nested, "", "put a.xml=[b]")) == "publish b.xml; publish a.xml | a.xml"
 }
+
+test "saved files that no index lists at the end are a doubt" {
+  script =
+    "put c.map; put a.map; put x.map; put index=[a][c]; put index=[a]; put b.map; remove x.map"
+  expect inspected(job, "stale.map", script).doubts == [:unlisted(["b.map", "c.map"])]
+  ending = each("put index=(a)", "put index=[a]; remove index", "")
+  expect inspected(job, "", "put a.map; {ending}").doubts == [:unlisted(["a.map"])]
+}
+
+test "but not if another rule refers to them, or they're the rule's own indexes" {
+  other = each("index -> b.map", "index -> b.*", "list -> *.map")
+  expect inspected("{job}\n{other}", "list a.map", "put b.map; put index=[a]").verdict() == :clean
+  expect inspected(nested, "", "put b.xml; put a.xml=[b]").verdict() == :clean
+}
+
+test "nor if the last index wasn't read, or the recording doesn't reach the end" {
+  var run = run_of(job, "", "put a.map; put b.map; put index=[a]")
+  cut = trace.Run { ..run, trace: trace.Trace { ..run.trace, cut: :overflow } }
+  expect inspect(Description.parse(job), cut).doubts == [:cut_short(:overflow)]
+  run.trace.snapshots.clear()
+  expect inspect(Description.parse(job), run).doubts == [:unread("index")]
+}

@@ -110,3 +110,25 @@ pub fn with_guesses(
 
   references
 }
+
+// Returns the files that the run saved and left for an index to list, and that none refers to.
+pub fn unlisted(description: Description, files: Histories, references: References) -> List<Text> {
+  var paths = Set<Text>()
+  for path, versions in files {
+    if history.exists_at_end(versions)
+        and history.is_changed(versions)
+        and description.is_meant_to_be_listed(path) {
+      paths.add(path)
+    }
+  }
+
+  for index, targets in references {
+    versions = history.versions_of(files, index)
+    if not history.exists_at_end(versions) { continue }
+    for reference in targets {
+      if reference.holds_for(versions.size - 1) { paths.swap_remove(reference.target) }
+    }
+  }
+
+  paths.keys().sorted()
+}

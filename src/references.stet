@@ -182,6 +182,13 @@ pub fn Description.reads(self, path: Str) -> Bool {
   @rules.any(rule => rule.listed_as is not none and rule.index.matches(path)) and not @ignores(path)
 }
 
+// Returns whether it matches the target of a rule with `listed as`, and isn't that rule's index.
+pub fn Description.is_meant_to_be_listed(self, path: Str) -> Bool {
+  @rules.any(rule => {
+    rule.listed_as is not none and rule.target.matches(path) and not rule.index.matches(path)
+  })
+}
+
 // Returns what an index with these contents lists. `known` is the paths that the run saw.
 pub fn Description.listed_by(
   self,
