@@ -1,10 +1,14 @@
 // Checks how a run is judged by what its indexes list, on a simulated disk.
+import random
 import system { Disks, FakeDisk }
 import unix { FakeWatch }
 import ./inspection { Inspection, inspect }
+import ./plan { Step }
 import ./references { Description }
+import ./scripted { covers }
 import ./simulated { Call, Exporter, new_file }
 import ./trace { is_folder }
+import ./watcher { Watcher }
 
 with Fs, Disk, Disks, FileInfo, FileControl = FakeDisk.new(), Watch = FakeWatch.new()
 
@@ -210,4 +214,203 @@ test "nor if the last index wasn't read, or the recording doesn't reach the end"
   expect inspect(Description.parse(job), cut).doubts == [:cut_short(:overflow)]
   run.trace.snapshots.clear()
   expect inspect(Description.parse(job), run).doubts == [:unread("index")]
+}
+
+// The tests below draw exporters, and compare the findings with a plain model of the folder.
+
+const two_levels =
+  `*.xml -> {part}.xml listed as ({part})` + "\n" + `*.xml -> {map}.map listed as [{map}]`
+
+const names = ["x.xml", "y.xml", "z.xml", "a.map", "b.map", "c.map"]
+
+// What each file that's there lists, and the step that put it there.
+type Folder = Map<Text, (List<Text>, Int)>
+
+// `moments[n]` is the folder after step n, and each step is one event.
+type Export { moments: List<Folder>, script: List<Text> = [] }
+
+type Length = Int where 0 <= it <= 12
+
+fn draw_list(edit rng: random.Rng, path: Str) -> List<Text> {
+  if path.ends_with(".map") { return [] }
+  names.filter(name => name != path and rng.below(4) == 0).map(name => copy name)
+}
+
+fn spelled(path: Str, listed: [Text]) -> Text {
+  entries =
+    listed.map(name => if name.ends_with(".map") { "[{name[..1]}]" } else { "({name[..1]})" })
+  "{path}=list{entries.join("")}"
+}
+
+fn spelled_out(folder: Folder) -> Text {
+  folder.map((path, file) => spelled(path, file.0)).join(" ")
+}
+
+fn draw_export(seed: u32, length: Length) -> Export {
+  var rng = random.new(seed), folder = Folder()
+  for path in names {
+    if rng.below(3) > 0 { folder[path] = (draw_list(edit rng, path), 0) }
+  }
+
+  var export = Export { moments: [folder] }
+  for number in 1..=length {
+    path = names[rng.below(names.size)]
+    if folder.has(path) and rng.below(3) == 0 {
+      folder.swap_remove(path)
+      export.script.push("remove {path}")
+    } else {
+      listed = draw_list(edit rng, path)
+      export.script.push("put {spelled(path, listed)}")
+      folder[path] = (listed, number)
+    }
+
+    export.moments.push(folder)
+  }
+
+  export
+}
+
+// The watcher only gets to run after every `lag` steps.
+fn Export.inspected(self, lag: Int = 1) -> Inspection {
+  description = Description.parse(two_levels)
+  var exporter = Exporter(spelled_out(@moments[0]).words().list().flat_map(make))
+  var watcher = Watcher.start("out", description)
+  for burst in @script.chunks(lag) {
+    for call in burst.flat_map(step => calls_of(step)) { exporter.make(call) }
+    watcher.catch_up()
+  }
+
+  inspect(description, watcher.finish(:exited(0)))
+}
+
+// Returns each index and missing file that the run is to blame for, just after this step.
+fn Export.broken(self, number: Int) -> List<(Text, Text)> {
+  var pairs = List<(Text, Text)>()
+  for index, (listed, put_at) in @moments[number] {
+    for target in listed {
+      is_new = put_at > 0 or @moments[..number].any(folder => folder.has(target))
+      if is_new and not @moments[number].has(target) { pairs.push((index, target)) }
+    }
+  }
+
+  pairs
+}
+
+test "each moment at which the run left a listed file missing is in a finding" (
+  seed: u32,
+  length: Length,
+) {
+  export = draw_export(seed, length)
+  reported = export.inspected().findings
+  for number in 0..=length {
+    for (index, target) in export.broken(number) {
+      expect reported.any(finding => {
+        finding.problem is :out_of_step(:missing_target | :early_index, named, targets)
+          and named == index
+          and targets.has(target)
+          and covers(finding, number)
+      })
+    }
+  }
+}
+
+test "however the watcher lags, such a run isn't clean, and a finding rests on its own version's list" (
+  seed: u32,
+  length: Length,
+) {
+  export = draw_export(seed, length)
+  inspection = export.inspected(lag: each(1, 2, 5))
+  for number in 0..=length {
+    if not export.broken(number).is_empty() { expect inspection.verdict() is not :clean }
+  }
+
+  for finding in inspection.findings {
+    :out_of_step(kind, index, targets) =
+      finding.problem else panic("each file is put in place whole")
+    (listed, _) = export.moments[finding.from].get(index) else panic("the index was there")
+    expect targets.all(target => listed.has(target))
+    if kind is :missing_target {
+      expect targets.any(target => not export.moments[finding.from].has(target))
+    }
+  }
+}
+
+test "the unlisted maps are those that were saved, and that no index lists at the end" (
+  seed: u32,
+  length: Length,
+) {
+  export = draw_export(seed, length)
+  end = export.moments[length]
+  expected = end.keys().sorted().filter(path => {
+    path.ends_with(".map") and end.get(path)?.1 != 0 and not end.any((_, file) => file.0.has(path))
+  })
+
+  doubts = export.inspected().doubts.filter(doubt => doubt is not :no_references)
+  expect doubts == if expected.is_empty() { [] } else { [:unlisted(expected)] }
+}
+
+// Takes the steps from `start`. A file gets the list that it last had in the export, if any.
+fn Export.following(self, start: Folder, steps: [Step]) -> Export {
+  var followed = Export { moments: [start] }, folder = copy start
+  for step in steps {
+    for path in step.paths {
+      if step.kind is :publish {
+        listed = copy (@moments.last_where(moment => moment.has(path))?.get(path)?.0 else [])
+        followed.script.push("put {spelled(path, listed)}")
+        folder[path] = (listed, 1)
+      } else if folder.swap_remove(path) is not none {
+        followed.script.push("remove {path}")
+      }
+    }
+  }
+
+  followed.moments.push(folder)
+  followed
+}
+
+test "the safer order has no finding, then or when it's taken again" (seed: u32, length: Length) {
+  export = draw_export(seed, length)
+  :steps(steps, before_repeating) = export.inspected().safer_order else return
+  first = export.following(export.moments[0], steps)
+  expect first.inspected().findings.is_empty()
+  expect first.moments[1].keys()
+    .all(path => export.moments[length].has(path) or is_listed_in(first.moments[1], path))
+  expect export.moments[length].keys().all(path => first.moments[1].has(path))
+
+  again =
+    export.following(first.moments[1], [Step { kind: :take_down, paths: before_repeating }] + steps)
+  expect again.inspected().findings.is_empty()
+}
+
+fn is_listed_in(folder: Folder, path: Str) -> Bool { folder.any((_, file) => file.0.has(path)) }
+
+test "the drawn exports include clean ones, each kind of mismatch, and orders with no cycle" {
+  inspections = List.filled_by(40, seed => draw_export(u32(seed), 4).inspected())
+  expect inspections.any(inspection => inspection.verdict() is :clean)
+  expect inspections.count(inspection => inspection.safer_order is :steps(_, _)) > 20
+  lines = inspections.flat_map(outline)
+  expect lines.any(line => line.starts_with("missing_target"))
+    and lines.any(line => line.starts_with("early_index"))
+    and lines.any(line => line.starts_with("mixed_versions"))
+}
+
+test "a list that never changes is judged as a rule that names its files outright" (
+  seed: u32,
+  length: Length,
+) {
+  var rng = random.new(seed)
+  files = ["index=[a][b]", "a.map", "b.map", "c.map"]
+  existing = files.filter(_ => rng.below(2) == 0).join(" ")
+  script = List.filled_by(length, _ => {
+    file = files[rng.below(files.size)]
+    match rng.below(4) {
+      0 => "remove {file.cut('=').0}"
+      1 if file != "c.map" => "new {file}"
+      else => "put {file}"
+    }
+  })
+
+  run = run_of(job, existing, script.join(";"))
+  outright = inspect(Description.parse("index -> a.map, b.map"), run)
+  expect outline(inspect(Description.parse(job), run)).sorted() == outline(outright).sorted()
 }
