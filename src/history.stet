@@ -68,6 +68,8 @@ pub fn exists_at_end(versions: [Version]) -> Bool {
 // Readers pass over a name for as long as it's in use as a temporary one. Returns the position of
 // the first version after that.
 pub fn first_in_use(versions: [Version]) -> Size {
+  claim result == 0 or (result <= versions.size and versions[result - 1].method is :staged)
+
   if versions.find_last_where(version => version.method is :staged) is some(last) {
     last + 1
   } else {

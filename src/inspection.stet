@@ -86,7 +86,13 @@ pub fn inspect(description: Description, run: Run) -> Inspection {
     }
   }
 
-  // Nor if one could lie behind a symbolic link.
+  // Nor if a version of an index that's to be read wasn't, from the last temporary use of its name
+  // on.
+  claim if result.verdict() is :clean {
+    listings.are_all_read(description, run.trace, result.files)
+  }
+
+  // Nor if a described file could lie behind a symbolic link.
   claim if result.verdict() is :clean {
     every folder in run.linked_folders { not description.reaches_into(folder) }
   }
@@ -157,19 +163,21 @@ pub fn inspect(description: Description, run: Run) -> Inspection {
   possible = listings.with_guesses(description, contents, files, references)
   explained = without(references, Set.of(unexplained))
 
+  unread = listings.unread_indexes(contents, files)
+  prove if unread.is_empty() and temporary_names.is_empty() {
+    listings.are_all_read(description, run.trace, files)
+  }
+
   var doubts = List<Doubt>()
   if run.ending != :exited(0) { doubts.push(:exporter_failed(run.ending)) }
   doubts.append(doubts_about_saves(files))
   for path in unexplained { doubts.push(:unexplained(path)) }
   if not temporary_names.is_empty() { doubts.push(:temporary(temporary_names.sorted())) }
-  for path in listings.unread_indexes(contents, files) { doubts.push(:unread(path)) }
-  unlisted = if run.trace.cut is none {
-    listings.unlisted(description, files, possible)
-  } else {
-    []
+  doubts.append(unread.map(path => Doubt.unread(path)))
+  if run.trace.cut is none {
+    doubts.append(doubts_about_unlisted(description, files, possible))
   }
 
-  if not unlisted.is_empty() { doubts.push(:unlisted(unlisted)) }
   doubts.append(doubts_about_links(description, run.linked_folders))
   doubts.append(doubts_about_trace(description, run.trace))
   if run.trace.cut is some(cut) { doubts.push(:cut_short(cut)) }
@@ -229,6 +237,15 @@ fn doubts_about_trace(description: Description, recorded: trace.Trace) -> List<D
     .filter(((from, to)) => description.describes(from) or description.describes(to))
   missed.map(path => Doubt.missed(path))
     + guessed.map(((from, to)) => Doubt.maybe_renamed(from, to))
+}
+
+fn doubts_about_unlisted(
+  description: Description,
+  files: Histories,
+  references: References,
+) -> List<Doubt> {
+  paths = listings.unlisted(description, files, references)
+  if paths.is_empty() { [] } else { [:unlisted(paths)] }
 }
 
 fn doubts_about_links(description: Description, folders: Set<Text>) -> List<Doubt> {

@@ -10,7 +10,45 @@ pub type Contents = Map<Text, List<List<u8>?>>
 // part of a write that's reported this much later.
 const write_delay = 50ms
 
+// The version was finished before the snapshot could have been taken, and still there after that.
+pub spec fn shows(snapshot: Snapshot, version: Version) -> Bool {
+  version.start <= snapshot.earliest
+    and not (version.end is some(end) and end <= snapshot.latest)
+    and (version.writes is none or (version.closed is some(closed) and closed <= snapshot.earliest))
+}
+
+pub spec fn was_read(trace: Trace, path: Str, version: Version, bytes: [u8]) -> Bool {
+  any snapshot in trace.snapshots {
+    snapshot.path == path and snapshot.contents == bytes and shows(snapshot, version)
+  }
+}
+
+pub spec fn are_own(known: [List<u8>?], trace: Trace, path: Str, versions: [Version]) -> Bool {
+  known.size == versions.size and every at, contents in known {
+    if contents is some(bytes) { was_read(trace, path, versions[at], bytes) }
+  }
+}
+
+pub spec fn are_all_read(description: Description, trace: Trace, files: Histories) -> Bool {
+  every path, versions in files {
+    every at, version in versions {
+      if description.reads(path) and at >= history.first_in_use(versions) {
+        any snapshot in trace.snapshots { snapshot.path == path and shows(snapshot, version) }
+      }
+    }
+  }
+}
+
 pub fn contents_of(description: Description, trace: Trace, files: Histories) -> Contents {
+  claim every path, _ in files {
+    if description.reads(path) { result.has(path) }
+  }
+
+  // No version gets another's contents.
+  claim every path, known in result {
+    are_own(known, trace, path, history.versions_of(files, path))
+  }
+
   var contents = Contents(), doubted = Set<(Text, Size)>()
   for path, versions in files {
     if description.reads(path) { contents[path] = List.filled(versions.size, none) }
@@ -33,6 +71,8 @@ pub fn contents_of(description: Description, trace: Trace, files: Histories) -> 
 
 // Returns the position of the version that the snapshot shows, if that's certain.
 fn version_in(snapshot: Snapshot, versions: [Version], events: [Event]) -> Size? {
+  claim if result is some(at) { at < versions.size and shows(snapshot, versions[at]) }
+
   at = try Size.of(versions.partition_point(version => version.start <= snapshot.earliest) - 1)
   version = versions[at]
   is_finished =
@@ -50,6 +90,14 @@ fn version_in(snapshot: Snapshot, versions: [Version], events: [Event]) -> Size?
 
 // Returns the indexes in `files` that had a version which readers could use, and which wasn't read.
 pub fn unread_indexes(contents: Contents, files: Histories) -> List<Text> {
+  claim if result.is_empty() {
+    every path, versions in files {
+      if contents.get(path) is some(known) {
+        every at, bytes in known { bytes is not none or at < history.first_in_use(versions) }
+      }
+    }
+  }
+
   var paths = List<Text>()
   for path, versions in files {
     if contents.get(path) is some(known) and known[history.first_in_use(versions)..].has(none) {

@@ -7,6 +7,7 @@ import ./exporter
 import ./inspection
 import ./references { Description, DescriptionError }
 import ./report
+import ./watcher
 
 // Runs an exporter, and reports the moments when a reader could find its files broken.
 data Options {
@@ -70,6 +71,7 @@ fn inspect_exporter(options: Options) -> u8 {
 
 fn main() -> u8 {
   claim never uses files except [files.read, exec.start]
+  claim never uses io.Folder.read except [watcher.Watcher.read_index]
 
   options = cli.read<Options>("unsafe-save") catch e { return cli.report(e) }
   inspect_exporter(options) catch e {

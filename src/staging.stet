@@ -31,7 +31,10 @@ pub fn published(
 ) -> Published {
   proved require history.are_sound(histories, run.trace.events, run.trace.events.size)
   claim history.are_sound(result.files, run.trace.events, run.trace.events.size)
-  claim every path, _ in result.files { not description.ignores(path) }
+  claim every path, _ in result.files {
+    description.describes(path) and not description.ignores(path)
+  }
+
   claim every path: Text {
     if description.describes(path) and not result.temporary_names.has(path) {
       result.files.get(path) == (old histories).get(path)

@@ -22,6 +22,12 @@ pub type Watcher {
   indexes: Set<Text> = Set(),
   stale_indexes: Set<Text> = Set(),
 }
+  claim every path in @indexes { is_to_be_read(@description, path) }
+  claim every path in @stale_indexes { is_to_be_read(@description, path) }
+
+spec fn is_to_be_read(description: Description?, path: Str) -> Bool {
+  description is some(rules) and rules.reads(path)
+}
 
 // Returns once every folder that's now in `top` is being watched, and the indexes that
 // `description` asks for have been read.
@@ -156,7 +162,7 @@ pub fn Watcher.read_indexes(edit self) {
     earliest = @recorder.trace.events.size
 
     // Whatever the reason, a version with no snapshot becomes a doubt.
-    contents = read_index(io.Folder.open_to_read(@top), path) catch _ { continue }
+    contents = @read_index(path) catch _ { continue }
     time = Clock.monotonic() - @started
 
     // The queue shows whether the name had already passed to another version.
@@ -168,11 +174,17 @@ pub fn Watcher.read_indexes(edit self) {
   }
 }
 
+fn Watcher.read_index(self, path: Str) -> List<u8> {
+  proved require is_to_be_read(@description, path)
+
+  read_inside(io.Folder.open_to_read(@top), path)
+}
+
 // A Folder follows no link, and refuses a pipe without opening it.
-fn read_index(folder: io.Folder, path: Str) -> List<u8> {
+fn read_inside(folder: io.Folder, path: Str) -> List<u8> {
   (name, rest) = path.cut('/')
   contents = if rest is some(below) {
-    read_index(folder.subfolder(name), below)
+    read_inside(folder.subfolder(name), below)
   } else {
     folder.read(name)
   }
