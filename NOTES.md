@@ -1,10 +1,8 @@
 # Notes
 
 ## Open questions about the spec
-- **Should a run that only removes a map which nothing lists be clean?** It has no finding, but it's
-  inconclusive, as no file that changed is linked to another. A mistyped text would look just the same.
-- **Does a temporary index keep what it lists from being temporary?** It's taken not to. Otherwise a job
-  that's built in a staging folder would have partial writes, against rule 2.
+- **May `--report` name a file in the watched folder?** It's refused, by rule 6, even if no rule matches
+  its name. A new or ignored name there could be allowed, if that rule is only meant for the export's files.
 
 ## Rules that must always hold
 1. Every finding cites events that were really observed, in the order in which they happened.
@@ -21,6 +19,8 @@
 10. A run is never clean if it made an index list a missing file that isn't ignored.
 11. The inspector reads no file's contents but the rules and the indexes of `listed as` rules, and never an
     index through a link.
+12. A saved report is exactly what would have been printed, and saving it doesn't change the exit code.
+13. The report's file never holds part of a report.
 
 ## Other rules
 Readers:
@@ -48,10 +48,12 @@ Under `listed as`, each version of an index has its own list:
 - A version is unread if it was written in place and never closed, if it's written in place within 50 ms
   of being read, or if a second look finds other contents with no event between.
 - A version that's taken as temporary needn't be read.
-- A name that any version lists is temporary at no time in the run, unless that index's own name is.
+- A name that any version lists is temporary at no time in the run, unless that index's own name is. So a
+  job can be built in a staging folder.
 - A saved file isn't called unlisted if an unread index that's there at the end could list it, or if the
   recording was cut short.
-- A rule links an index only to the files that some version of it lists.
+- A rule links an index only to the files that some version of it lists. So a run that only removes a map
+  which nothing lists is inconclusive.
 
 Saves:
 - A file is finished at its last write, even if it's closed after its rename.
@@ -106,3 +108,11 @@ Runs:
 - The exporter shares the inspector's output, and its input unless that's a terminal.
 - A folder that can't be read stops the run from starting, or ends the recording if it comes later.
 - An event's time is when the inspector read it. Consecutive writes to one file are one event.
+
+Under `--report`:
+- FILE is refused if it's in the watched folder or leads there by a link. That's asked again after the run.
+- Any other link is followed, and stays. An older FILE keeps its permissions, and is refused if I may not
+  write it. So is a pipe or a device, apart from /dev/null.
+- A save that fails gives the exit code 2 even if the run was interrupted.
+- If the verdict can't be printed, the report is still saved, and the exit code is 2, as without the option.
+- SIGINT, SIGTERM or SIGHUP during the save ends the inspector once the report is saved.
