@@ -4,7 +4,9 @@ stet 55 sha384:26ddffcae810c9e652173bd82c143449b901fbec22662ef3d37be99e9c436ea6b
 limits src/main.stet
   // Beyond --folder and --rules, it only asks whether a symbolic link leads to a folder.
   may read anything
+  may edit $--report
   may run $1 *
   only src/exporter may use exec.any_program
   only src/watcher may use system.Path.any_links
-  only src/main, src/watcher may use files.read
+  only src/main, src/report_file, src/watcher may use files.read
+  only src/report_file may use files except files.read

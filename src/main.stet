@@ -1,4 +1,4 @@
-// unsafe-save --rules FILE --folder FOLDER [--events] [--one-cpu] PROGRAM [ARGUMENT...]
+// unsafe-save --rules FILE --folder FOLDER [OPTION...] PROGRAM [ARGUMENT...]
 import cli
 import exec
 import io
@@ -7,12 +7,14 @@ import ./exporter
 import ./inspection
 import ./references { Description, DescriptionError }
 import ./report
+import ./report_file
 import ./watcher
 
 // Runs an exporter, and reports the moments when a reader could find its files broken.
 data Options {
   rules: cli.File,       // which files refer to which, in lines such as: index.xml -> maps/*.map
   folder: cli.File,      // the folder that the exporter writes to
+  report: cli.File?,     // save the report in FILE, and print only the verdict
   events: Bool,          // also list every event
   one_cpu: Bool,         // slow the exporter down, to see more of what it does in new folders
   program: cli.Setting,  // the exporter
@@ -22,11 +24,12 @@ data Options {
 Options is cli.Cli {
   rules as "-r --rules FILE"
   folder as "-f --folder FOLDER"
+  report as "--report FILE"
   program as "PROGRAM"
   arguments as "ARGUMENT"
 }
 
-// The reason why there's no report.
+// The reason why there's no report, or why it isn't where it should be.
 data Trouble { message: Text }
 
 fn read_description(file: Path, name: Str) -> Description {
@@ -38,6 +41,25 @@ fn read_description(file: Path, name: Str) -> Description {
         :no_rules => "{name} has no rules"
       },
     }
+  }
+}
+
+fn print_report(text: Str) {
+  io.write_stdout(text) catch e { fail Trouble { message: "the report is incomplete: {e}" } }
+}
+
+fn save_report(file: cli.File, text: Str, verdict: Str) {
+  report_file.save(file.path(), text) catch e {
+    unsaved = "can't save the report in {file.text()}: {e.reason}"
+    print_report(text) catch unprinted {
+      fail Trouble { message: "{unsaved}, and {unprinted.message}" }
+    }
+
+    fail Trouble { message: unsaved }
+  }
+
+  io.write_stdout(verdict) catch e {
+    fail Trouble { message: "the report is saved, but its verdict can't be printed: {e}" }
   }
 }
 
@@ -60,8 +82,11 @@ fn inspect_exporter(options: Options) -> u8 {
 
   inspected = inspection.inspect(description, run)
   log = if options.events { report.event_log(run.trace.events) } else { "" }
-  io.write_stdout(log + report.text(inspected)) catch e {
-    fail Trouble { message: "the report is incomplete: {e}" }
+  text = log + report.text(inspected)
+  if options.report is some(file) {
+    save_report(file, text, report.verdict_text(inspected))
+  } else {
+    print_report(text)
   }
 
   // Shells expect a program to end by the signal that it received.
@@ -70,7 +95,7 @@ fn inspect_exporter(options: Options) -> u8 {
 }
 
 fn main() -> u8 {
-  claim never uses files except [files.read, exec.start]
+  claim never uses files except [files.read, exec.start, report_file.save]
   claim never uses io.Folder.read except [watcher.Watcher.read_index]
 
   options = cli.read<Options>("unsafe-save") catch e { return cli.report(e) }

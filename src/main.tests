@@ -1,7 +1,14 @@
 // These tests run the real main on a simulated machine. The scripts in test/ use the real kernel.
 import exec { Script }
+import io
+import sim
 import tasks
-import server/scenarios { CommandResult, run_command, write_file, start_command }
+import unix
+import server/scenarios {
+  CommandResult, HostProcess, main_host, read_file, run_command, start_command, write_file,
+}
+
+with scenarios
 
 fn with_tool(scene: fn()) {
   scenarios.run(
@@ -12,7 +19,7 @@ fn with_tool(scene: fn()) {
   )
 }
 
-test "a missing folder or exporter is reported" with scenarios {
+test "a missing folder or exporter is reported" {
   with_tool(() => {
     Exec.only_scripts = true
     expect run_command("-r rules -f nowhere export") == CommandResult {
@@ -27,7 +34,7 @@ test "a missing folder or exporter is reported" with scenarios {
   })
 }
 
-test "a bad description is reported before the exporter starts" with scenarios {
+test "a bad description is reported before the exporter starts" {
   with_tool(() => {
     write_file("bad", "# jobs\nindex\n")
     expect run_command("-r bad -f out export") == CommandResult {
@@ -39,5 +46,105 @@ test "a bad description is reported before the exporter starts" with scenarios {
       == CommandResult { exit_code: 2, stderr: "unsafe-save: out/old has no rules\n" }
     expect run_command("-r none -f out export")
       == CommandResult { exit_code: 2, stderr: "unsafe-save: \"none\": no such file or folder\n" }
+  })
+}
+
+const old_report = "An older report.\n"
+const verdict = "INCONCLUSIVE: no findings, but see the doubts above.\n"
+
+const notes = "Notes\n  No file matched index.\n  No file matched *.map.\n\n"
+const no_link = "No rule links a file that changed to another file, so no order was checked."
+const idle_report = "{notes}Doubts\n  {no_link}\n\n{verdict}"
+
+// The exporter `export` takes an hour, and does nothing. A test can act for it meanwhile.
+fn with_old_report(scene: fn()) {
+  with_tool(() => {
+    Exec.register("export", Script { steps: [:sleep(1h)] })
+    write_file("reports/job", old_report)
+    scene()
+  })
+}
+
+fn start_export(options: Str) -> HostProcess {
+  tool = start_command("-r rules -f out {options} export")
+  _ = tasks.sleep(1m)
+  tool
+}
+
+fn result_of(tool: HostProcess) -> CommandResult {
+  exit_code = tool.wait_for_exit(2h) else panic("it never ended")
+  CommandResult { exit_code, stdout: tool.stdout(), stderr: tool.stderr() }
+}
+
+fn names_in(folder: Path) -> List<Text> { main_host().run_function(() => io.list_names(folder)) }
+
+test "the older report stays until the run is over, and then only the verdict is printed" {
+  with_old_report(() => {
+    tool = start_export("--report reports/job")
+    expect read_file("reports/job") == old_report and names_in("reports") == ["job"]
+
+    expect result_of(tool) == CommandResult { exit_code: 3, stdout: verdict }
+    expect read_file("reports/job") == idle_report and names_in("reports") == ["job"]
+  })
+}
+
+test "an interrupted run saves its report" {
+  with_old_report(() => {
+    (signal, exit_code) = each((unix.SignalKind.hup, 129), (:int, 130), (:term, 143))
+    tool = start_export("--report reports/job")
+    tool.signal(signal)
+    expect result_of(tool) == CommandResult { exit_code, stdout: verdict }
+    expect read_file("reports/job") == "{notes}Doubts\n  The run was interrupted.\n\n{verdict}"
+  })
+}
+
+test "a report that can't be saved is printed" {
+  with_old_report(() => {
+    tool = start_export("--report reports/job")
+    main_host().edit_disk((edit disk) => disk.free_bytes = each(0, 20))
+    expect result_of(tool) == CommandResult {
+      exit_code: 2,
+      stdout: idle_report,
+      stderr: "unsafe-save: can't save the report in reports/job: the disk is full\n",
+    }
+
+    expect read_file("reports/job") == old_report and names_in("reports") == ["job"]
+  })
+}
+
+test "with no report, no file is made or changed" {
+  with_old_report(() => {
+    Exec.only_scripts = true
+    file = each("reports/job", "reports/new")
+    rest = each("-r out/old -f out export", "-r rules -f nowhere export", "-r rules -f out nothing")
+    result = run_command("--report {file} {rest}")
+    expect result.exit_code == 2 and result.stdout == ""
+    expect read_file("reports/job") == old_report and names_in("reports") == ["job"]
+  })
+}
+
+// A fault may hit the watcher or the exporter, which changes the report's one doubt.
+fn is_whole_report(text: Str) -> Bool {
+  doubt = text.strip_prefix("{notes}Doubts\n  ")?.strip_suffix(".\n\n{verdict}")
+  doubt is some(line) and not line.has('\n')
+}
+
+test "whatever fails, the file holds the whole old report or the whole new one" {
+  with_old_report(() => {
+    tool = start_export("--report reports/job")
+    result = simulate(() => result_of(tool))
+    saved = read_file("reports/job") else panic("the report is gone")
+    expect saved == old_report or is_whole_report(saved)
+    if result.exit_code == 3 { expect is_whole_report(saved) and result.stdout == verdict }
+    if result.exit_code == 2 {
+      // A disk that fails may also refuse to remove the temporary file.
+      if Disk.unlink never returned :failed(_) { expect names_in("reports") == ["job"] }
+      if result.stderr.contains("its verdict can't be printed") {
+        expect is_whole_report(saved)
+      } else {
+        expect result.stderr.contains("can't save the report in reports/job")
+        expect is_whole_report(result.stdout) != result.stderr.contains("the report is incomplete")
+      }
+    }
   })
 }

@@ -25,6 +25,9 @@ pub fn text(inspection: Inspection) -> Text {
   as_text(lines)
 }
 
+// Returns the last line of `text`.
+pub fn verdict_text(inspection: Inspection) -> Text { as_text([verdict_line(inspection)]) }
+
 // Lists every event, one to a line.
 pub fn event_log(events: [Event]) -> Text {
   var lines = List<Text>()

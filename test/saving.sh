@@ -1,0 +1,93 @@
+#!/bin/sh
+# Checks what the built program does with --report.
+set -eu
+. "$(dirname "$0")/helpers"
+
+verdict='INCONCLUSIVE: no findings, but see the doubts above.'
+
+# expect_saved FILE: compares FILE with standard input.
+expect_saved() {
+  diff - "$1" || give_up "that isn't the expected $1"
+}
+
+expect_only_the_report() {
+  [ "$(ls -A reports)" = job.txt ] || give_up "reports/ holds: $(ls -A reports)"
+}
+
+echo 'index.xml -> maps/*.map' > rules
+mkdir reports
+yes 'An older report.' | head -40 > reports/job.txt
+options='--report reports/job.txt'
+
+fresh maps/.keep
+inspect 0 'echo exporting; pub() { echo new > .t; mv .t "$1"; }; pub maps/a.map; pub index.xml; echo done'
+expect_report <<'END'
+exporting
+done
+CLEAN: no unsafe interval in this run.
+END
+
+# The last report is still there while the next exporter runs.
+inspect 3 'cat ../reports/job.txt; exit 7'
+expect_report <<END
+Saving methods
+  index.xml: finished, and then renamed into place
+  maps/a.map: finished, and then renamed into place
+
+CLEAN: no unsafe interval in this run.
+$verdict
+END
+
+echo 'index.xml ->' > bad.rules
+options='--report reports/job.txt --rules bad.rules'
+inspect 2 'echo started'
+expect_report <<'END'
+unsafe-save: bad.rules, line 1: a pattern is a path inside the watched folder, with no name that's empty, . or ..
+END
+expect_only_the_report
+expect_saved reports/job.txt <<END
+Doubts
+  The exporter failed with exit code 7.
+
+$verdict
+END
+
+options='--events --report new.txt'
+inspect 1 'echo more >> maps/a.map'
+echo 'UNSAFE: 1 finding.' | expect_report
+grep '^[A-Z]' new.txt > headings
+expect_saved headings <<'END'
+Events
+Saving methods
+Finding 1: partial write of maps/a.map
+A safer order
+UNSAFE: 1 finding.
+END
+
+# Apart from its times, that's what the same run prints without the option.
+options=--events
+inspect 1 'echo more >> maps/a.map'
+sed 's/  *[0-9.]* ms  / /' new.txt | expect_report
+
+# The exporter may have an option of the same name.
+"$PROGRAM" -r rules -f out --report new.txt echo --report other > printed || [ $? = 3 ]
+printf '%s\n' '--report other' "$verdict" | expect_report
+
+# The report outlasts an output that has gone.
+rm new.txt
+code=0
+"$PROGRAM" -r rules -f out --report new.txt true > /dev/full 2> printed || code=$?
+[ $code = 2 ] || give_up "expected the exit code 2 with no output, but got $code"
+expect_text "the report is saved, but its verdict can't be printed"
+[ "$(tail -1 new.txt)" = "$verdict" ] || give_up "the report wasn't saved"
+
+options='--report reports/job.txt'
+inspect 2 'rm -r ../reports; exit 7'
+expect_report <<END
+Doubts
+  The exporter failed with exit code 7.
+
+$verdict
+unsafe-save: can't save the report in reports/job.txt: no such file or folder
+END
+[ ! -e reports ] || give_up "a folder was made"
