@@ -48,9 +48,13 @@ fn print_report(text: Str) {
   io.write_stdout(text) catch e { fail Trouble { message: "the report is incomplete: {e}" } }
 }
 
-fn save_report(file: cli.File, text: Str, verdict: Str) {
-  report_file.save(file.path(), text) catch e {
-    unsaved = "can't save the report in {file.text()}: {e.reason}"
+fn cannot_save(name: Str, cause: io.Error) -> Text {
+  "can't save the report in {name}: {cause.reason}"
+}
+
+fn save_report(file: Path, name: Str, text: Str, verdict: Str) {
+  report_file.save(file, text) catch e {
+    unsaved = cannot_save(name, e)
     print_report(text) catch unprinted {
       fail Trouble { message: "{unsaved}, and {unprinted.message}" }
     }
@@ -65,6 +69,10 @@ fn save_report(file: cli.File, text: Str, verdict: Str) {
 
 fn inspect_exporter(options: Options) -> u8 {
   description = read_description(options.rules.path(), options.rules.text())
+  if options.report is some(file) {
+    report_file.check(file.path()) catch e { fail Trouble { message: cannot_save(file.text(), e) } }
+  }
+
   run = exporter.observe(
     options.folder.path(),
     description,
@@ -84,7 +92,7 @@ fn inspect_exporter(options: Options) -> u8 {
   log = if options.events { report.event_log(run.trace.events) } else { "" }
   text = log + report.text(inspected)
   if options.report is some(file) {
-    save_report(file, text, report.verdict_text(inspected))
+    save_report(file.path(), file.text(), text, report.verdict_text(inspected))
   } else {
     print_report(text)
   }
@@ -95,7 +103,7 @@ fn inspect_exporter(options: Options) -> u8 {
 }
 
 fn main() -> u8 {
-  claim never uses files except [files.read, exec.start, report_file.save]
+  claim never uses files except [files.read, exec.start, report_file.check, report_file.save]
   claim never uses io.Folder.read except [watcher.Watcher.read_index]
 
   options = cli.read<Options>("unsafe-save") catch e { return cli.report(e) }

@@ -1,5 +1,6 @@
 // These tests run the real main on a simulated machine. The scripts in test/ use the real kernel.
 import exec { Script }
+import file_details
 import io
 import sim
 import tasks
@@ -108,6 +109,35 @@ test "a report that can't be saved is printed" {
       stderr: "unsafe-save: can't save the report in reports/job: the disk is full\n",
     }
 
+    expect read_file("reports/job") == old_report and names_in("reports") == ["job"]
+  })
+}
+
+test "a file that can't be used is refused before the exporter starts" {
+  with_old_report(() => {
+    main_host().run_function(() => {
+      file_details.make_pipe("pipe", 0o644)
+      file_details.make_folder("locked", 0o555)
+      file_details.chmod("reports/job", 0o444)
+    })
+
+    (file, reason) = each(
+      ("nowhere/job", "no such file or folder"),
+      ("reports", "it's a folder"),
+      ("reports/", "it's a folder"),
+      ("rules/job", "it isn't a folder"),
+      ("locked/job", "access is denied"),
+      ("reports/job", "access is denied"),
+      ("pipe", "it's a pipe, a socket or a device that can't be used here"),
+    )
+
+    names = names_in(".")
+    expect run_command("-r rules -f out --report {file} export") == CommandResult {
+      exit_code: 2,
+      stderr: "unsafe-save: can't save the report in {file}: {reason}\n",
+    }
+
+    expect Exec.calls.is_empty() and names_in(".") == names
     expect read_file("reports/job") == old_report and names_in("reports") == ["job"]
   })
 }

@@ -52,6 +52,25 @@ Doubts
 $verdict
 END
 
+options='--report nowhere/job.txt'
+inspect 2 'echo started'
+echo "unsafe-save: can't save the report in nowhere/job.txt: no such file or folder" | expect_report
+[ ! -e nowhere ] || give_up "a folder was made"
+
+options='--report reports'
+inspect 2 'echo started'
+echo "unsafe-save: can't save the report in reports: it's a folder" | expect_report
+expect_only_the_report
+
+# A device can't be replaced whole.
+options='--report /dev/full'
+inspect 2 'echo started'
+echo "unsafe-save: can't save the report in /dev/full: the path or the operation is invalid" | expect_report
+
+options='--report /dev/null'
+inspect 3 true
+echo "$verdict" | expect_report
+
 options='--events --report new.txt'
 inspect 1 'echo more >> maps/a.map'
 echo 'UNSAFE: 1 finding.' | expect_report
