@@ -48,18 +48,13 @@ fn print_report(text: Str) {
   io.write_stdout(text) catch e { fail Trouble { message: "the report is incomplete: {e}" } }
 }
 
-fn cannot_save(name: Str, cause: io.Error) -> Text {
-  "can't save the report in {name}: {cause.reason}"
-}
-
-fn save_report(file: Path, name: Str, text: Str, verdict: Str) {
-  report_file.save(file, text) catch e {
-    unsaved = cannot_save(name, e)
+fn save_report(file: Setting, watched: Path, text: Str, verdict: Str) {
+  report_file.save(file, watched, text) catch unsaved {
     print_report(text) catch unprinted {
-      fail Trouble { message: "{unsaved}, and {unprinted.message}" }
+      fail Trouble { message: "{unsaved.message}, and {unprinted.message}" }
     }
 
-    fail Trouble { message: unsaved }
+    fail Trouble { message: unsaved.message }
   }
 
   io.write_stdout(verdict) catch e {
@@ -70,7 +65,9 @@ fn save_report(file: Path, name: Str, text: Str, verdict: Str) {
 fn inspect_exporter(options: Options) -> u8 {
   description = read_description(options.rules.path(), options.rules.text())
   if options.report is some(file) {
-    report_file.check(file.path()) catch e { fail Trouble { message: cannot_save(file.text(), e) } }
+    report_file.check(file.setting(), options.folder.path()) catch e {
+      fail Trouble { message: e.message }
+    }
   }
 
   run = exporter.observe(
@@ -92,7 +89,7 @@ fn inspect_exporter(options: Options) -> u8 {
   log = if options.events { report.event_log(run.trace.events) } else { "" }
   text = log + report.text(inspected)
   if options.report is some(file) {
-    save_report(file.path(), file.text(), text, report.verdict_text(inspected))
+    save_report(file.setting(), options.folder.path(), text, report.verdict_text(inspected))
   } else {
     print_report(text)
   }

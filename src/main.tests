@@ -142,6 +142,70 @@ test "a file that can't be used is refused before the exporter starts" {
   })
 }
 
+// Each of these names leads into the watched folder, once `make_links` has run.
+const watched_names: List<Text> = [
+  "out/old",
+  "out/new",
+  "out/maps/new",
+  "reports/../out/new",
+  "/here/out/new",
+  "to_folder/new",
+  "to_old",
+  "to_new",
+  "to_link",
+  "out/outward",
+]
+
+fn make_links() {
+  main_host().run_function(() => {
+    io.make_folders("out/maps")
+    file_details.make_symlink("out", "to_folder")
+    file_details.make_symlink("out/old", "to_old")
+    file_details.make_symlink("out/new", "to_new")
+    file_details.make_symlink("to_new", "to_link")
+    file_details.make_symlink("../reports/job", "out/outward")
+  })
+}
+
+test "a file in the watched folder is refused, however it's named" {
+  with_old_report(() => {
+    make_links()
+    file = each(watched_names)
+    expect run_command("-r rules -f {each("out", "./out/", "to_folder")} --report {file} export")
+      == CommandResult {
+        exit_code: 2,
+        stderr: "unsafe-save: can't save the report in {file}: that would change the watched folder\n",
+      }
+
+    expect Exec.calls.is_empty() and read_file("reports/job") == old_report
+    expect read_file("out/old") == "" and names_in("out") == ["maps", "old", "outward"]
+  })
+}
+
+test "a file beside the watched folder is saved, and a link to it stays" {
+  with_old_report(() => {
+    main_host().run_function(() => file_details.make_symlink("out.txt", "latest"))
+    tool = start_export("--report {each("out.txt", "out/../out.txt", "latest")}")
+    expect result_of(tool) == CommandResult { exit_code: 3, stdout: verdict }
+    expect read_file("out.txt") == idle_report
+    expect main_host().run_function(() => io.stat_no_follow("latest"))?.kind == :link
+  })
+}
+
+test "a file that comes to lead into the watched folder isn't saved" {
+  with_old_report(() => {
+    tool = start_export("--report new")
+    main_host().run_function(() => file_details.make_symlink("out/old", "new"))
+    expect result_of(tool) == CommandResult {
+      exit_code: 2,
+      stdout: idle_report,
+      stderr: "unsafe-save: can't save the report in new: that would change the watched folder\n",
+    }
+
+    expect read_file("out/old") == ""
+  })
+}
+
 test "with no report, no file is made or changed" {
   with_old_report(() => {
     Exec.only_scripts = true

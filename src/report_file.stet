@@ -1,14 +1,45 @@
 // Saves the report in the file that --report names.
+import file_details
 import io
+
+pub data CannotSave { message: Text }
 
 type Abandoned {}
 
 // Fails if the file can't be used. It begins a save and abandons it, so the file stays as it is.
-pub fn check(file: Path) {
-  // A save would only call `reports/` or `.` invalid.
-  if io.stat(file)?.kind == :folder { fail io.error(file, :is_folder) }
-  io.save_with(file, _ => fail Abandoned {}) catch Abandoned(_) {}
+pub fn check(file: Setting, watched: Path) {
+  {
+    // A save would only call `reports/` or `.` invalid.
+    if io.stat("{file}")?.kind == :folder { fail io.error("{file}", :is_folder) }
+    refuse_if_watched(file, watched)
+    io.save_with("{file}", _ => fail Abandoned {}) catch Abandoned(_) {}
+  } catch io.Error(e) {
+    fail cannot_save(file, "{e.reason}")
+  }
 }
 
 // A reader gets the whole old report or the whole new one.
-pub fn save(file: Path, report: Str) { io.save(file, report) }
+pub fn save(file: Setting, watched: Path, report: Str) {
+  {
+    refuse_if_watched(file, watched)  // The exporter may have made links since the check.
+    io.save("{file}", report)
+  } catch io.Error(e) {
+    fail cannot_save(file, "{e.reason}")
+  }
+}
+
+// A link in the watched folder is one of its files, wherever it leads. And a save follows a link to
+// a file that isn't there yet, which `is_within` wouldn't.
+fn refuse_if_watched(file: Setting, watched: Path) {
+  // Links that form a loop lead to no folder. Any other failure leaves open what's there.
+  _ = io.stat(watched) catch io.Error { reason: :invalid, .. } { return }
+
+  if io.is_within("{file.parent_folder()}", watched)
+      or io.is_within(file_details.resolve_link("{file}"), watched) {
+    fail cannot_save(file, "that would change the watched folder")
+  }
+}
+
+fn cannot_save(file: Setting, reason: Str) -> CannotSave {
+  CannotSave { message: "can't save the report in {file}: {reason}" }
+}

@@ -62,6 +62,15 @@ inspect 2 'echo started'
 echo "unsafe-save: can't save the report in reports: it's a folder" | expect_report
 expect_only_the_report
 
+ln -s out/new.txt link
+for file in out/index.xml out/new.txt link; do
+  options="--report $file"
+  before=$(stat -c '%n %i %z' out out/*)
+  inspect 2 'echo started'
+  echo "unsafe-save: can't save the report in $file: that would change the watched folder" | expect_report
+  [ "$(stat -c '%n %i %z' out out/*)" = "$before" ] || give_up "$file changed the watched folder"
+done
+
 # A device can't be replaced whole.
 options='--report /dev/full'
 inspect 2 'echo started'
@@ -101,6 +110,14 @@ expect_text "the report is saved, but its verdict can't be printed"
 [ "$(tail -1 new.txt)" = "$verdict" ] || give_up "the report wasn't saved"
 
 options='--report reports/job.txt'
+for loss in 'rm -r out' 'rm -r out; touch out' 'rm -r out; ln -s out out'; do
+  fresh
+  echo old > reports/job.txt
+  inspect 3 "cd ..; $loss"
+  grep -q 'The watched folder was moved or removed' reports/job.txt || give_up "$loss: not saved"
+done
+
+fresh index.xml maps/a.map
 inspect 2 'rm -r ../reports; exit 7'
 expect_report <<END
 Doubts
