@@ -10,6 +10,8 @@ import ./watcher { Watcher }
 
 pub data CannotRun { reason: LogLine }
 
+pub const stop_signals: List<unix.SignalKind> = [:int, :term, :hup]
+
 // How long the exporter has to clean up after a signal, before it's killed.
 const grace = 5s
 
@@ -24,7 +26,7 @@ pub fn observe(
   on_one_cpu: Bool,
 ) -> Run {
   if on_one_cpu { keep_to_one_cpu() }
-  sockets.receive_signals([:int, :term, :hup], signals => {
+  sockets.receive_signals(stop_signals, signals => {
     var watcher = Watcher.start(folder, description)
     child = start(program, arguments, on_one_cpu)
     ending = watch_until_end(edit watcher, child, signals)

@@ -2,7 +2,9 @@
 import cli
 import exec
 import io
+import sockets
 import system
+import tasks
 import ./exporter
 import ./inspection
 import ./references { Description, DescriptionError }
@@ -48,8 +50,27 @@ fn print_report(text: Str) {
   io.write_stdout(text) catch e { fail Trouble { message: "the report is incomplete: {e}" } }
 }
 
+// A signal in the middle of a save would leave a temporary file. So one that comes during `work`
+// only ends the inspector when main returns or quits. Returns whether one came.
+fn defer_signals<E>(work: fn() fails E) -> Bool {
+  sockets.receive_signals(exporter.stop_signals, signals => {
+    work()
+    signal = signals.next(wait: 0s) else return false
+    Signals.exit_with_signal(signal)
+    true
+  })
+}
+
+fn check_report_file(file: Setting, watched: Path) {
+  is_stopped = defer_signals(() => report_file.check(file, watched)) catch e {
+    fail Trouble { message: e.message }
+  }
+
+  if is_stopped { tasks.quit(2) }
+}
+
 fn save_report(file: Setting, watched: Path, text: Str, verdict: Str) {
-  report_file.save(file, watched, text) catch unsaved {
+  _ = defer_signals(() => report_file.save(file, watched, text)) catch unsaved {
     print_report(text) catch unprinted {
       fail Trouble { message: "{unsaved.message}, and {unprinted.message}" }
     }
@@ -64,11 +85,7 @@ fn save_report(file: Setting, watched: Path, text: Str, verdict: Str) {
 
 fn inspect_exporter(options: Options) -> u8 {
   description = read_description(options.rules.path(), options.rules.text())
-  if options.report is some(file) {
-    report_file.check(file.setting(), options.folder.path()) catch e {
-      fail Trouble { message: e.message }
-    }
-  }
+  if options.report is some(file) { check_report_file(file.setting(), options.folder.path()) }
 
   run = exporter.observe(
     options.folder.path(),

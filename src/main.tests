@@ -217,6 +217,36 @@ test "with no report, no file is made or changed" {
   })
 }
 
+test "a signal at any point leaves a whole report, and no other file" {
+  with_old_report(() => {
+    var operation = 0, unheeded = 0
+    loop {
+      operation += 1
+      write_file("reports/job", old_report)
+      tool = start_command("-r rules -f out --report reports/job export")
+      (result, signaled) =
+        sim.pause_at_file_operation(operation, 1m, () => result_of(tool), _ => tool.signal(:term))
+      if signaled is none { break }
+
+      expect names_in("reports") == ["job"]
+      saved = read_file("reports/job") else panic("the report is gone")
+      if result.stdout.is_empty() {
+        expect saved == old_report
+      } else {
+        expect result.stdout == verdict and is_whole_report(saved)
+      }
+
+      if result.exit_code != 143 {
+        expect result.exit_code == 3 and saved == idle_report
+        unheeded += 1
+      }
+    }
+
+    // With or without --report, a signal is too late during the watcher's last look at the folder.
+    expect unheeded == 1
+  })
+}
+
 // A fault may hit the watcher or the exporter, which changes the report's one doubt.
 fn is_whole_report(text: Str) -> Bool {
   doubt = text.strip_prefix("{notes}Doubts\n  ")?.strip_suffix(".\n\n{verdict}")

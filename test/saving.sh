@@ -101,6 +101,16 @@ sed 's/  *[0-9.]* ms  / /' new.txt | expect_report
 "$PROGRAM" -r rules -f out --report new.txt echo --report other > printed || [ $? = 3 ]
 printf '%s\n' '--report other' "$verdict" | expect_report
 
+# An interrupted run saves its report, and still ends by the signal.
+"$PROGRAM" -r rules -f out --report new.txt sh -c 'touch started; exec sleep 60' > printed &
+until [ -e started ]; do sleep 0.05; done
+kill -TERM $!
+code=0
+wait $! || code=$?
+[ $code = 143 ] || give_up "expected to end by SIGTERM, but got $code"
+echo "$verdict" | expect_report
+grep -q 'The run was interrupted.' new.txt || give_up "the report wasn't saved"
+
 # The report outlasts an output that has gone.
 rm new.txt
 code=0
