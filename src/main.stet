@@ -70,6 +70,10 @@ fn check_report_file(file: Setting, watched: Path) {
 }
 
 fn save_report(file: Setting, watched: Path, text: Str, verdict: Str) {
+  // The report is never lost in silence: it's saved, or else it's printed and the run fails.
+  claim if succeeds { report_file.save(file, watched, text) returned _ }
+  claim report_file.save(file, watched, text) returned _ or print_report(text) called
+
   _ = defer_signals(() => report_file.save(file, watched, text)) catch unsaved {
     print_report(text) catch unprinted {
       fail Trouble { message: "{unsaved.message}, and {unprinted.message}" }
@@ -83,7 +87,31 @@ fn save_report(file: Setting, watched: Path, text: Str, verdict: Str) {
   }
 }
 
+spec fn is_the_report(text: Str, has_events: Bool) -> Bool {
+  last report.text returned body
+    and if has_events {
+      last report.event_log returned log and text == log + body
+    } else {
+      text == body
+    }
+}
+
 fn inspect_exporter(options: Options) -> u8 {
+  // The exporter only starts once the report's file has passed its check.
+  claim before exporter.observe(_, _, _, _, _) {
+    options.report is none or report_file.check returned _
+  }
+
+  // What's saved is just what would be printed.
+  claim before report_file.save(_, _, text) { is_the_report(text, options.events) }
+  claim before print_report(text) { is_the_report(text, options.events) }
+
+  // Nothing is saved until the run is over, and saving doesn't change the exit code.
+  claim before report_file.save(_, _, _) { exporter.observe returned _ }
+  claim if succeeds {
+    last inspection.inspect returned judged and result == judged.verdict().exit_code
+  }
+
   description = read_description(options.rules.path(), options.rules.text())
   if options.report is some(file) { check_report_file(file.setting(), options.folder.path()) }
 

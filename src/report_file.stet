@@ -8,6 +8,9 @@ type Abandoned {}
 
 // Fails if the file can't be used. It begins a save and abandons it, so the file stays as it is.
 pub fn check(file: Setting, watched: Path) {
+  claim before io.save_with(_, _, _) { refuse_if_watched(file, watched) returned _ }
+  claim never uses files except [files.read, io.save_with]
+
   {
     // A save would only call `reports/` or `.` invalid.
     if io.stat("{file}")?.kind == :folder { fail io.error("{file}", :is_folder) }
@@ -20,6 +23,13 @@ pub fn check(file: Setting, watched: Path) {
 
 // A reader gets the whole old report or the whole new one.
 pub fn save(file: Setting, watched: Path, report: Str) {
+  claim before io.save(_, data) {
+    data == report.bytes and refuse_if_watched(file, watched) returned _
+  }
+
+  claim if succeeds { io.save returned _ }
+  claim never uses files except [files.read, io.save]
+
   {
     refuse_if_watched(file, watched)  // The exporter may have made links since the check.
     io.save("{file}", report)
