@@ -209,3 +209,45 @@ test "only the index of a rule with listed as is read, and it lists nothing by i
   expect description.describes(each("a.map", "listed as", "unlisted as", "a listed aside"))
   expect applied(rules, "a.xml a.map") == ""
 }
+
+table Line | text: Str {
+  rule     | "index -> maps/*.map, bounds/*.shp"
+  exact    | "index#1 ->#2.map,#3.map"
+  listing  | `index -> {map}.map listed as src="{map}"`
+  marked   | `index -> {map}#3.map listed as  #use {map};#`
+  ignoring | "ignore *#old, next"
+}
+
+table Space | text: Str {
+  one       | " "
+  two       | "  "
+  tab       | "\t"
+  no_break  | "\u{a0}"
+}
+
+table Remark | text: Str {
+  words      | " one per field"
+  mark       | "#"
+  comma      | ", "
+  arrow      | " -> "
+  keyword    | " listed as "
+  name       | `{map}`
+  bad_name   | "/**"
+}
+
+test "a comment is refused after any line, whatever it says, and changes nothing on its own line" (
+  line: Line,
+  space: Space,
+  remarks: List<Remark>,
+) {
+  rules = "a -> b\n{line.text}"
+  comment = "#" + remarks.first_items(5).map(remark => remark.text).join("")
+  expect Description.parse("{rules}\n \t{comment}") == Description.parse(rules)
+
+  _ = Description.parse(rules + space.text + comment) catch e {
+    expect e is :bad_line(2, problem) and problem.starts_with("a comment needs its own line")
+    return
+  }
+
+  panic("the comment was taken for part of the line")
+}
