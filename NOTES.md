@@ -21,8 +21,12 @@
     index through a link.
 12. A saved report is exactly what would have been printed, and saving it doesn't change the exit code.
 13. The report's file never holds part of a report.
+14. A comment never changes what the rules mean.
 
 ## Other rules
+The rules file:
+- Any Unicode space before a `#` counts as white space, such as a no-break one.
+
 Readers:
 - A finding is a moment at which the folder was broken. A reader takes no time, so one that opens the old
   index, and its maps only after a later export, doesn't count.

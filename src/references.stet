@@ -60,6 +60,7 @@ pub fn Description.parse(text: Str) -> Description {
   for at, whole_line in text.lines() {
     line = whole_line.trim()
     if line.is_empty() or line.starts_with("#") { continue }
+    refuse_comment(line, at + 1)
     if line.words().first() == "ignore" and not line.contains("->") {
       for pattern in parse_ignore_line(line, at + 1) { ignored.push((at + 1, pattern)) }
     } else {
@@ -70,6 +71,27 @@ pub fn Description.parse(text: Str) -> Description {
   if rules.is_empty() { fail DescriptionError.no_rules }
   for (number, pattern) in ignored { refuse_contradiction(rules, pattern, number) }
   Description { rules, ignored: ignored.map(((_, pattern)) => copy pattern) }
+}
+
+// A name may hold a `#`, so one after white space could be either that or a comment.
+fn refuse_comment(line: Str, number: Int) {
+  (patterns, text) = cut_listed_as(line)
+  if has_space_before_hash(patterns) or has_space_before_hash(text else "") {
+    fail DescriptionError.bad_line(
+      number,
+      "a comment needs its own line, and a name with white space before a # needs a * in place of that space",
+    )
+  }
+}
+
+fn has_space_before_hash(text: Str) -> Bool {
+  var follows_space = false
+  for char in text.chars {
+    if follows_space and char == '#' { return true }
+    follows_space = char.is_space()
+  }
+
+  false
 }
 
 fn parse_ignore_line(line: Str, number: Int) -> List<Pattern> {
@@ -96,7 +118,8 @@ fn refuse_contradiction(rules: [Rule], ignored: Pattern, number: Int) {
 }
 
 fn parse_rule_line(line: Str, number: Int) -> List<Rule> {
-  (rule, listed_as) = cut_listed_as(line, number)
+  (rule, template) = cut_listed_as(line)
+  listed_as = template.map(text => parse_template(text, number))
   [left, right] = rule.split_text("->").list()
     else fail DescriptionError.bad_line(number, "expected INDEX -> TARGET, TARGET")
 
@@ -119,19 +142,22 @@ fn parse_rule_line(line: Str, number: Int) -> List<Rule> {
 const keyword = "listed as"
 
 // Returns the line up to `listed as`, and the text after that.
-fn cut_listed_as(line: Str, number: Int) -> (Str, Template?) {
+fn cut_listed_as(line: Str) -> (Str, Str?) {
   arrow = line.find_bytes("->") else return (line, none)
   for at in arrow + 2..line.size {
     after = line.bytes[at..].strip_prefix(keyword) else continue
     if not line[at - 1].is_space() or not (after.is_empty() or after[0].is_space()) { continue }
-    template = Template.parse(line[at + keyword.size..].trim()) else fail DescriptionError.bad_line(
-      number,
-      "the text after listed as needs exactly one placeholder, such as \{map}",
-    )
-    return (line[..at], template)
+    return (line[..at], line[at + keyword.size..].trim())
   }
 
   (line, none)
+}
+
+fn parse_template(text: Str, line_number: Int) -> Template {
+  Template.parse(text) else fail DescriptionError.bad_line(
+    line_number,
+    "the text after listed as needs exactly one placeholder, such as \{map}",
+  )
 }
 
 fn Rule.problem(self) -> Text? {
