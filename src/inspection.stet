@@ -92,6 +92,15 @@ pub fn inspect(description: Description, run: Run) -> Inspection {
     listings.are_all_read(description, run.trace, result.files)
   }
 
+  // Nor if such an index came from an unwatched place, as that event may stand for several versions.
+  claim if result.verdict() is :clean {
+    every event in run.trace.events {
+      every moved in event.moves {
+        if moved.to is some(path) and description.reads(path) { moved.from is not none }
+      }
+    }
+  }
+
   // Nor if a described file could lie behind a symbolic link.
   claim if result.verdict() is :clean {
     every folder in run.linked_folders { not description.reaches_into(folder) }

@@ -414,3 +414,83 @@ test "a list that never changes is judged as a rule that names its files outrigh
   outright = inspect(Description.parse("index -> a.map, b.map"), run)
   expect outline(inspect(Description.parse(job), run)).sorted() == outline(outright).sorted()
 }
+
+// Unlike the simulated disk, Linux drops an event that has the kind and name of the one before it,
+// if that's still queued.
+type MergingWatch {}
+
+MergingWatch is Watch {
+  fn open(self) -> Watch.open { Watch.open() }
+  fn add(self, queue: unix.Watcher, path: Path) -> Watch.add { Watch.add(queue, path) }
+  fn add_tree(self, _queue: unix.Watcher, _path: Path) -> Watch.add_tree { :unsupported }
+  fn remove(self, queue: unix.Watcher, id: Int) -> Watch.remove { Watch.remove(queue, id) }
+  fn close(self, queue: unix.Watcher) { Watch.close(queue) }
+
+  fn read(self, queue: unix.Watcher) -> Watch.read {
+    var answer = Watch.read(queue)
+    if edit answer is :ok(changes) {
+      changes.dedup_by(change => unix.Change { ..change, move_id: 0 })
+    }
+
+    answer
+  }
+}
+
+type Arrival = renamed | by_hidden_name | moved_in | in_place | folder_renamed | folder_moved_in
+
+fn arrival_calls(arrival: Arrival, contents: Str, number: Int) -> List<Call> {
+  stage = if arrival is :folder_moved_in { "../stage/" } else { ".stage/" }
+  match arrival {
+    :renamed => new_file(".t", contents) + [Call.rename(".t", "job/index")]
+    :by_hidden_name =>
+      new_file("../t", contents) + [Call.rename("../t", ".t"), :rename(".t", "job/index")]
+    :moved_in => new_file("../t", contents) + [Call.rename("../t", "job/index")]
+    :in_place => [:write("job/index", contents), :close("job/index")]
+    :folder_renamed | :folder_moved_in => make(stage)
+      + new_file("{stage}a.map")
+      + new_file("{stage}index", contents)
+      + [Call.rename("job/", ".old{number}/"), :rename(stage, "job/")]
+  }
+}
+
+data Edition { arrival: Arrival, is_broken: Bool, is_seen_at_once: Bool }
+
+fn run_with(editions: [Edition]) -> trace.Run {
+  var exporter = Exporter(["job/", "job/a.map"].flat_map(make))
+  with Watch = MergingWatch {} {
+    var watcher = Watcher.start("out", Description.parse(jobs))
+    for at, edition in editions {
+      contents = if edition.is_broken { "[a][b]" } else { "[a]" }
+      for call in arrival_calls(edition.arrival, contents, at) { exporter.make(call) }
+      if edition.is_seen_at_once { watcher.catch_up() }
+    }
+
+    watcher.finish(:exited(0))
+  }
+}
+
+test "however its versions arrive, an index that listed a missing map isn't clean" (
+  all_editions: List<Edition>,
+) {
+  var editions = copy all_editions.first_items(3)
+  for at in 1..editions.size {
+    // The next test shows that no watcher could tell this pair from one rename.
+    if editions[at - 1].arrival is :renamed | :by_hidden_name
+        and editions[at].arrival is :moved_in {
+      editions[at - 1].is_seen_at_once = true
+    }
+  }
+
+  verdict = inspect(Description.parse(jobs), run_with(editions)).verdict()
+  if editions.any(edition => edition.is_broken) { expect verdict is not :clean }
+}
+
+test "a move in that follows a rename at once leaves no sign" {
+  arrival = each(Arrival.renamed, :by_hidden_name)
+  merged = run_with([
+    Edition { arrival, is_broken: true, is_seen_at_once: false },
+    Edition { arrival: :moved_in, is_broken: false, is_seen_at_once: false },
+  ])
+
+  expect merged == run_with([Edition { arrival, is_broken: false, is_seen_at_once: false }])
+}
