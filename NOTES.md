@@ -3,6 +3,9 @@
 ## Open questions about the spec
 - **May `--report` name a file in the watched folder?** It's refused, by rule 6, even if no rule matches
   its name. A new or ignored name there could be allowed, if that rule is only meant for the export's files.
+- **Is one gap in rules 9 and 10 acceptable?** After `mv .next index.xml; mv ../v2 index.xml` with no pause,
+  Linux can report just the first rename, so the run is clean whatever .next listed. No watcher of the folder
+  can tell that from the rename alone, which has to stay clean.
 
 ## Rules that must always hold
 1. Every finding cites events that were really observed, in the order in which they happened.
@@ -16,7 +19,7 @@
 7. An ignored name is never the subject of a finding, and ignoring it hides no write to another name.
 8. A run with a name taken as temporary is never clean.
 9. No version of an index is judged by another's contents, and a run with an unread version is never clean.
-10. A run is never clean if it made an index list a missing file that isn't ignored.
+10. A run is never clean if it made an index list a missing file that isn't ignored, however the index arrived.
 11. The inspector reads no file's contents but the rules and the indexes of `listed as` rules, and never an
     index through a link.
 12. A saved report is exactly what would have been printed, and saving it doesn't change the exit code.
@@ -52,6 +55,7 @@ Under `listed as`, each version of an index has its own list:
 - A version is unread if it was written in place and never closed, if it's written in place within 50 ms
   of being read, or if a second look finds other contents with no event between.
 - A version that's taken as temporary needn't be read.
+- An index that's swapped with a file outside the watched folder counts as moved in.
 - A name that any version lists is temporary at no time in the run, unless that index's own name is. So a
   job can be built in a staging folder.
 - A saved file isn't called unlisted if an unread index that's there at the end could list it, or if the

@@ -6,7 +6,7 @@ import ./ordering
 import ./plan { Plan }
 import ./references { Description, References, all_targets, merged, refers_to }
 import ./staging { Published }
-import ./trace { Cut, Ending, Run, Survey, folders_above, is_folder }
+import ./trace { Cut, Ending, Event, Run, Survey, folders_above, is_folder }
 
 pub data Inspection {
   // The files that the description covers.
@@ -27,6 +27,7 @@ pub type Doubt =
   | unexplained(path: Text)  // What's on disk isn't what the events lead to.
   | temporary(paths: List<Text>)  // These were excused, but readers may have used them.
   | unread(index: Text)  // What one of its versions listed isn't known.
+  | moved_in(index: Text)  // It's read for its list, and came from an unwatched place.
   | unlisted(paths: List<Text>)  // These were saved, so a rule's text may be mistyped.
   | linked(folder: Text)  // It's a symbolic link, and those aren't followed.
   | maybe_empty(path: Text)  // A link or an empty file had this name before the real file.
@@ -92,7 +93,8 @@ pub fn inspect(description: Description, run: Run) -> Inspection {
     listings.are_all_read(description, run.trace, result.files)
   }
 
-  // Nor if such an index came from an unwatched place, as that event may stand for several versions.
+  // Nor if such an index came from an unwatched place, as that event may stand for several
+  // versions.
   claim if result.verdict() is :clean {
     every event in run.trace.events {
       every moved in event.moves {
@@ -183,6 +185,7 @@ pub fn inspect(description: Description, run: Run) -> Inspection {
   for path in unexplained { doubts.push(:unexplained(path)) }
   if not temporary_names.is_empty() { doubts.push(:temporary(temporary_names.sorted())) }
   doubts.append(unread.map(path => Doubt.unread(path)))
+  doubts.append(doubts_about_moves_in(description, run.trace.events))
   if run.trace.cut is none {
     doubts.append(doubts_about_unlisted(description, files, possible))
   }
@@ -246,6 +249,29 @@ fn doubts_about_trace(description: Description, recorded: trace.Trace) -> List<D
     .filter(((from, to)) => description.describes(from) or description.describes(to))
   missed.map(path => Doubt.missed(path))
     + guessed.map(((from, to)) => Doubt.maybe_renamed(from, to))
+}
+
+// Linux merges an event with the one before it if they have the same kind and name. A rename has
+// an event for its old name too, which keeps two of them apart, but a move in has no other.
+fn doubts_about_moves_in(description: Description, events: [Event]) -> List<Doubt> {
+  claim if result.is_empty() {
+    every event in events {
+      every moved in event.moves {
+        if moved.to is some(path) and description.reads(path) { moved.from is not none }
+      }
+    }
+  }
+
+  var indexes = Set<Text>()
+  for event in events {
+    for moved in event.moves {
+      if moved.from is none and moved.to is some(path) and description.reads(path) {
+        indexes.add(path)
+      }
+    }
+  }
+
+  indexes.keys().sorted().map(index => Doubt.moved_in(index))
 }
 
 fn doubts_about_unlisted(

@@ -2,7 +2,7 @@
 import random
 import system { Disks, FakeDisk }
 import unix { FakeWatch }
-import ./inspection { Inspection, inspect }
+import ./inspection { Doubt, Inspection, inspect }
 import ./plan { Step }
 import ./references { Description }
 import ./scripted { covers }
@@ -21,25 +21,40 @@ fn make(name: Str) -> List<Call> {
 }
 
 // In a script, `put` is a single event that puts a finished file in place, and `new` writes in
-// place.
-fn calls_of(step: Str) -> List<Call> {
+// place. The file to put is made before the run, as `staged`.
+data Calls { before: List<Call> = [], during: List<Call> }
+
+fn calls_of(step: Str, staged: Str) -> Calls {
   match step.words().list() {
-    [] => []
-    ["new", name] => make(name)
+    [] => Calls { during: [] }
+    ["new", name] => Calls { during: make(name) }
     ["put", name] => {
       (path, contents) = name.cut('=')
-      new_file("../new", contents else "data") + [Call.rename("../new", path)]
+      Calls { before: new_file(staged, contents else "data"), during: [:rename(staged, path)] }
     }
-    ["remove", path] => [:remove(path)]
-    ["rename", from, to] => [:rename(from, to)]
-    ["swap", first, second] => [:swap(first, second)]
+    ["remove", path] => Calls { during: [:remove(path)] }
+    ["rename", from, to] => Calls { during: [:rename(from, to)] }
+    ["swap", first, second] => Calls { during: [:swap(first, second)] }
     else => panic("unknown step: {step}")
   }
 }
 
-fn run_of(rules: Str, existing: Str, script: Str) -> trace.Run {
-  var exporter = Exporter(existing.words().list().flat_map(make))
-  exporter.run_slowly(Description.parse(rules), script.split(';').list().flat_map(calls_of))
+// Where the files to put are made.
+table Stage | prefix: Str {
+  inside    | ".new"
+  outside   | "../new"
+}
+
+// Returns an exporter that's ready to run, and the calls of each step.
+fn prepare(existing: Str, script: [Text], stage: Stage) -> (Exporter, List<List<Call>>) {
+  steps = List.filled_by(script.size, at => calls_of(script[at], "{stage.prefix}{at}"))
+  before = existing.words().list().flat_map(make) + steps.flat_map(step => copy step.before)
+  (Exporter(before), steps.map(step => copy step.during))
+}
+
+fn run_of(rules: Str, existing: Str, script: Str, stage: Stage = :inside) -> trace.Run {
+  var (exporter, steps) = prepare(existing, script.split(';').map(step => copy step), stage)
+  exporter.run_slowly(Description.parse(rules), steps.flat_map(calls => copy calls))
 }
 
 fn inspected(rules: Str, existing: Str, script: Str) -> Inspection {
@@ -87,6 +102,12 @@ test "what was missing before the run is only a finding once a new version lists
 test "an unlisted map has no finding about order, but can be a partial write" {
   expect found(job, "a.map", "put index=[a]; put b.map; put b.map; remove b.map").is_empty()
   expect found(job, "a.map", "put index=[a]; new b.map") == ["partial_write b.map 2..4"]
+}
+
+test "an index that's moved in is one doubt, unless it's ignored or isn't read" {
+  rules = "{nested}\nlist -> a.xml\nignore b.xml"
+  run = run_of(rules, "", "put b.xml; put a.xml; put a.xml; put list", stage: :outside)
+  expect inspect(Description.parse(rules), run).doubts == [:moved_in("a.xml")]
 }
 
 test "an ignored name is never required" {
@@ -271,12 +292,12 @@ fn draw_export(seed: u32, length: Length) -> Export {
 }
 
 // The watcher only gets to run after every `lag` steps.
-fn Export.inspected(self, lag: Int = 1) -> Inspection {
+fn Export.inspected(self, lag: Int = 1, stage: Stage = :inside) -> Inspection {
   description = Description.parse(two_levels)
-  var exporter = Exporter(spelled_out(@moments[0]).words().list().flat_map(make))
+  var (exporter, steps) = prepare(spelled_out(@moments[0]), @script, stage)
   var watcher = Watcher.start("out", description)
-  for burst in @script.chunks(lag) {
-    for call in burst.flat_map(step => calls_of(step)) { exporter.make(call) }
+  for burst in steps.chunks(lag) {
+    for call in burst.flat_map(calls => copy calls) { exporter.make(call) }
     watcher.catch_up()
   }
 
@@ -319,7 +340,7 @@ test "however the watcher lags, such a run isn't clean, and a finding rests on i
   length: Length,
 ) {
   export = draw_export(seed, length)
-  inspection = export.inspected(lag: each(1, 2, 5))
+  inspection = export.inspected(lag: each(1, 2, 5), stage: each(Stage.all))
   for number in 0..=length {
     if not export.broken(number).is_empty() { expect inspection.verdict() is not :clean }
   }
@@ -347,6 +368,25 @@ test "the unlisted maps are those that were saved, and that no index lists at th
 
   doubts = export.inspected().doubts.filter(doubt => doubt is not :no_references)
   expect doubts == if expected.is_empty() { [] } else { [:unlisted(expected)] }
+}
+
+test "moving the files in from outside only adds a doubt about each index" (
+  seed: u32,
+  length: Length,
+) {
+  export = draw_export(seed, length)
+  inside = export.inspected()
+  outside = export.inspected(stage: :outside)
+  expect outline(outside) == outline(inside) and outside.safer_order == inside.safer_order
+
+  indexes = names.filter(name => {
+    name.ends_with(".xml") and export.script.any(step => step.starts_with("put {name}"))
+  })
+
+  expect outside.doubts.filter(doubt => doubt is :moved_in(_))
+    == indexes.map(index => Doubt.moved_in(index))
+  expect outside.doubts.filter(doubt => doubt is not :moved_in(_) | :no_references)
+    == inside.doubts.filter(doubt => doubt is not :no_references)
 }
 
 // Takes the steps from `start`. A file gets the list that it last had in the export, if any.

@@ -182,6 +182,7 @@ fn doubt_text(doubt: Doubt) -> Text {
       "{path} changed with no event to show how, as through a hard link or a mapping."
     :temporary(paths) => "These match a rule but were taken to be temporary. If readers pass over them, add an ignore line: {file_list(paths)}."
     :unread(index) => "{index} couldn't be read, so what it listed wasn't checked."
+    :moved_in(index) => "{index} was moved in from an unwatched place, so another version may have gone unseen. Rename it from a hidden name inside the watched folder instead."
     :unlisted(paths) => "These were saved, but no index lists them: {file_list(paths)}."
     :linked(folder) =>
       "{folder.trim_suffix("/")} is a symbolic link, so what's behind it wasn't watched."
