@@ -137,3 +137,41 @@ $verdict
 unsafe-save: can't save the report in reports/job.txt: no such file or folder
 END
 [ ! -e reports ] || give_up "a folder was made"
+
+# The report never replaces the rules.
+fresh index.xml maps/a.map
+ln -s rules mine.txt
+ln rules hard.txt
+for file in rules ./out/../rules mine.txt hard.txt; do
+  options="--report $file"
+  inspect 2 'echo started'
+  echo "unsafe-save: can't save the report in $file: it's the rules file" | expect_report
+  echo 'index.xml -> maps/*.map' | expect_saved rules
+done
+
+# Nor does it become a map, whether the link is there at the start or comes later.
+options='--report b.txt'
+refusal="unsafe-save: can't save the report in b.txt: maps/b.map in the watched folder leads to it"
+echo map > b.txt
+inspect 2 'ln -s ../../b.txt maps/b.map'
+expect_text 'maps/b.map: created with no write'
+expect_text "$refusal"
+inspect 2 'echo started'
+echo "$refusal" | expect_report
+echo map | expect_saved b.txt
+
+rm b.txt
+inspect 2 'echo started'
+echo "$refusal" | expect_report
+[ ! -e b.txt ] || give_up "the report took the missing map's place"
+
+# Behind a link to a folder, only the described names are refused.
+fresh index.xml
+mkdir far
+ln -s "$PWD/far" out/maps
+options='--report far/new.map'
+inspect 2 'echo started'
+expect_text 'maps/new.map in the watched folder leads to it'
+options='--report far/new.txt'
+inspect 3 true
+echo "$verdict" | expect_report
