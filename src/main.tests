@@ -3,6 +3,7 @@ import exec { Script }
 import file_details
 import io
 import sim
+import system
 import tasks
 import unix
 import server/scenarios {
@@ -203,6 +204,77 @@ test "a file that comes to lead into the watched folder isn't saved" {
     }
 
     expect read_file("out/old") == ""
+  })
+}
+
+// Each of these may be a file, a symbolic link or missing.
+table Name | path: Str {
+  index    | "out/index"
+  maps     | "out/maps"
+  map      | "out/maps/a.map"
+  ignored  | "out/maps/x.map"
+  hidden   | "out/.store"
+  far_map  | "far/a.map"
+  far_text | "far/b.txt"
+  near     | "near"
+  near_map | "near/a.map"
+  report   | "r"
+  rules    | "rules"
+}
+
+type Entry = file(Name) | link(Name, to: Name) | link_to_far(Name) | link_to_top(Name)
+
+// An entry is left out if its name is taken, or can't be made.
+fn make_entries(entries: [Entry]) {
+  for entry in entries {
+    match entry {
+      :file(name) => io.save_new(prepared(name), name.path)
+      :link(name, to) =>
+        file_details.make_symlink(system.any_path("/here/{to.path}"), prepared(name))
+      :link_to_far(name) => file_details.make_symlink("/here/far", prepared(name))
+      :link_to_top(name) => file_details.make_symlink("/here", prepared(name))
+    } catch _ {}
+  }
+}
+
+fn prepared(name: Name) -> Path {
+  if name is :map | :ignored and not io.exists("out/maps") { io.make_folders("out/maps") }
+  system.any_path(name.path)
+}
+
+// What's read under the name of the rules, and under each name that they could describe.
+fn readers_view() -> List<Text?> {
+  ["rules", "out/index", "out/maps/a.map"].map(name => {
+    io.read_text(system.any_path(name)) catch _ { none }
+  })
+}
+
+test "whatever is linked, a file is refused just if saving it would change the rules or a map" (
+  all_entries: List<Entry>,
+  file: Name,
+  is_late: Bool,
+) {
+  with_old_report(() => {
+    write_file("rules", "index -> maps/*.map\nignore maps/x.map")
+    write_file("far/other", "")
+    entries = all_entries.first_items(8)
+    if not is_late { main_host().run_function(() => make_entries(entries)) }
+    var view = main_host().run_function(readers_view)
+    tool = start_export("--report far/../{file.path}")
+    if is_late {
+      main_host().run_function(() => make_entries(entries))
+      view = main_host().run_function(readers_view)
+    }
+
+    result = result_of(tool)
+    expect main_host().run_function(readers_view) == view
+    if result.exit_code == 2 and not result.stderr.contains("would change the watched folder") {
+      expect is_late or Exec.calls.is_empty()
+      main_host().run_function(() => {
+        io.save(system.any_path(file.path), "report") catch _ { return }
+        expect readers_view() != view
+      })
+    }
   })
 }
 
