@@ -1,8 +1,6 @@
 # Notes
 
 ## Open questions about the spec
-- **May `--report` name a file in the watched folder?** It's refused, by rule 6, even if no rule matches
-  its name. A new or ignored name there could be allowed, if that rule is only meant for the export's files.
 - **Is one gap in rules 9 and 10 acceptable?** After `mv .next index.xml; mv ../v2 index.xml` with no pause,
   Linux can report just the first rename, so the run is clean whatever .next listed. No watcher of the folder
   can tell that from the rename alone, which has to stay clean.
@@ -24,7 +22,8 @@
     index through a link.
 12. A saved report is exactly what would have been printed, and saving it doesn't change the exit code.
 13. The report's file never holds part of a report.
-14. A comment never changes what the rules mean.
+14. Saving the report never changes the rules, or what a reader gets under a described name.
+15. A comment never changes what the rules mean.
 
 ## Other rules
 The rules file:
@@ -118,7 +117,10 @@ Runs:
 - An event's time is when the inspector read it. Consecutive writes to one file are one event.
 
 Under `--report`:
-- FILE is refused if it's in the watched folder or leads there by a link. That's asked again after the run.
+- FILE is refused if it's in the watched folder or leads there by a link, whatever its name. That's asked
+  again after the run.
+- A hard link to the rules file counts as that file, and so does the name that the exporter moves it to.
+- FILE is refused if there's no telling where a described name leads, as for lack of permission.
 - Any other link is followed, and stays. An older FILE keeps its permissions, and is refused if I may not
   write it. So is a pipe or a device, apart from /dev/null.
 - A save that fails gives the exit code 2 even if the run was interrupted.

@@ -9,7 +9,7 @@ import ./exporter
 import ./inspection
 import ./references { Description, DescriptionError }
 import ./report
-import ./report_file
+import ./report_file { Inputs }
 import ./watcher
 
 // Runs an exporter, and reports the moments when a reader could find its files broken.
@@ -61,20 +61,20 @@ fn defer_signals<E>(work: fn() fails E) -> Bool {
   })
 }
 
-fn check_report_file(file: Setting, watched: Path) {
-  is_stopped = defer_signals(() => report_file.check(file, watched)) catch e {
+fn check_report_file(file: Setting, inputs: Inputs) {
+  is_stopped = defer_signals(() => report_file.check(file, inputs)) catch e {
     fail Trouble { message: e.message }
   }
 
   if is_stopped { tasks.quit(2) }
 }
 
-fn save_report(file: Setting, watched: Path, text: Str, verdict: Str) {
+fn save_report(file: Setting, inputs: Inputs, text: Str, verdict: Str) {
   // The report is never lost in silence: it's saved, or else it's printed and the run fails.
-  claim if succeeds { report_file.save(file, watched, text) returned _ }
-  claim report_file.save(file, watched, text) returned _ or print_report(text) called
+  claim if succeeds { report_file.save(file, inputs, text) returned _ }
+  claim report_file.save(file, inputs, text) returned _ or print_report(text) called
 
-  _ = defer_signals(() => report_file.save(file, watched, text)) catch unsaved {
+  _ = defer_signals(() => report_file.save(file, inputs, text)) catch unsaved {
     print_report(text) catch unprinted {
       fail Trouble { message: "{unsaved.message}, and {unprinted.message}" }
     }
@@ -113,7 +113,14 @@ fn inspect_exporter(options: Options) -> u8 {
   }
 
   description = read_description(options.rules.path(), options.rules.text())
-  if options.report is some(file) { check_report_file(file.setting(), options.folder.path()) }
+  inputs = Inputs {
+    rules: options.rules.path(),
+    rules_stat: io.stat(options.rules.path()) catch e { fail Trouble { message: "{e}" } },
+    description,
+    watched: options.folder.path(),
+  }
+
+  if options.report is some(file) { check_report_file(file.setting(), inputs) }
 
   run = exporter.observe(
     options.folder.path(),
@@ -134,7 +141,7 @@ fn inspect_exporter(options: Options) -> u8 {
   log = if options.events { report.event_log(run.trace.events) } else { "" }
   text = log + report.text(inspected)
   if options.report is some(file) {
-    save_report(file.setting(), options.folder.path(), text, report.verdict_text(inspected))
+    save_report(file.setting(), inputs, text, report.verdict_text(inspected))
   } else {
     print_report(text)
   }

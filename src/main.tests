@@ -207,6 +207,51 @@ test "a file that comes to lead into the watched folder isn't saved" {
   })
 }
 
+test "a file that comes to be the rules isn't saved" {
+  with_old_report(() => {
+    change = each(0..4)
+    tool = start_export("--report new")
+    main_host().run_function(() => match change {
+      0 => file_details.make_symlink("rules", "new")
+      1 => file_details.make_hard_link("rules", "new")
+      2 => io.rename("rules", "new")
+      else => {
+        io.remove("rules")
+        file_details.make_symlink("new", "rules")
+      }
+    })
+
+    contents = read_file("new")
+    expect result_of(tool) == CommandResult {
+      exit_code: 2,
+      stdout: idle_report,
+      stderr: "unsafe-save: can't save the report in new: it's the rules file\n",
+    }
+
+    expect read_file("new") == contents
+  })
+}
+
+test "a link that can't be followed stops the save only if it has a described name" {
+  with_old_report(() => {
+    name = each("a.map", "a.txt")
+    main_host().run_function(() => {
+      file_details.make_folder("private", 0)
+      file_details.make_symlink("../private/a", "out/{name}")
+    })
+
+    result = result_of(start_export("--report new"))
+    if name == "a.txt" {
+      expect result == CommandResult { exit_code: 3, stdout: verdict }
+    } else {
+      expect result == CommandResult {
+        exit_code: 2,
+        stderr: "unsafe-save: can't save the report in new: there's no telling what leads to it: \"out/a.map\": access is denied\n",
+      }
+    }
+  })
+}
+
 // Each of these may be a file, a symbolic link or missing.
 table Name | path: Str {
   index    | "out/index"
@@ -261,7 +306,7 @@ test "whatever is linked, a file is refused just if saving it would change the r
     if not is_late { main_host().run_function(() => make_entries(entries)) }
     var view = main_host().run_function(readers_view)
     tool = start_export("--report far/../{file.path}")
-    if is_late {
+    if is_late and not Exec.calls.is_empty() {
       main_host().run_function(() => make_entries(entries))
       view = main_host().run_function(readers_view)
     }

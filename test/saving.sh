@@ -175,3 +175,16 @@ expect_text 'maps/new.map in the watched folder leads to it'
 options='--report far/new.txt'
 inspect 3 true
 echo "$verdict" | expect_report
+
+# The way may go through more links, a cycle, and a name that isn't UTF-8.
+echo '*/*/index.xml -> */*/*.map' > rules
+fresh
+odd=$(printf 'odd\377')
+mkdir "$odd"
+ln -s . out/again
+ln -s ../far out/north
+ln -s "../$odd/next" far/b.map
+ln -s ../last.txt "$odd/next"
+options='--report last.txt'
+inspect 2 'echo started'
+expect_text 'again/north/b.map in the watched folder leads to it'

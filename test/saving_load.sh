@@ -52,3 +52,20 @@ wait $dashboard || give_up "the dashboard couldn't open the report"
 [ "$(wc -l < seen)" -ge 2 ] || give_up "the dashboard never saw the report change"
 if grep -vxFf whole seen; then give_up "the dashboard saw part of a report"; fi
 [ "$(ls -A reports)" = job.txt ] || give_up "reports/ holds: $(ls -A reports)"
+
+# FILE is checked against 2,000 jobs that all link to one folder of 25,000 maps.
+echo '{job}/index -> {job}/maps/*.map' > rules
+fresh
+mkdir shared
+python3 - <<'END'
+import os
+for number in range(25000):
+    open(f"shared/{number}.map", "w").close()
+for number in range(2000):
+    os.mkdir(f"out/job{number}")
+    os.symlink("../../shared", f"out/job{number}/maps")
+END
+options='--report shared/report.txt'
+began=$(date +%s)
+inspect 3 true
+[ $(($(date +%s) - began)) -lt 30 ] || give_up "checking FILE took too long"
