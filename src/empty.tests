@@ -2,6 +2,7 @@
 import io
 import system { Disks, FakeDisk }
 import unix { FakeWatch }
+import ./history
 import ./inspection { inspect }
 import ./references { Description }
 import ./scripted { covers }
@@ -83,4 +84,100 @@ test "a name that had content is reported while it's empty, and a marker that st
   }
 
   if not sizes.any(has_content) and index_size() == 0 { expect reported.is_empty() }
+}
+
+table Name | path: Str {
+  index    | "job/index"
+  map      | "job/a.map"
+  hidden   | "job/.t"
+  staged   | ".next/a.map"
+}
+
+type Origin = written | created_empty | linked_and_touched
+
+type Step = make(Name, Origin) | rename(Name, Name) | remove(Name) | rewrite(Name) | swap_folders
+
+// Follows each file through its names, apart from the watcher.
+type Model {
+  origins: List<Origin> = [],
+  // Files are known by their positions in `origins`.
+  names: Map<Text, Size> = Map(),
+  // The files that have had each name, in order.
+  holders: Map<Text, List<Size>> = Map(),
+  rewritten: Set<Size> = Set(),
+}
+
+// The simulated disk would report the close under the cached name, so that's gone meanwhile.
+fn link_and_touch(path: Str, cached: Str) -> List<Call> {
+  new_file(cached)
+    + [Call.link(path, cached), :remove(cached), :open(path), :close(path), :link(cached, path)]
+}
+
+fn Model.give(edit self, path: Str, file: Size) {
+  @names[path] = file
+  @holders.get_or_insert(path, []).push(file)
+}
+
+fn Model.take_step(edit self, step: Step) -> List<Call> {
+  match step {
+    :make(name, origin) => {
+      removal = @take_step(:remove(name))
+      @give(name.path, @origins.size)
+      @origins.push(origin)
+      cached = ".cached{@origins.size}"
+      removal + match origin {
+        :written => new_file(name.path)
+        :created_empty => empty_file(name.path)
+        :linked_and_touched => link_and_touch(name.path, cached)
+      }
+    }
+    :rename(from, to) => {
+      if from == to { return [] }
+      @give(to.path, @names.swap_remove(from.path) else return [])
+      [:rename(from.path, to.path)]
+    }
+    :remove(name) => if @names.swap_remove(name.path) is none { [] } else { [:remove(name.path)] }
+    :rewrite(name) => {
+      @rewritten.add(@names.get(name.path) else return [])
+      [:write(name.path, "more"), :close(name.path)]
+    }
+    :swap_folders => {
+      for path, file in replace(edit @names, Map()) {
+        (folder, rest) = path.cut('/')
+        @give("{if folder == "job" { ".next" } else { "job" }}/{rest else ""}", file)
+      }
+
+      [:swap("job/", ".next/")]
+    }
+  }
+}
+
+test "a file that always had content and stays isn't called empty, and an empty one after it is" (
+  all_steps: List<Step>,
+) {
+  var model = Model {}, setup: List<Call> = [:create("job/"), :create(".next/")]
+  for name in [Name.index, :map] { setup += model.take_step(:make(name, :written)) }
+  var exporter = Exporter(setup)
+  run = exporter.run(all_steps.first_items(8).map(step => model.take_step(step)))
+  inspection = inspect(Description.parse("job/index -> job/a.map"), run)
+
+  for name in [Name.index, :map] {
+    files = model.holders.get(name.path) else panic("it was there at the start")
+    is_reported = inspection.findings.any(finding => finding.problem == :empty_file(name.path))
+    always_full = files.all(file => match model.origins[file] {
+      :written => true
+      :created_empty => false
+      :linked_and_touched => model.names.values().has(file)
+    })
+
+    if always_full {
+      expect not is_reported
+      expect history.versions_of(inspection.files, name.path)
+        .all(version => version.method is not :created_empty)
+    }
+
+    if files.any(file => model.origins[file] is :created_empty and not model.rewritten.has(file)) {
+      expect is_reported
+    }
+  }
 }

@@ -1,5 +1,6 @@
 // Runs exporters on a simulated disk, under the real watcher. Unlike the kernel in scripted.tests,
 // that disk isn't ours, it queues its notifications, and its files have contents.
+import file_details
 import io
 import sim
 import system
@@ -17,6 +18,8 @@ pub type Call =
   | remove(Text)
   | rename(Text, Text)
   | swap(Text, Text)
+  | link(Text, to: Text)  // Makes a hard link.
+  | open(Text)            // Opens a file that's there, for writing.
 
 // Returns the calls that create a file, write to it and close it.
 pub fn new_file(path: Str, contents: Str = "data") -> List<Call> {
@@ -55,6 +58,8 @@ pub fn Exporter.make(edit self, call: Call) {
     :remove(path) => io.remove(on_disk(path), durable: false)
     :rename(from, to) => io.rename(on_disk(from), on_disk(to), durable: false)
     :swap(first, second) => exchange(first, second)
+    :link(path, to) => file_details.make_hard_link(on_disk(to), on_disk(path))
+    :open(path) => @open(path)
   }
 }
 
