@@ -4,6 +4,9 @@
 - **Is one gap in rules 9 and 10 acceptable?** After `mv .next index.xml; mv ../v2 index.xml` with no pause,
   Linux can report just the first rename, so the run is clean whatever .next listed. No watcher of the folder
   can tell that from the rename alone, which has to stay clean.
+- **Does rule 15 cover a touched link that's then written, and has lost its other name?** It's reported as
+  empty until that write, as it looks just like an empty file that's filled in place. So is such a link in a
+  recording that's cut short.
 
 ## Rules that must always hold
 1. Every finding cites events that were really observed, in the order in which they happened.
@@ -23,7 +26,8 @@
 12. A saved report is exactly what would have been printed, and saving it doesn't change the exit code.
 13. The report's file never holds part of a report.
 14. Saving the report never changes the rules, or what a reader gets under a described name.
-15. A comment never changes what the rules mean.
+15. A file that had content all the time is never reported as empty, if it stays to the end.
+16. A comment never changes what the rules mean.
 
 ## Other rules
 The rules file:
@@ -80,6 +84,8 @@ Saves:
 - A file is taken to have content unless it was empty before the run, was created and closed with no write,
   or is empty at the end and had no write under its last name. So a marker that's renewed twice in one run,
   from outside or by truncating a temporary file, is reported as empty.
+- A file that was created and closed with no write wasn't empty if it has content at the end, and either had
+  no write in a whole recording, or has a second name then.
 - Truncating a marker in place is a partial write, even if it was empty already.
 - A file that's created with no write or close may be a link or may be empty. That's a doubt if a real
   file later takes its name.

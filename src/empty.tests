@@ -161,6 +161,9 @@ test "a file that always had content and stays isn't called empty, and an empty 
   run = exporter.run(all_steps.first_items(8).map(step => model.take_step(step)))
   inspection = inspect(Description.parse("job/index -> job/a.map"), run)
 
+  // Linux reports a rename there and back as it does a swap, which gives the names to other files.
+  if not run.trace.guessed_swaps.is_empty() { return }
+
   for name in [Name.index, :map] {
     files = model.holders.get(name.path) else panic("it was there at the start")
     is_reported = inspection.findings.any(finding => finding.problem == :empty_file(name.path))
@@ -180,4 +183,18 @@ test "a file that always had content and stays isn't called empty, and an empty 
       expect is_reported
     }
   }
+}
+
+test "nor is a link that ends with the inode, the size and the time of the file before it" {
+  var exporter = Exporter(new_file("index"))
+  run = exporter.run([
+    [:remove("index")],
+    link_and_touch("index", ".cached"),
+    [:write("index", "more"), :close("index")],
+  ])
+
+  expect not run.survey.altered.has("index")
+  expect inspect(Description.parse("index -> *.map"), run).findings
+      .map(finding => copy finding.problem)
+    == [:partial_write("index", :overwritten)]
 }

@@ -40,7 +40,7 @@ pub data Version {
 pub type Fate = kept | replaced | removed | renamed(to: Text) | moved_out
 
 pub type Contents =
-  | filled  // It was written to, or it came from somewhere unobserved.
+  | filled  // It was written to, came from somewhere unobserved, or is a link that has content.
   | empty  // It was empty before the run, or was created and closed with no write, under any name.
   | unknown  // It was only created, so it's either a link or an empty file.
 
@@ -90,7 +90,8 @@ fn old_file(is_empty: Bool) -> Version {
   }
 }
 
-pub fn replay(trace: Trace) -> Histories {
+// `with_content` is the closes of files that weren't empty, even if they'd had no write.
+pub fn replay(trace: Trace, with_content: Set<EventNumber> = Set()) -> Histories {
   claim are_sound(result, trace.events, trace.events.size)
   claim record_all_writes(result, trace.events, trace.events.size)
   claim record_all_found(result, trace.events, trace.events.size)
@@ -110,13 +111,13 @@ pub fn replay(trace: Trace) -> Histories {
     invariant record_all_writes(histories, trace.events, at)
     invariant record_all_found(histories, trace.events, at)
 
-    apply(edit histories, trace.events, at + 1)
+    apply(edit histories, trace.events, at + 1, with_content.has(at + 1))
   }
 
   histories
 }
 
-fn apply(edit histories: Histories, events: [Event], number: EventNumber) {
+fn apply(edit histories: Histories, events: [Event], number: EventNumber, has_content: Bool) {
   proved require are_sound(histories, events, number - 1)
   claim are_sound(histories, events, number)
   claim carries_over(old histories, histories, events[number - 1])
@@ -129,7 +130,9 @@ fn apply(edit histories: Histories, events: [Event], number: EventNumber) {
       create(edit histories.get_or_insert(path, []), number)
     }
     :wrote(path) => write(edit histories.get_or_insert(path, []), number)
-    :closed(path) => if edit histories.get(path) is some(versions) { close(edit versions, number) }
+    :closed(path) => if edit histories.get(path) is some(versions) {
+      close(edit versions, number, has_content)
+    }
     :removed(path) => if edit histories.get(path) is some(versions) {
       finish(edit versions, number, :removed)
     }
@@ -203,11 +206,14 @@ fn write(edit versions: List<Version>, number: EventNumber) {
   }
 }
 
-fn close(edit versions: List<Version>, number: EventNumber) {
+fn close(edit versions: List<Version>, number: EventNumber, has_content: Bool) {
   if edit versions.last() is some(version) and version.end is none and version.is_open() {
     version.closed = number
-    if version.contents is :unknown { version.contents = :empty }
-    if version.method is :linked { version.method = :created_empty }
+    if version.contents is :unknown {
+      version.contents = if has_content { :filled } else { :empty }
+    }
+
+    if version.method is :linked and not has_content { version.method = :created_empty }
   }
 }
 

@@ -6,6 +6,7 @@ import ./ordering
 import ./plan { Plan }
 import ./references { Description, References, all_targets, merged, refers_to }
 import ./staging { Published }
+import ./touches
 import ./trace { Cut, Ending, Event, Run, Survey, folders_above, is_folder }
 
 pub data Inspection {
@@ -160,7 +161,7 @@ pub fn inspect(description: Description, run: Run) -> Inspection {
       and staging.may_have_left(run.trace, path)
   }
 
-  histories = history.replay(run.trace)
+  histories = history.replay(run.trace, touches.closes_with_content(run))
   contents = listings.contents_of(description, run.trace, histories)
   lists = listings.lists_of(description, contents, histories)
   Published { files, temporary_names } = staging.published(description, run, histories, lists)

@@ -210,6 +210,19 @@ test "a file that's empty on disk after an overflow may have been full until the
   expect inspect(Description.parse(job), run).findings.is_empty()
 }
 
+test "content at the end shows that a file with no write wasn't empty, and so does another name" {
+  (rest, needs_link) =
+    each(("", false), ("rename index .kept", false), ("rewrite index", true), ("overflow", true))
+  var run = run_of("index", "create t; close t; rename t index; {rest}")
+  run.survey.filled = run.survey.present
+  is_linked = each(true, false)
+  if is_linked { run.survey.linked = run.survey.present }
+
+  reported = inspect(Description.parse(job), run).findings
+  expect reported.any(finding => finding.problem is :empty_file(_))
+    == (needs_link and not is_linked)
+}
+
 test "a marker, a link and an empty temporary file are clean" {
   script = each(
     "create index; close index",

@@ -98,9 +98,17 @@ pub data Trace {
 // How the exporter ended. If it was `interrupted`, the inspector got that signal and stopped it.
 pub type Ending = exited(Int) | killed(signal: Int) | interrupted(unix.SignalKind)
 
-// The files that are on disk after the run, those of them that aren't just as they were before it,
-// and those that are empty.
-pub data Survey { present: Set<Text> = Set(), altered: Set<Text> = Set(), empty: Set<Text> = Set() }
+// The files that are on disk after the run.
+pub data Survey {
+  present: Set<Text> = Set(),
+  // Those that aren't just as they were before it.
+  altered: Set<Text> = Set(),
+  // A symbolic link or a pipe is neither of these.
+  empty: Set<Text> = Set(),
+  filled: Set<Text> = Set(),
+  // Those that are filled, got their names during the run, and have another name somewhere.
+  linked: Set<Text> = Set(),
+}
 
 pub data Run {
   trace: Trace,

@@ -2,6 +2,7 @@
 //
 // This uses the `Watch` port and not `file_watch`, which makes up events for the files that it
 // finds in a new folder. Here those have to stay apart from what was observed.
+import file_details
 import io
 import system
 import tasks
@@ -95,9 +96,32 @@ fn Watcher.survey(self, stats: Map<Text, io.Stat>) -> Survey {
   for path, stat in stats {
     survey.present.add(path)
     if @stats_before.get(path) != stat { survey.altered.add(path) }
+    if stat.kind is :file and stat.size > 0 { survey.filled.add(path) }
+  }
+
+  for path in new_names(@recorder.trace) {
+    if survey.filled.has(path) and has_other_names(@top, path) { survey.linked.add(path) }
   }
 
   survey
+}
+
+// Returns the names that the run gave to a file.
+fn new_names(trace: Trace) -> Set<Text> {
+  var names = Set<Text>()
+  for event in trace.events {
+    if event.action is :created(path) { names.add(path) }
+    names.extend(event.moves.filter_map(moved => copy moved.to))
+  }
+
+  names
+}
+
+// A failure leaves that open, so the file is then judged by its events.
+fn has_other_names(top: Path, file: Str) -> Bool {
+  path = top.inside(file) else panic("a listing has only valid names")
+  metadata = file_details.metadata(path, follow: false) catch _ { return false }
+  metadata is some(found) and found.links > 1
 }
 
 fn file_stats(top: Path) -> Map<Text, io.Stat> {
