@@ -118,7 +118,8 @@ Runs:
 - A run lasts until all that the exporter started has ended. SIGINT, SIGTERM or SIGHUP is passed on, and
   after at most 5 seconds the exporter is killed. The report is printed, and the inspector ends by that
   signal.
-- The exporter shares the inspector's output, and its input unless that's a terminal.
+- The exporter shares the inspector's output, and its input unless that's a terminal. It shares the
+  inspector's process group just if there's a controlling terminal, even if no stream is on it.
 - A folder that can't be read stops the run from starting, or ends the recording if it comes later.
 - An event's time is when the inspector read it. Consecutive writes to one file are one event.
 

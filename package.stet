@@ -3,7 +3,7 @@ stet 55 sha384:26ddffcae810c9e652173bd82c143449b901fbec22662ef3d37be99e9c436ea6b
 // All that this program may access. If its code needs more, stet check says what to add.
 limits src/main.stet
   // Beyond --folder and --rules, it only asks where a symbolic link or --report leads, and for
-  // --report, lists the folders behind such links.
+  // --report, lists the folders behind such links. It opens /dev/tty, and lists /proc to pass on a signal.
   may read anything
   may edit $--report
   may run $1 *
@@ -11,5 +11,5 @@ limits src/main.stet
   only src/aliases, src/watcher may use system.Path.any_links
   only src/report_file may use file_details.resolve_link
   only src/aliases may use system.Path.parent, system.any_path
-  only src/aliases, src/main, src/report_file, src/watcher may use files.read
+  only src/aliases, src/family, src/main, src/report_file, src/watcher may use files.read
   only src/report_file may use files except files.read
