@@ -7,7 +7,7 @@ import ./plan { Plan }
 import ./references { Description, References, all_targets, merged, refers_to }
 import ./staging { Published }
 import ./touches
-import ./trace { Cut, Ending, Event, Run, Survey, folders_above, is_folder }
+import ./trace { Cut, Ending, Event, Move, Run, Survey, folders_above, is_folder }
 
 pub data Inspection {
   // The files that the description covers.
@@ -97,11 +97,7 @@ pub fn inspect(description: Description, run: Run) -> Inspection {
   // Nor if such an index came from an unwatched place, as that event may stand for several
   // versions.
   claim if result.verdict() is :clean {
-    every event in run.trace.events {
-      every moved in event.moves {
-        if moved.to is some(path) and description.reads(path) { moved.from is not none }
-      }
-    }
+    every event in run.trace.events { brings_no_index(description, event.moves) }
   }
 
   // Nor if a described file could lie behind a symbolic link.
@@ -252,27 +248,41 @@ fn doubts_about_trace(description: Description, recorded: trace.Trace) -> List<D
     + guessed.map(((from, to)) => Doubt.maybe_renamed(from, to))
 }
 
+// None of the moves brings the index of a `listed as` rule from an unwatched place.
+spec fn brings_no_index(description: Description, moves: [Move]) -> Bool {
+  every moved in moves {
+    if moved.to is some(path) and description.reads(path) { moved.from is not none }
+  }
+}
+
 // Linux merges an event with the one before it if they have the same kind and name. A rename has
 // an event for its old name too, which keeps two of them apart, but a move in has no other.
 fn doubts_about_moves_in(description: Description, events: [Event]) -> List<Doubt> {
   claim if result.is_empty() {
-    every event in events {
-      every moved in event.moves {
-        if moved.to is some(path) and description.reads(path) { moved.from is not none }
-      }
-    }
+    every event in events { brings_no_index(description, event.moves) }
   }
 
-  var indexes = Set<Text>()
-  for event in events {
-    for moved in event.moves {
+  var indexes = List<Text>()
+  for at, event in events {
+    invariant if indexes.is_empty() {
+      every earlier in events[..at] { brings_no_index(description, earlier.moves) }
+    }
+
+    for count, moved in event.moves {
+      invariant if indexes.is_empty() {
+        brings_no_index(description, event.moves[..count])
+          and every earlier in events[..at] { brings_no_index(description, earlier.moves) }
+      }
+
       if moved.from is none and moved.to is some(path) and description.reads(path) {
-        indexes.add(path)
+        indexes.push(path)
       }
     }
   }
 
-  indexes.keys().sorted().map(index => Doubt.moved_in(index))
+  indexes.sort()
+  indexes.dedup()
+  indexes.map(index => Doubt.moved_in(index))
 }
 
 fn doubts_about_unlisted(
