@@ -268,12 +268,7 @@ fn doubts_about_moves_in(description: Description, events: [Event]) -> List<Doub
       every earlier in events[..at] { brings_no_index(description, earlier.moves) }
     }
 
-    for count, moved in event.moves {
-      invariant if indexes.is_empty() {
-        brings_no_index(description, event.moves[..count])
-          and every earlier in events[..at] { brings_no_index(description, earlier.moves) }
-      }
-
+    for moved in event.moves {
       if moved.from is none and moved.to is some(path) and description.reads(path) {
         indexes.push(path)
       }
