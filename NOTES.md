@@ -84,8 +84,8 @@ Saves:
 - A file is taken to have content unless it was empty before the run, was created and closed with no write,
   or is empty at the end and had no write under its last name. So a marker that's renewed twice in one run,
   from outside or by truncating a temporary file, is reported as empty.
-- A file that was created and closed with no write wasn't empty if it has content at the end, and either had
-  no write in a whole recording, or has a second name then.
+- But one that was created and closed with no write is a touched link if it has content at the end, and
+  either had no write in a whole recording, or has a second name then.
 - Truncating a marker in place is a partial write, even if it was empty already.
 - A file that's created with no write or close may be a link or may be empty. That's a doubt if a real
   file later takes its name.

@@ -3,7 +3,8 @@ stet 55 sha384:26ddffcae810c9e652173bd82c143449b901fbec22662ef3d37be99e9c436ea6b
 // All that this program may access. If its code needs more, stet check says what to add.
 limits src/main.stet
   // Beyond --folder and --rules, it only asks where a symbolic link or --report leads, and for
-  // --report, lists the folders behind such links. It opens /dev/tty, and lists /proc to pass on a signal.
+  // --report, lists the folders behind such links. It opens /dev/tty to see if there's a terminal,
+  // and lists /proc to pass on a signal there.
   may read anything
   may edit $--report
   may run $1 *

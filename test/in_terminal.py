@@ -6,7 +6,8 @@ class Terminal:
         self.command, self.printed = command, ""
         self.pid, self.master = pty.fork()
         if self.pid == 0:
-            signal.signal(signal.SIGINT, signal.SIG_DFL)
+            for ignored in [signal.SIGINT, signal.SIGHUP]:
+                signal.signal(ignored, signal.SIG_DFL)
             os.execvp(command[0], command)
 
     def give_up(self, why):

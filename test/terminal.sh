@@ -40,12 +40,17 @@ for start in ["", "setsid"]:
     run = inspect(f"{start} sh -c 'sleep 0.3; (sleep 0.3; echo 1 > out/index) &' & exit 7")
     run.expect_end(1, "partial write of index", "exit code 7")
 
+# So it is if the exporter makes a group or a session of its own.
+for leader in ["timeout 60", "setsid"]:
+    run = inspect(f"exec {leader} sh -c '(sleep 0.3; echo 1 > out/index) & exit 7'")
+    run.expect_end(1, "partial write of index", "exit code 7")
+
 # One that has ended is gone, so the exporter can wait for that.
 run = inspect("pid=$(sleep 0.1 >&- & echo $!); while kill -0 $pid 2>&-; do sleep 0.05; done")
 run.expect_end(3, "no order was checked")
 
 # A process that the inspector's shell left it is no part of the export.
-run = Terminal(["bash", "-c", f"exec {shlex.join(inspector('true'))} > >(trap '' HUP; cat)"])
+run = Terminal(["bash", "-c", f"trap '' HUP; exec {shlex.join(inspector('true'))} > >(cat)"])
 run.expect_end(3, "no order was checked")
 
 # Ctrl-C gives the report, whatever the exporter makes of it.
