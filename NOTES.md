@@ -1,33 +1,31 @@
 # Notes
 
-## Open questions about the spec
-- **Is one gap in rules 9 and 10 acceptable?** After `mv .next index.xml; mv ../v2 index.xml` with no pause,
-  Linux can report just the first rename, so the run is clean whatever .next listed. No watcher of the folder
-  can tell that from the rename alone, which has to stay clean.
-- **Does rule 15 cover a touched link that's then written, and has lost its other name?** It's reported as
-  empty until that write, as it looks just like an empty file that's filled in place. So is such a link in a
-  recording that's cut short.
-
 ## Rules that must always hold
 1. Every finding cites events that were really observed, in the order in which they happened.
 2. Renaming a finished file into place is never reported as a partial write. A leftover name that
    matches a rule needs an ignore line for that.
-3. A run in which the event queue overflowed is never declared clean. Nor is any other run of which the
-   inspector knows that it missed a part.
-4. If a described file is written under the name that readers use, I'm told.
-5. If I publish real files in the safer order, there's no finding, then or when I export again.
-6. The inspector never changes the files that it watches.
-7. An ignored name is never the subject of a finding, and ignoring it hides no write to another name.
-8. A run with a name taken as temporary is never clean.
-9. No version of an index is judged by another's contents, and a run with an unread version is never clean.
-10. A run is never clean if it made an index list a missing file that isn't ignored, however the index arrived.
-11. The inspector reads no file's contents but the rules and the indexes of `listed as` rules, and never an
-    index through a link.
-12. A saved report is exactly what would have been printed, and saving it doesn't change the exit code.
-13. The report's file never holds part of a report.
-14. Saving the report never changes the rules, or what a reader gets under a described name.
-15. A file that had content all the time is never reported as empty, if it stays to the end.
-16. A comment never changes what the rules mean.
+3. A run is never clean if:
+   - the event queue overflowed, or the inspector knows that it missed any other part of the run,
+   - a name was taken as temporary,
+   - a version of a `listed as` index went unread, or
+   - it made a `listed as` index list a missing name that isn't ignored, however the index arrived.
+
+   The last two have one exception. If a version is renamed into place, and the very next event is a move
+   in from outside onto that name, Linux may report only the rename. That version is then never seen.
+4. No version of an index is judged by another's contents, except that those two count as one version.
+5. If a described file is written under the name that readers use, I'm told.
+6. If I publish real files in the safer order, there's no finding, then or when I export again.
+7. The inspector never changes the files that it watches. Nor does saving the report change the rules, or
+   what a reader gets under a described name.
+8. An ignored name is never the subject of a finding, and ignoring it hides no write to another name.
+9. The inspector reads no file's contents but the rules and the indexes of `listed as` rules, and never an
+   index through a link.
+10. A saved report is exactly what would have been printed, and its file never holds just a part of one.
+    Saving it doesn't change the exit code.
+11. A file that had content all the time is never reported as empty, if it stays to the end. The exception
+    is a touched hard link that's then written, or whose recording is cut short. That one has to end under
+    its last recorded name, and still have a second name.
+12. A comment never changes what the rules mean.
 
 ## Other rules
 The rules file:
