@@ -244,6 +244,12 @@ test "a file that's replaced before any write or close is a doubt" {
   expect inspection.findings.is_empty() and inspection.doubts == [:maybe_empty("index")]
 }
 
+test "so it is if what replaces it only turns out to be empty at the end" {
+  var run = run_of("a.map", "create index; rename ../t index")
+  run.survey.empty.add("index")
+  expect inspect(Description.parse(job), run).doubts == [:maybe_empty("index")]
+}
+
 test "a swap excuses the folder that comes, and not the one that was in use" {
   swap = each("swap next/ north/", "swap north/ next/")
   expect found(jobs, "{north} next/", "new north/b.map; new next/index; {swap}")

@@ -183,6 +183,16 @@ test "a file in the watched folder is refused, however it's named" {
   })
 }
 
+test "so is a link to a watched folder that's missing" {
+  with_old_report(() => {
+    main_host().run_function(() => file_details.make_symlink("gone", "latest"))
+    expect run_command("-r rules -f gone --report latest export") == CommandResult {
+      exit_code: 2,
+      stderr: "unsafe-save: can't save the report in latest: that would change the watched folder\n",
+    }
+  })
+}
+
 test "a file beside the watched folder is saved, and a link to it stays" {
   with_old_report(() => {
     main_host().run_function(() => file_details.make_symlink("out.txt", "latest"))
