@@ -11,7 +11,7 @@ pub type Histories = Map<Text, List<Version>>
 pub table Method      | text: Str {
   existing            | "there before the run"
   unseen              | "already there when its folder was first watched"
-  linked              | "created with no write, as a link is"
+  created_unwritten   | "created with no write, as a link is"
   created_empty       | "created empty"
   created_in_place    | "created and written in place"
   overwritten         | "overwritten in place"
@@ -77,7 +77,7 @@ pub fn first_in_use(versions: [Version]) -> Size {
   }
 }
 
-// Returns whether any event touched this name.
+// Returns whether any event affected this name.
 pub fn is_changed(versions: [Version]) -> Bool {
   versions.any(version => version.method is not :existing or version.end is not none)
 }
@@ -96,13 +96,13 @@ pub fn replay(trace: Trace, with_content: Set<EventNumber> = Set()) -> Histories
   claim record_all_writes(result, trace.events, trace.events.size)
   claim record_all_found(result, trace.events, trace.events.size)
   claim every path: Text {
-    is_as_before(result, trace, path) or any event in trace.events { event.touches(path) }
+    is_as_before(result, trace, path) or any event in trace.events { event.affects(path) }
   }
 
   var histories = Histories()
   for at, path in trace.files_before {
     invariant every name: Text { histories.has(name) == trace.files_before[..at].has(name) }
-    invariant every _, versions in histories { is_untouched(versions) }
+    invariant every _, versions in histories { is_unaffected(versions) }
 
     histories[path] = [old_file(trace.empty_before.has(path))]
   }
@@ -172,7 +172,7 @@ fn create(edit versions: List<Version>, number: EventNumber) {
 
   // Only a later write or close tells an opened file from a link.
   begin(edit versions, Version {
-    method: :linked,
+    method: :created_unwritten,
     start: number,
     contents: :unknown,
     opened: number,
@@ -194,7 +194,11 @@ fn write(edit versions: List<Version>, number: EventNumber) {
     } else {
       version.writes = (number, number)
       version.contents = :filled
-      version.method = if version.method is :linked { :created_in_place } else { :renamed_early }
+      version.method = if version.method is :created_unwritten {
+        :created_in_place
+      } else {
+        :renamed_early
+      }
     }
   } else {
     begin(edit versions, Version {
@@ -213,7 +217,7 @@ fn close(edit versions: List<Version>, number: EventNumber, has_content: Bool) {
       version.contents = if has_content { :filled } else { :empty }
     }
 
-    if version.method is :linked and not has_content { version.method = :created_empty }
+    if version.method is :created_unwritten and not has_content { version.method = :created_empty }
   }
 }
 
@@ -230,7 +234,7 @@ fn move(edit histories: Histories, events: [Event], number: EventNumber, method:
     invariant are_sound(histories, events, number)
     invariant carries_over(old histories, histories, events[number - 1])
     invariant every arrival in arrivals {
-      arrival.1.has_just_arrived(number) and events[number - 1].touches(arrival.0)
+      arrival.1.has_just_arrived(number) and events[number - 1].affects(arrival.0)
     }
 
     var arrival = Version { method, start: number }

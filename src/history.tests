@@ -14,7 +14,7 @@ test "each saving method is recognized" {
   expect methods("a", "publish a") == [:existing, :renamed]
   expect methods("", "create t; rename t a; write a; close a") == [:renamed_early]
   expect methods("", "rename ../t a") == [:moved_in]
-  expect methods("", "new t; create a; remove t") == [:linked]
+  expect methods("", "new t; create a; remove t") == [:created_unwritten]
   expect methods("", "create a; close a") == [:created_empty]
   expect methods("", "create t/; new t/a; rename t/ job/", "job/a") == [:renamed_with_folder]
 }

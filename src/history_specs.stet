@@ -79,7 +79,7 @@ pub spec fn record_all_found(files: Histories, events: [Event], now: Int) -> Boo
   }
 }
 
-pub spec fn is_untouched(versions: [Version]) -> Bool {
+pub spec fn is_unaffected(versions: [Version]) -> Bool {
   versions.size == 1
     and versions[0].method is :existing
     and versions[0].end is none
@@ -88,13 +88,13 @@ pub spec fn is_untouched(versions: [Version]) -> Bool {
 
 pub spec fn is_as_before(files: Histories, trace: Trace, path: Str) -> Bool {
   if files.get(path) is some(versions) {
-    trace.files_before.has(path) and is_untouched(versions)
+    trace.files_before.has(path) and is_unaffected(versions)
   } else {
     not trace.files_before.has(path)
   }
 }
 
-// Replaying the event forgets no write and no unseen file, and leaves alone what it doesn't touch.
+// Replaying the event forgets no write and no unseen file, and leaves alone what it doesn't affect.
 spec fn carries_over(before: Histories, after: Histories, event: Event) -> Bool {
   (every path: Text {
     every number: Int {
@@ -107,8 +107,8 @@ spec fn carries_over(before: Histories, after: Histories, event: Event) -> Bool 
       }
     })
     and every path: Text {
-      if not event.touches(path)
-          and not (before.get(path) is some(versions) and not is_untouched(versions)) {
+      if not event.affects(path)
+          and not (before.get(path) is some(versions) and not is_unaffected(versions)) {
         after.get(path) == before.get(path)
       }
     }

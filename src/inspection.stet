@@ -30,7 +30,7 @@ pub type Doubt =
   | unread(index: Text)  // What one of its versions listed isn't known.
   | moved_in(index: Text)  // It's read for its list, and came from an unwatched place.
   | unlisted(paths: List<Text>)  // These were saved, so a rule's text may be mistyped.
-  | linked(folder: Text)  // It's a symbolic link, and those aren't followed.
+  | symlink(folder: Text)  // It's a symbolic link, and those aren't followed.
   | maybe_empty(path: Text)  // A link or an empty file had this name before the real file.
   | maybe_renamed(from: Text, to: Text)  // What's taken for a swap may be a rename there and back.
   | no_references  // No file that changed refers to another, or is referred to.
@@ -102,13 +102,13 @@ pub fn inspect(description: Description, run: Run) -> Inspection {
 
   // Nor if a described file could lie behind a symbolic link.
   claim if result.verdict() is :clean {
-    every folder in run.linked_folders { not description.reaches_into(folder) }
+    every folder in run.symlinked_folders { not description.reaches_into(folder) }
   }
 
   // Nor if one appeared, vanished or changed with no event.
   claim if result.verdict() is :clean {
     every path: Text {
-      if description.describes(path) and not any event in run.trace.events { event.touches(path) } {
+      if description.describes(path) and not any event in run.trace.events { event.affects(path) } {
         run.survey.present.has(path) == run.trace.files_before.has(path)
           and not (run.survey.present.has(path) and run.survey.altered.has(path))
       }
@@ -187,7 +187,7 @@ pub fn inspect(description: Description, run: Run) -> Inspection {
     doubts.append(doubts_about_unlisted(description, files, possible))
   }
 
-  doubts.append(doubts_about_links(description, run.linked_folders))
+  doubts.append(doubts_about_symlinks(description, run.symlinked_folders))
   doubts.append(doubts_about_trace(description, run.trace))
   if run.trace.cut is some(cut) { doubts.push(:cut_short(cut)) }
   if doubts.is_empty() and not involves_a_change(explained, files) { doubts.push(:no_references) }
@@ -215,8 +215,9 @@ fn all_references(
 
 // A required target that was never seen may well be there, if its path is behind a link.
 fn in_sight(run: Run, files: Histories, take references: References) -> References {
-  out_of_sight =
-    all_targets(references).keys().filter(path => run.is_behind_link(path) and not files.has(path))
+  out_of_sight = all_targets(references)
+    .keys()
+    .filter(path => run.is_behind_symlink(path) and not files.has(path))
   without(references, Set.of(out_of_sight))
 }
 
@@ -289,11 +290,11 @@ fn doubts_about_unlisted(
   if paths.is_empty() { [] } else { [:unlisted(paths)] }
 }
 
-fn doubts_about_links(description: Description, folders: Set<Text>) -> List<Doubt> {
+fn doubts_about_symlinks(description: Description, folders: Set<Text>) -> List<Doubt> {
   folders.keys()
     .sorted()
     .filter(folder => description.reaches_into(folder))
-    .map(folder => Doubt.linked(folder))
+    .map(folder => Doubt.symlink(folder))
 }
 
 fn doubts_about_saves(files: Histories) -> List<Doubt> {

@@ -215,12 +215,12 @@ test "content at the end shows that a file with no write wasn't empty, and so do
     each(("", false), ("rename index .kept", false), ("rewrite index", true), ("overflow", true))
   var run = run_of("index", "create t; close t; rename t index; {rest}")
   run.survey.filled = run.survey.present
-  is_linked = each(true, false)
-  if is_linked { run.survey.linked = run.survey.present }
+  is_hard_linked = each(true, false)
+  if is_hard_linked { run.survey.hard_linked = run.survey.present }
 
   reported = inspect(Description.parse(job), run).findings
   expect reported.any(finding => finding.problem is :empty_file(_))
-    == (needs_link and not is_linked)
+    == (needs_link and not is_hard_linked)
 }
 
 test "a marker, a link and an empty temporary file are clean" {
@@ -293,11 +293,11 @@ test "a required map that's on disk with no event is a doubt, and isn't missing"
 
 test "what's seen in a folder that's also been a link is still judged, but isn't missing" {
   script = "remove m/a; publish index; publish m/a; publish m/b"
-  run = Run { ..run_of("index m/ m/a", script), linked_folders: Set.of([copy "m/"]) }
+  run = Run { ..run_of("index m/ m/a", script), symlinked_folders: Set.of([copy "m/"]) }
   inspection = inspect(Description.parse("index -> m/a, m/*, m/c"), run)
   expect inspection.findings.map(finding => copy finding.problem)
     == [:out_of_step(:early_index, "index", ["m/a", "m/b"])]
-  expect inspection.doubts == [:linked("m/")]
+  expect inspection.doubts == [:symlink("m/")]
 }
 
 // The tests below generate exporters, and compare the findings with a plain model of the folder.

@@ -11,7 +11,7 @@ import ./watcher { Watcher }
 
 with Fs, Disk, Disks, FileInfo, FileControl = FakeDisk.new(), Watch = FakeWatch.new()
 
-table Maps | target: Str? | is_linked_folder: Bool = false {
+table Maps | target: Str? | is_folder_symlink: Bool = false {
   absent   | none
   folder   | none
   inside   | "../.stock"  | true
@@ -66,11 +66,11 @@ test "a link to a folder that readers use is a doubt, and only it excuses a miss
 
   printed = report.text(inspect(Description.parse(rules), watcher.finish(:exited(0))))
   for (name, job) in jobs {
-    is_linked = job.before.is_linked_folder or job.after.is_linked_folder
+    is_symlinked = job.before.is_folder_symlink or job.after.is_folder_symlink
     expect printed.count("{name}/maps is a symbolic link")
-      == if is_linked and not job.is_ignored { 1 } else { 0 }
+      == if is_symlinked and not job.is_ignored { 1 } else { 0 }
     expect printed.contains("not find {name}/maps/a.map")
-      == not (is_linked or job.is_ignored or job.after is :folder)
+      == not (is_symlinked or job.is_ignored or job.after is :folder)
   }
 }
 
@@ -79,5 +79,5 @@ test "a link that can't be followed is a doubt" {
   file_details.chmod("far", 0)
   link("../far/job", "job")
   run = exporter.run([])
-  expect inspect(Description.parse("job/index -> job/*"), run).doubts == [:linked("job/")]
+  expect inspect(Description.parse("job/index -> job/*"), run).doubts == [:symlink("job/")]
 }

@@ -20,7 +20,7 @@ type Span {
   claim @index.is_dated()
 
 // If it's behind a symbolic link, it may have been there even when its events say that it wasn't.
-type Target { path: Str, is_required: Bool, is_behind_link: Bool, versions: [Version] }
+type Target { path: Str, is_required: Bool, is_behind_symlink: Bool, versions: [Version] }
   claim history.are_dated(@versions)
 
 type Needs {
@@ -93,11 +93,11 @@ fn needs_of(run: Run, files: Histories, referred: [Reference]) -> Needs {
 fn target_at(run: Run, files: Histories, path: Str, is_required: Bool) -> Target {
   proved require every _, versions in files { history.are_dated(versions) }
 
-  is_behind_link = run.is_behind_link(path)
+  is_behind_symlink = run.is_behind_symlink(path)
   Target {
     path,
-    is_required: is_required and not is_behind_link,
-    is_behind_link,
+    is_required: is_required and not is_behind_symlink,
+    is_behind_symlink,
     versions: history.versions_of(files, path),
   }
 }
@@ -109,7 +109,7 @@ fn Span.lapses(self, targets: [Target]) -> List<Lapse> {
     held = versions.first_where(version => version.start <= @index.ready())
     later = versions.filter(version => version.ready() > @index.ready())
     is_listed = target.is_required or (held is some(version) and @was_made_for(version))
-    if is_listed and not target.is_behind_link { lapses.append(@gaps(target, versions)) }
+    if is_listed and not target.is_behind_symlink { lapses.append(@gaps(target, versions)) }
 
     if later.last() is some(last) and @is_waiting_for(target, held is not none, last) {
       lapses.push(@early(target, later))

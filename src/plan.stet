@@ -17,14 +17,14 @@ pub type StepKind =
   | publish    // Rename a finished file into place.
   | clean_up   // Remove a file that nothing lists any more.
 
-type Links = Map<Text, List<Text>>
+type Edges = Map<Text, List<Text>>
 
 pub fn safer_order(files: Histories, references: References) -> Plan {
   existed = paths_where(files, history.existed_at_start)
   remaining = paths_where(files, history.exists_at_end)
 
   // An index that's read may list other files at the end than it did before the run.
-  var old_indexes_of = Links(), indexes_of = Links(), required_by = Links()
+  var old_indexes_of = Edges(), indexes_of = Edges(), required_by = Edges()
   for index, targets in references {
     last = history.versions_of(files, index).size - 1
     for reference in targets {
@@ -40,7 +40,7 @@ pub fn safer_order(files: Histories, references: References) -> Plan {
     }
   }
 
-  wanted = graph.reachable(remaining.keys(), path => linked(required_by, path))
+  wanted = graph.reachable(remaining.keys(), path => neighbors(required_by, path))
 
   // A change calls for a new version of each index above it, and of any missing file that those
   // need.
@@ -48,9 +48,9 @@ pub fn safer_order(files: Histories, references: References) -> Plan {
     .keys()
     .filter(path => existed.has(path) or wanted.has(path))
   involved = graph.reachable(changed, path => {
-    above = linked(indexes_of, path).filter(index => wanted.has(index))
+    above = neighbors(indexes_of, path).filter(index => wanted.has(index))
     if wanted.has(path) {
-      above + linked(required_by, path).filter(target => not remaining.has(target))
+      above + neighbors(required_by, path).filter(target => not remaining.has(target))
     } else {
       above
     }
@@ -58,11 +58,11 @@ pub fn safer_order(files: Histories, references: References) -> Plan {
 
   old_indexes = involved.keys()
     .filter(path => wanted.has(path) and existed.has(path))
-    .flat_map(path => linked(old_indexes_of, path))
+    .flat_map(path => neighbors(old_indexes_of, path))
     .filter(index => existed.has(index))
   taken_down = graph.reachable(
     old_indexes,
-    path => linked(old_indexes_of, path).filter(index => existed.has(index)),
+    path => neighbors(old_indexes_of, path).filter(index => existed.has(index)),
   )
 
   (bottom_up, top_down) = (
@@ -83,13 +83,13 @@ pub fn safer_order(files: Histories, references: References) -> Plan {
   // to list one that the steps take down no later.
   new_indexes = involved.keys()
     .filter(path => wanted.has(path))
-    .flat_map(path => linked(indexes_of, path).filter(index => {
+    .flat_map(path => neighbors(indexes_of, path).filter(index => {
       wanted.has(index) and not goes_first(taken_down_at, index, path)
     }))
 
   in_the_way = graph.reachable(
     new_indexes,
-    path => linked(indexes_of, path).filter(index => wanted.has(index)),
+    path => neighbors(indexes_of, path).filter(index => wanted.has(index)),
   )
 
   :steps(
@@ -110,10 +110,10 @@ fn goes_first(taken_down_at: Map<Text, Size>, index: Str, target: Str) -> Bool {
 data Cycle { paths: List<Text> }
 
 // Sorts the paths into layers, so that each file is in a later layer than all that it refers to.
-fn layers(paths: Set<Text>, indexes_of: Links) -> List<List<Text>> {
+fn layers(paths: Set<Text>, indexes_of: Edges) -> List<List<Text>> {
   var edges = List<(Text, Text)>()
   for target in paths {
-    for index in linked(indexes_of, target) {
+    for index in neighbors(indexes_of, target) {
       if paths.has(index) { edges.push((index, target)) }
     }
   }
@@ -128,7 +128,7 @@ fn layers(paths: Set<Text>, indexes_of: Links) -> List<List<Text>> {
     height = copy heights.get_or_insert(path, 0)
     by_height.grow_to(height + 1, [])
     by_height[height].push(path)
-    for index in linked(indexes_of, path) {
+    for index in neighbors(indexes_of, path) {
       edit above = heights.get_or_insert(index, 0)
       above = max(above, height + 1)
     }
@@ -147,6 +147,6 @@ fn paths_where(files: Histories, test: fn([history.Version]) -> Bool) -> Set<Tex
   Set.of(files.filter_map((path, versions) => if test(versions) { copy path } else { none }))
 }
 
-fn linked(links: Links, path: Str) -> List<Text> {
-  if links.get(path) is some(paths) { paths } else { [] }
+fn neighbors(edges: Edges, path: Str) -> List<Text> {
+  if edges.get(path) is some(paths) { paths } else { [] }
 }

@@ -184,7 +184,7 @@ fn doubt_text(doubt: Doubt) -> Text {
     :unread(index) => "{index} couldn't be read, so what it listed wasn't checked."
     :moved_in(index) => "{index} was moved in from an unwatched place, so another version may have gone unseen. Rename it from a hidden name inside the watched folder instead."
     :unlisted(paths) => "These were saved, but no index lists them: {file_list(paths)}."
-    :linked(folder) =>
+    :symlink(folder) =>
       "{folder.trim_suffix("/")} is a symbolic link, so what's behind it wasn't watched."
     :maybe_empty(path) =>
       "{path} was first created with no write, so it was empty unless it was a link."

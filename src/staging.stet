@@ -49,7 +49,7 @@ pub fn published(
   }
 
   temporaries = without_listed(find_temporaries(description, run, histories, lists), lists)
-  links = if temporaries.is_empty() {
+  referred = if temporaries.is_empty() {
     References()
   } else {
     references.merged(description.references(histories.keys()), lists)
@@ -71,13 +71,13 @@ pub fn published(
   // Without its history, a name that an index requires would seem never to have been there.
   lasting =
     histories.keys().filter(path => not temporaries.has(path) or run.survey.present.has(path))
-  required = graph.reachable(lasting, index => required_targets(links, index))
+  required = graph.reachable(lasting, index => required_targets(referred, index))
   histories.retain((path, _) => not temporaries.has(path) or required.has(path))
   Published { files: histories, temporary_names: temporaries.keys() }
 }
 
-fn required_targets(links: References, index: Str) -> List<Text> {
-  targets = links.get(index) else return []
+fn required_targets(referred: References, index: Str) -> List<Text> {
+  targets = referred.get(index) else return []
   targets.filter(reference => reference.is_required).flat_map(reference => reference.choices())
 }
 

@@ -10,8 +10,8 @@ pub fn closes_with_content(run: Run) -> Set<EventNumber> {
   // taken for a link even if a write, or what a cut recording missed, could have filled it.
   var is_linked = Map<Text, Bool>()
   for path in run.survey.filled {
-    if run.trace.cut is none or run.survey.linked.has(path) {
-      is_linked[path] = run.survey.linked.has(path)
+    if run.trace.cut is none or run.survey.hard_linked.has(path) {
+      is_linked[path] = run.survey.hard_linked.has(path)
     }
   }
 

@@ -62,7 +62,7 @@ pub spec fn is_created_after(events: [Event], number: Int, path: Str) -> Bool {
 }
 
 // The event could account for a change to the file with this name.
-pub spec fn Event.touches(self, path: Str) -> Bool {
+pub spec fn Event.affects(self, path: Str) -> Bool {
   (@action is :created(name) | :wrote(name) | :removed(name) and name == path)
     or @found.has(path)
     or any moved in @moves { moved.from == path or moved.to == path }
@@ -107,7 +107,7 @@ pub data Survey {
   empty: Set<Text> = Set(),
   filled: Set<Text> = Set(),
   // Those that are filled, got their names during the run, and have another name somewhere.
-  linked: Set<Text> = Set(),
+  hard_linked: Set<Text> = Set(),
 }
 
 pub data Run {
@@ -115,11 +115,11 @@ pub data Run {
   survey: Survey,
   ending: Ending,
   // The symbolic links that led to a folder at its start or end, written as folders are.
-  linked_folders: Set<Text> = Set(),
+  symlinked_folders: Set<Text> = Set(),
 }
 
-pub fn Run.is_behind_link(self, path: Str) -> Bool {
-  folders_above(path).any(folder => @linked_folders.has(folder))
+pub fn Run.is_behind_symlink(self, path: Str) -> Bool {
+  folders_above(path).any(folder => @symlinked_folders.has(folder))
 }
 
 // Returns whether the exporter did all that it meant to, and the trace goes on to the end of that.

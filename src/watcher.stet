@@ -17,7 +17,7 @@ pub type Watcher {
   recorder: Recorder,
   started: MonotonicTime,
   stats_before: Map<Text, io.Stat>,
-  linked_folders: Set<Text>,
+  symlinked_folders: Set<Text>,
   description: Description?,
   // Each name of an index to read, and those of them that may have changed since they were.
   indexes: Set<Text> = Set(),
@@ -45,7 +45,7 @@ pub fn Watcher.start(top: Path, take description: Description? = none) -> Watche
     recorder: Recorder.new(),
     started: Clock.monotonic(),
     stats_before,
-    linked_folders: linked_folders(top, stats_before),
+    symlinked_folders: symlinked_folders(top, stats_before),
     description,
   }
 
@@ -85,10 +85,10 @@ pub fn Watcher.finish(take self, ending: Ending) -> Run {
   }
 
   survey = @survey(stats)
-  linked = @linked_folders.union(linked_folders(@top, stats))
+  symlinked = @symlinked_folders.union(symlinked_folders(@top, stats))
   empty_before = empty_files(@stats_before)
   trace = Trace { ..@recorder.finish(survey.present), empty_before }
-  Run { trace, survey, ending, linked_folders: linked }
+  Run { trace, survey, ending, symlinked_folders: symlinked }
 }
 
 fn Watcher.survey(self, stats: Map<Text, io.Stat>) -> Survey {
@@ -100,7 +100,7 @@ fn Watcher.survey(self, stats: Map<Text, io.Stat>) -> Survey {
   }
 
   for path in new_names(@recorder.trace) {
-    if survey.filled.has(path) and has_other_names(@top, path) { survey.linked.add(path) }
+    if survey.filled.has(path) and has_other_names(@top, path) { survey.hard_linked.add(path) }
   }
 
   survey
@@ -135,7 +135,7 @@ fn empty_files(stats: Map<Text, io.Stat>) -> Set<Text> {
   }))
 }
 
-fn linked_folders(top: Path, stats: Map<Text, io.Stat>) -> Set<Text> {
+fn symlinked_folders(top: Path, stats: Map<Text, io.Stat>) -> Set<Text> {
   Set.of(stats.filter_map((path, stat) => {
     if stat.kind is :link and may_lead_to_folder(top, path) { "{path}/" } else { none }
   }))
