@@ -1,7 +1,8 @@
 // What a finding says, and the findings that are about a single file.
+import ./emptiness { Emptiness }
 import ./evidence { Evidence, cite }
 import ./history { Histories, Method, Version }
-import ./trace { Event, EventNumber, Run, is_write }
+import ./trace { Event, EventNumber, is_write }
 
 pub type Problem =
   | partial_write(path: Text, method: Method)
@@ -96,28 +97,26 @@ fn partial_write(events: [Event], path: Str, version: Version) -> Finding? {
 
 // Finds each empty file that readers could take for the real one. One that stays, under a name that
 // never had content, is meant to be empty, as a marker is.
-pub fn empty_files(run: Run, files: Histories) -> List<Finding> {
+pub fn empty_files(events: [Event], files: Histories, emptiness: Emptiness) -> List<Finding> {
   proved require every _, versions in files { history.are_dated(versions) }
   claim every finding in result {
-    finding.problem is :empty_file(path)
-      and files.has(path)
-      and finding.is_shown_by(run.trace.events)
+    finding.problem is :empty_file(path) and files.has(path) and finding.is_shown_by(events)
   }
 
   var findings = List<Finding>()
   for path, versions in files {
     is_abandoned = versions.last()?.fate == :removed
     first_real = versions.find_where(version => {
-      not is_empty(run, path, version) and version.method is not :staged
+      not emptiness.is_empty(path, version) and version.method is not :staged
     })
 
-    last_real = versions.find_last_where(version => not is_empty(run, path, version)) else 0
+    last_real = versions.find_last_where(version => not emptiness.is_empty(path, version)) else 0
     for at, version in versions {
       is_misleading = (first_real is some(first) and first < at)
         or at < last_real
         or (is_abandoned and version.method is :created_empty)
       if is_misleading
-          and is_empty(run, path, version)
+          and emptiness.is_empty(path, version)
           and version.method is not :existing
           and not version.has_ended_by(version.start) {
         findings.push(Finding {
@@ -125,7 +124,7 @@ pub fn empty_files(run: Run, files: Histories) -> List<Finding> {
           from: version.start,
           until: version.end,
           evidence: cite(
-            run.trace.events,
+            events,
             [version.start] + present([version.end, version.opened, version.closed]),
           ),
         })
@@ -134,23 +133,6 @@ pub fn empty_files(run: Run, files: Histories) -> List<Finding> {
   }
 
   findings
-}
-
-// Events don't show that a file is empty if it was truncated or came from outside. But if it's
-// empty at the end, and wasn't written under this name, then it has been since it came.
-fn is_empty(run: Run, path: Str, version: Version) -> Bool {
-  version.contents is :empty
-    or (version.end is none
-      and version.writes is none
-      and run.trace.cut is none
-      and run.survey.empty.has(path))
-}
-
-// Returns whether a file that may have been empty came before a real one. Linux doesn't report the
-// close of a file that has already lost its name, and only that tells it from a link.
-pub fn may_have_been_empty(versions: [Version]) -> Bool {
-  versions.find_last_where(version => version.contents is :filled) is some(last_real)
-    and versions[..last_real].any(version => version.contents is :unknown)
 }
 
 fn present(numbers: [EventNumber?]) -> List<EventNumber> { numbers.filter_map(number => number) }

@@ -29,7 +29,7 @@ pub data Version {
   start: EventNumber,
   end: EventNumber? = none,
   fate: Fate = :kept,
-  contents: Contents = :filled,
+  clue: Clue = :no_sign,
   // The first sign that it was open for writing, perhaps under an earlier name.
   opened: EventNumber? = none,
   // The first and last writes under this name.
@@ -39,10 +39,13 @@ pub data Version {
 
 pub type Fate = kept | replaced | removed | renamed(to: Text) | moved_out
 
-pub type Contents =
-  | filled  // It was written to, came from somewhere unobserved, or is a link that has content.
-  | empty  // It was empty before the run, or was created and closed with no write, under any name.
-  | unknown  // It was only created, so it's either a link or an empty file.
+// What the recording shows of a file that may be empty, under this name or an earlier one. Only
+// emptiness.stet says whether it is.
+pub type Clue =
+  | empty_before_run
+  | only_created                   // No write or close has followed.
+  | closed_unwritten(EventNumber)  // It was created, and then closed with no write.
+  | no_sign                        // It was written to, had content before the run, or came unseen.
 
 fn Version.is_open(self) -> Bool { @opened is not none and @closed is none }
 
@@ -86,12 +89,11 @@ fn old_file(is_empty: Bool) -> Version {
   Version {
     method: :existing,
     start: before_run,
-    contents: if is_empty { :empty } else { :filled },
+    clue: if is_empty { :empty_before_run } else { :no_sign },
   }
 }
 
-// `with_content` is the closes of files that weren't empty, even if they'd had no write.
-pub fn replay(trace: Trace, with_content: Set<EventNumber> = Set()) -> Histories {
+pub fn replay(trace: Trace) -> Histories {
   claim are_sound(result, trace.events, trace.events.size)
   claim record_all_writes(result, trace.events, trace.events.size)
   claim record_all_found(result, trace.events, trace.events.size)
@@ -111,13 +113,13 @@ pub fn replay(trace: Trace, with_content: Set<EventNumber> = Set()) -> Histories
     invariant record_all_writes(histories, trace.events, at)
     invariant record_all_found(histories, trace.events, at)
 
-    apply(edit histories, trace.events, at + 1, with_content.has(at + 1))
+    apply(edit histories, trace.events, at + 1)
   }
 
   histories
 }
 
-fn apply(edit histories: Histories, events: [Event], number: EventNumber, has_content: Bool) {
+fn apply(edit histories: Histories, events: [Event], number: EventNumber) {
   proved require are_sound(histories, events, number - 1)
   claim are_sound(histories, events, number)
   claim carries_over(old histories, histories, events[number - 1])
@@ -130,9 +132,7 @@ fn apply(edit histories: Histories, events: [Event], number: EventNumber, has_co
       create(edit histories.get_or_insert(path, []), number)
     }
     :wrote(path) => write(edit histories.get_or_insert(path, []), number)
-    :closed(path) => if edit histories.get(path) is some(versions) {
-      close(edit versions, number, has_content)
-    }
+    :closed(path) => if edit histories.get(path) is some(versions) { close(edit versions, number) }
     :removed(path) => if edit histories.get(path) is some(versions) {
       finish(edit versions, number, :removed)
     }
@@ -174,7 +174,7 @@ fn create(edit versions: List<Version>, number: EventNumber) {
   begin(edit versions, Version {
     method: :created_unwritten,
     start: number,
-    contents: :unknown,
+    clue: :only_created,
     opened: number,
   })
 }
@@ -193,7 +193,7 @@ fn write(edit versions: List<Version>, number: EventNumber) {
       version.writes = (first, number)
     } else {
       version.writes = (number, number)
-      version.contents = :filled
+      version.clue = :no_sign
       version.method = if version.method is :created_unwritten {
         :created_in_place
       } else {
@@ -210,14 +210,11 @@ fn write(edit versions: List<Version>, number: EventNumber) {
   }
 }
 
-fn close(edit versions: List<Version>, number: EventNumber, has_content: Bool) {
+fn close(edit versions: List<Version>, number: EventNumber) {
   if edit versions.last() is some(version) and version.end is none and version.is_open() {
     version.closed = number
-    if version.contents is :unknown {
-      version.contents = if has_content { :filled } else { :empty }
-    }
-
-    if version.method is :created_unwritten and not has_content { version.method = :created_empty }
+    if version.clue is :only_created { version.clue = :closed_unwritten(number) }
+    if version.method is :created_unwritten { version.method = :created_empty }
   }
 }
 
@@ -240,7 +237,7 @@ fn move(edit histories: Histories, events: [Event], number: EventNumber, method:
     var arrival = Version { method, start: number }
     if moved.from is some(from) and edit histories.get(from) is some(versions) {
       if versions.last() is some(version) and version.end is none {
-        arrival.contents = version.contents
+        arrival.clue = version.clue
         if version.is_open() { arrival.opened = version.opened }
       }
 

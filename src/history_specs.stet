@@ -94,6 +94,16 @@ pub spec fn is_as_before(files: Histories, trace: Trace, path: Str) -> Bool {
   }
 }
 
+// All that `replay` claims, for a step that has to keep it true.
+pub spec fn are_true_to(files: Histories, trace: Trace) -> Bool {
+  are_sound(files, trace.events, trace.events.size)
+    and record_all_writes(files, trace.events, trace.events.size)
+    and record_all_found(files, trace.events, trace.events.size)
+    and every path: Text {
+      is_as_before(files, trace, path) or any event in trace.events { event.affects(path) }
+    }
+}
+
 // Replaying the event forgets no write and no unseen file, and leaves alone what it doesn't affect.
 spec fn carries_over(before: Histories, after: Histories, event: Event) -> Bool {
   (every path: Text {

@@ -1,4 +1,5 @@
 // Judges a run.
+import ./emptiness { Emptiness }
 import ./findings { Finding }
 import ./history { Histories }
 import ./listings
@@ -6,7 +7,6 @@ import ./ordering
 import ./plan { Plan }
 import ./references { Description, References, all_targets, merged, refers_to }
 import ./staging { Published }
-import ./touches
 import ./trace { Cut, Ending, Event, Move, Run, Survey, folders_above, is_folder }
 
 pub data Inspection {
@@ -157,7 +157,8 @@ pub fn inspect(description: Description, run: Run) -> Inspection {
       and staging.may_have_left(run.trace, path)
   }
 
-  histories = history.replay(run.trace, touches.closes_with_content(run))
+  emptiness = Emptiness(run)
+  histories = emptiness.correct_methods(history.replay(run.trace))
   contents = listings.contents_of(description, run.trace, histories)
   lists = listings.lists_of(description, contents, histories)
   Published { files, temporary_names } = staging.published(description, run, histories, lists)
@@ -178,7 +179,7 @@ pub fn inspect(description: Description, run: Run) -> Inspection {
 
   var doubts = List<Doubt>()
   if run.ending != :exited(0) { doubts.push(:exporter_failed(run.ending)) }
-  doubts.append(doubts_about_saves(files))
+  doubts.append(doubts_about_saves(files, emptiness))
   for path in unexplained { doubts.push(:unexplained(path)) }
   if not temporary_names.is_empty() { doubts.push(:temporary(temporary_names.sorted())) }
   doubts.append(unread.map(path => Doubt.unread(path)))
@@ -194,7 +195,7 @@ pub fn inspect(description: Description, run: Run) -> Inspection {
 
   Inspection {
     files,
-    findings: all_findings(run, files, not_requiring(explained, run.trace.missed)),
+    findings: all_findings(run, files, emptiness, not_requiring(explained, run.trace.missed)),
     safer_order: plan.safer_order(files, possible),
     doubts,
     unmatched_patterns: description.unmatched_patterns(files.keys()),
@@ -221,7 +222,12 @@ fn in_sight(run: Run, files: Histories, take references: References) -> Referenc
   without(references, Set.of(out_of_sight))
 }
 
-fn all_findings(run: Run, files: Histories, references: References) -> List<Finding> {
+fn all_findings(
+  run: Run,
+  files: Histories,
+  emptiness: Emptiness,
+  references: References,
+) -> List<Finding> {
   proved require history.are_sound(files, run.trace.events, run.trace.events.size)
   claim every finding in result {
     finding.is_shown_by(run.trace.events) and findings.cites_its_write(finding)
@@ -233,7 +239,7 @@ fn all_findings(run: Run, files: Histories, references: References) -> List<Find
   }
 
   found = findings.partial_writes(run.trace.events, files)
-    + findings.empty_files(run, files)
+    + findings.empty_files(run.trace.events, files, emptiness)
     + ordering.mismatches(run, files, references)
   found.sorted_by(finding => finding.from)
 }
@@ -297,7 +303,7 @@ fn doubts_about_symlinks(description: Description, folders: Set<Text>) -> List<D
     .map(folder => Doubt.symlink(folder))
 }
 
-fn doubts_about_saves(files: Histories) -> List<Doubt> {
+fn doubts_about_saves(files: Histories, emptiness: Emptiness) -> List<Doubt> {
   claim if result.is_empty() {
     every path: Text { not history.has_unseen(files, path) }
   }
@@ -309,7 +315,7 @@ fn doubts_about_saves(files: Histories) -> List<Doubt> {
     }
 
     if versions.any(version => version.method is :unseen) { doubts.push(:unseen(path)) }
-    if findings.may_have_been_empty(versions) { doubts.push(:maybe_empty(path)) }
+    if emptiness.is_in_doubt(path, versions) { doubts.push(:maybe_empty(path)) }
   }
 
   doubts

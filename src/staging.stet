@@ -230,7 +230,7 @@ fn staged(versions: [Version], moved_on: [Bool]) -> List<Bool> {
 
 fn without_writes(versions: [Version], is_staged: [Bool]) -> List<Version> {
   List.filled_by(versions.size, at => if is_staged[at] {
-    Version { ..versions[at], method: :staged, contents: :filled, writes: none }
+    Version { ..versions[at], method: :staged, writes: none }
   } else {
     copy versions[at]
   })
