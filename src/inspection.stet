@@ -5,9 +5,10 @@ import ./history { Histories }
 import ./listings
 import ./ordering
 import ./plan { Plan }
-import ./references { Description, References, all_targets, merged, refers_to }
+import ./references { Description, References, refers_to }
+import ./relations { Relations }
 import ./staging { Published }
-import ./trace { Cut, Ending, Event, Move, Run, Survey, folders_above, is_folder }
+import ./trace { Cut, Ending, Event, Move, Run, Survey, is_folder }
 
 pub data Inspection {
   // The files that the description covers.
@@ -168,9 +169,7 @@ pub fn inspect(description: Description, run: Run) -> Inspection {
     []
   }
 
-  references = in_sight(run, files, all_references(description, files, lists))
-  possible = listings.with_guesses(description, contents, files, references)
-  explained = without(references, Set.of(unexplained))
+  relations = Relations(description, run, files, contents, lists, unexplained)
 
   unread = listings.unread_indexes(contents, files)
   prove if unread.is_empty() and temporary_names.is_empty() {
@@ -185,41 +184,24 @@ pub fn inspect(description: Description, run: Run) -> Inspection {
   doubts.append(unread.map(path => Doubt.unread(path)))
   doubts.append(doubts_about_moves_in(description, run.trace.events))
   if run.trace.cut is none {
-    doubts.append(doubts_about_unlisted(description, files, possible))
+    doubts.append(doubts_about_unlisted(description, files, relations.possible))
   }
 
   doubts.append(doubts_about_symlinks(description, run.symlinked_folders))
   doubts.append(doubts_about_trace(description, run.trace))
   if run.trace.cut is some(cut) { doubts.push(:cut_short(cut)) }
-  if doubts.is_empty() and not involves_a_change(explained, files) { doubts.push(:no_references) }
+  if doubts.is_empty() and not involves_a_change(relations.certain, files) {
+    doubts.push(:no_references)
+  }
 
   Inspection {
     files,
-    findings: all_findings(run, files, emptiness, not_requiring(explained, run.trace.missed)),
-    safer_order: plan.safer_order(files, possible),
+    findings: all_findings(run, files, emptiness, relations.certain),
+    safer_order: plan.safer_order(files, relations.possible),
     doubts,
     unmatched_patterns: description.unmatched_patterns(files.keys()),
     temporary_names,
   }
-}
-
-// A file that's listed and never came may be the index of another rule.
-fn all_references(
-  description: Description,
-  files: Histories,
-  take lists: References,
-) -> References {
-  lists.retain((index, _) => files.has(index))
-  never_came = all_targets(lists).keys().filter(path => not files.has(path))
-  merged(description.references(files.keys() + never_came), lists)
-}
-
-// A required target that was never seen may well be there, if its path is behind a link.
-fn in_sight(run: Run, files: Histories, take references: References) -> References {
-  out_of_sight = all_targets(references)
-    .keys()
-    .filter(path => run.is_behind_symlink(path) and not files.has(path))
-  without(references, Set.of(out_of_sight))
 }
 
 fn all_findings(
@@ -341,32 +323,6 @@ fn unexplained_paths(description: Description, files: Histories, survey: Survey)
 fn is_explained(survey: Survey, path: Str, versions: [history.Version]) -> Bool {
   history.exists_at_end(versions) == survey.present.has(path)
     and (history.is_changed(versions) or not survey.altered.has(path))
-}
-
-// Leaves out the files whose events don't tell the whole story, so that no order is read into them.
-fn without(take references: References, paths: Set<Text>) -> References {
-  references.retain((index, _) => not paths.has(index))
-  for _, edit targets in references {
-    targets.retain(reference => not reference.choices().any(path => paths.has(path)))
-  }
-
-  references
-}
-
-// A target may have been in a missed folder, so its having no events doesn't show that it was
-// missing.
-fn not_requiring(take references: References, missed: Set<Text>) -> References {
-  for _, edit targets in references {
-    for edit reference in targets {
-      if reference.choices().any(path => was_missed(missed, path)) { reference.is_required = false }
-    }
-  }
-
-  references
-}
-
-fn was_missed(missed: Set<Text>, path: Str) -> Bool {
-  missed.has(path) or folders_above(path).any(folder => missed.has(folder))
 }
 
 fn involves_a_change(references: References, files: Histories) -> Bool {
