@@ -1,5 +1,6 @@
 import ./findings { Problem }
 import ./scripted { covers, follow, run_of }
+import ./trace { Ending }
 
 const job = "index -> *.map"
 

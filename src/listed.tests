@@ -2,7 +2,8 @@
 import random
 import system { Disks, FakeDisk }
 import unix { FakeWatch }
-import ./inspection { Doubt, Inspection, inspect }
+import ./doubts { Doubt }
+import ./inspection { Inspection, inspect }
 import ./plan { Step }
 import ./references { Description }
 import ./scripted { covers }

@@ -4,7 +4,8 @@ import io
 import system { Disks, FakeDisk }
 import tasks
 import unix { FakeWatch }
-import ./inspection { Doubt, inspect }
+import ./doubts { Doubt }
+import ./inspection { inspect }
 import ./simulated { Call, Exporter, new_file }
 import ./trace { Run }
 import ./watcher { Watcher }

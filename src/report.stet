@@ -1,9 +1,10 @@
 // Words what was observed for the developer.
 import printf
+import ./doubts { Doubt }
 import ./evidence { Citation }
 import ./findings { Finding, Problem }
 import ./history { Histories, Version }
-import ./inspection { Doubt, Inspection }
+import ./inspection { Inspection }
 import ./plan { Plan, Step, StepKind }
 import ./trace { Action, Event }
 

@@ -1,6 +1,7 @@
 import system { Disks, FakeDisk }
 import unix { FakeWatch }
-import ./inspection { Doubt, inspect }
+import ./doubts { Doubt }
+import ./inspection { inspect }
 import ./references { Description }
 import ./simulated { Call, Exporter, new_file }
 
