@@ -5,7 +5,10 @@ import system { Disks, FakeDisk }
 import tasks
 import unix { FakeWatch }
 import ./doubts { Doubt }
+import ./history
 import ./inspection { inspect }
+import ./listings { contents_of }
+import ./references { Description }
 import ./simulated { Call, Exporter, new_file }
 import ./trace { Run }
 import ./watcher { Watcher }
