@@ -2,11 +2,12 @@
 import io
 import system { Disks, FakeDisk }
 import unix { FakeWatch }
+import ./calls { Call, new_file, publish }
 import ./history
 import ./inspection { inspect }
 import ./references { Description }
 import ./scripted { covers }
-import ./simulated { Call, Exporter, new_file }
+import ./simulated { Exporter }
 import ./watcher { Watcher }
 
 with Fs, Disk, Disks, FileInfo, FileControl = FakeDisk.new(), Watch = FakeWatch.new()
@@ -23,8 +24,8 @@ fn index_size() -> Int? { io.stat("out/index")?.size }
 fn calls_of(save: Save, number: Int) -> List<Call> {
   removal: List<Call> = if index_size() is none { [] } else { [:remove("index")] }
   match save {
-    :real => new_file(".t") + [Call.rename(".t", "index")]
-    :real_from_outside => new_file("../t") + [Call.rename("../t", "index")]
+    :real => publish("index")
+    :real_from_outside => publish("index", temporary: "../t")
     :empty => empty_file(".t") + [Call.rename(".t", "index")]
     :empty_in_place => removal + empty_file("index")
     :old_empty => [:rename(".old{number}", "index")]

@@ -2,43 +2,19 @@
 import random
 import system { Disks, FakeDisk }
 import unix { FakeWatch }
+import ./calls { Call, calls_of, make, new_file, publish }
 import ./doubts { Doubt }
 import ./inspection { Inspection, inspect }
 import ./plan { Step }
 import ./references { Description }
 import ./scripted { covers }
-import ./simulated { Call, Exporter, new_file }
-import ./trace { is_folder }
+import ./simulated { Exporter }
+import ./trace
 import ./watcher { Watcher }
 
 with Fs, Disk, Disks, FileInfo, FileControl = FakeDisk.new(), Watch = FakeWatch.new()
 
 const job = `index -> {map}.map listed as [{map}]`
-
-// Returns the calls that make a folder such as `north/`, or a file such as `a.map` or `index=[a]`.
-fn make(name: Str) -> List<Call> {
-  (path, contents) = name.cut('=')
-  if is_folder(path) { [:create(path)] } else { new_file(path, contents else "data") }
-}
-
-// In a script, `put` is a single event that puts a finished file in place, and `new` writes in
-// place. The file to put is made before the run, as `staged`.
-data Calls { before: List<Call> = [], during: List<Call> }
-
-fn calls_of(step: Str, staged: Str) -> Calls {
-  match step.words().list() {
-    [] => Calls { during: [] }
-    ["new", name] => Calls { during: make(name) }
-    ["put", name] => {
-      (path, contents) = name.cut('=')
-      Calls { before: new_file(staged, contents else "data"), during: [:rename(staged, path)] }
-    }
-    ["remove", path] => Calls { during: [:remove(path)] }
-    ["rename", from, to] => Calls { during: [:rename(from, to)] }
-    ["swap", first, second] => Calls { during: [:swap(first, second)] }
-    else => panic("unknown step: {step}")
-  }
-}
 
 // Where the files to put are made.
 table Stage | prefix: Str {
@@ -482,10 +458,9 @@ type Arrival = renamed | by_hidden_name | moved_in | in_place | folder_renamed |
 fn arrival_calls(arrival: Arrival, contents: Str, number: Int) -> List<Call> {
   stage = if arrival is :folder_moved_in { "../stage/" } else { ".stage/" }
   match arrival {
-    :renamed => new_file(".t", contents) + [Call.rename(".t", "job/index")]
-    :by_hidden_name =>
-      new_file("../t", contents) + [Call.rename("../t", ".t"), :rename(".t", "job/index")]
-    :moved_in => new_file("../t", contents) + [Call.rename("../t", "job/index")]
+    :renamed => publish("job/index", contents)
+    :by_hidden_name => publish(".t", contents, temporary: "../t") + [Call.rename(".t", "job/index")]
+    :moved_in => publish("job/index", contents, temporary: "../t")
     :in_place => [:write("job/index", contents), :close("job/index")]
     :folder_renamed | :folder_moved_in => make(stage)
       + new_file("{stage}a.map")

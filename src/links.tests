@@ -3,10 +3,11 @@ import file_details
 import io
 import system { Disks, FakeDisk }
 import unix { FakeWatch }
+import ./calls { Call, new_file, publish }
 import ./inspection { inspect }
 import ./references { Description }
 import ./report
-import ./simulated { Call, Exporter, new_file }
+import ./simulated { Exporter }
 import ./watcher { Watcher }
 
 with Fs, Disk, Disks, FileInfo, FileControl = FakeDisk.new(), Watch = FakeWatch.new()
@@ -61,7 +62,7 @@ test "a link to a folder that readers use is a doubt, and only it excuses a miss
       exporter.put_maps(name, job.after)
     }
 
-    for call in new_file(".tmp") + [Call.rename(".tmp", "{name}/index")] { exporter.make(call) }
+    for call in publish("{name}/index") { exporter.make(call) }
   }
 
   printed = report.text(inspect(Description.parse(rules), watcher.finish(:exited(0))))

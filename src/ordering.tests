@@ -4,9 +4,8 @@ import ./scripted { run_of }
 const any_maps = "index -> *.map"
 const named_maps = "index -> a.map, b.map"
 
-// In these scripts, `put P` is a single event that puts a finished file in place.
 fn found(rules: Str, existing: Str, script: Str) -> List<Text> {
-  run = run_of(existing, script.replace("put ", "rename ../new "))
+  run = run_of(existing, script)
   files = history.replay(run.trace)
   mismatches(run, files, Description.parse(rules).references(files.keys())).map(finding => {
     :out_of_step(kind, index, targets) = finding.problem else panic("it's about an index")
@@ -129,8 +128,7 @@ test "under an unchanged index, there's a mix just while the maps' editions diff
   rounds: List<Round>,
 ) {
   steps = rounds.flat_map(round => round.steps.words().map(step => copy step))
-  script =
-    steps.map(step => if step == "abc" { copy "swap n/ m/" } else { "rename ../new m/{step}" })
+  script = steps.map(step => if step == "abc" { copy "swap n/ m/" } else { "put m/{step}" })
   run = run_of("index m/ m/a m/b m/c n/ n/a n/b n/c", script.join(";"))
   files = history.replay(run.trace)
   rules = Description.parse(each("index -> m/*", "index -> m/a, m/b, m/c"))

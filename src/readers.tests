@@ -4,11 +4,12 @@ import io
 import random
 import system { Disks, FakeDisk }
 import unix { FakeWatch }
+import ./calls { Call, new_file, publish }
 import ./findings { Finding, Mismatch }
 import ./inspection { Inspection, inspect }
 import ./references { Description }
 import ./scripted { covers, interleave }
-import ./simulated { Call, Exporter, new_file }
+import ./simulated { Exporter }
 import ./watcher { Watcher }
 
 with Fs, Disk, Disks, FileInfo, FileControl = FakeDisk.new(), Watch = FakeWatch.new()
@@ -51,7 +52,7 @@ fn save(folder: Str, name: Str, contents: Str, existed: Bool, method: Method) ->
     "{folder}.{name}"
   }
 
-  renamed = new_file(temporary, "{contents}.") + [Call.rename(temporary, path)]
+  renamed = publish(path, "{contents}.", temporary)
   writes: List<Call> = [:write(path, "half"), :write(path, "{contents}."), :close(path)]
   match method {
     :remove_first if existed => [Call.remove(path)] + renamed

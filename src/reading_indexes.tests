@@ -4,12 +4,13 @@ import io
 import system { Disks, FakeDisk }
 import tasks
 import unix { FakeWatch }
+import ./calls { Call, new_file, publish }
 import ./doubts { Doubt }
 import ./history
 import ./inspection { inspect }
 import ./listings { contents_of }
 import ./references { Description }
-import ./simulated { Call, Exporter, new_file }
+import ./simulated { Exporter }
 import ./trace { Run }
 import ./watcher { Watcher }
 
@@ -44,8 +45,8 @@ fn calls_of(save: Save, edition: Str) -> List<Call> {
     :close("job/index"),
   ]
   match save {
-    :renamed => new_file(".t", edition) + [Call.rename(".t", "job/index")]
-    :from_outside => new_file("../t", edition) + [Call.rename("../t", "job/index")]
+    :renamed => publish("job/index", edition)
+    :from_outside => publish("job/index", edition, temporary: "../t")
     :in_place => writes
     :renamed_early => [Call.create(".t"), :rename(".t", "job/index")] + writes
     :swapped => new_file(".t", edition) + [Call.swap(".t", "job/index"), :remove(".t")]
@@ -170,7 +171,7 @@ test "only the indexes of rules with listed as are read, and that adds no event"
   var exporter = Exporter(names.flat_map(name => new_file(name, "a")))
   var watcher = Watcher.start("out", description)
   for name in names {
-    for call in new_file(".t", "a") + [Call.rename(".t", name)] {
+    for call in publish(name, "a") {
       exporter.make(call)
       watcher.catch_up()
     }

@@ -1,6 +1,7 @@
 // Makes traces for tests, by playing the kernel's part for a recorder.
 import random
 import unix
+import ./calls { Call, calls_of }
 import ./findings { Finding }
 import ./plan { Step }
 import ./recorder { Recorder }
@@ -14,12 +15,9 @@ type Kernel {
 }
 
 // `existing` lists the names that are there at the start, each after its folder, such as `maps/`.
-// `script` has steps with semicolons between them:
+// `script` has the steps in calls.tests, where `put` moves a file in from outside, and these:
 //
-//     create P, write P, close P, remove P, rename P Q, swap P Q, overflow
-//     new P          creates, writes and closes
-//     rewrite P      writes and closes
-//     publish P      makes a new .tmp, and renames it to P
+//     overflow
 //     begin-swap P Q swaps, but reports only the first half, which leaves the other to end-swap P Q
 //     create F/ A B  makes a folder, which holds A and B by the time it's watched
 pub fn run_of(existing: Str, script: Str) -> Run {
@@ -73,49 +71,56 @@ fn split(path: Str) -> (Str, Str) {
 }
 
 fn Kernel.run(edit self, step: Str) {
-  match step.words().list() {
-    [] => {}
-    ["create", path, ..] => {
-      @notify(:created, path)
-      if not is_folder(path) { @files.add(path) }
-      if is_folder(path) {
-        @watch(path, step.words().list()[2..].map(name => copy name))
-      }
-    }
-    ["write", path] => @notify(:written, path)
-    ["close", path] => @notify(:closed_after_write, path)
-    ["remove", path] => {
+  words = step.words().list()
+  match words {
+    ["overflow"] => @recorder.record(unix.Change { id: -1, kind: :events_lost }, 0s)
+    ["begin-swap", first, second] => @begin_swap(first, second)
+    ["end-swap", first, second] => @notify_move(second, first)
+    ["create", folder, _, ..] => @create(folder, words[2..].map(name => copy name))
+    else => for call in calls_of(step, staged: "../new").during { @make(call) }
+  }
+}
+
+fn Kernel.make(edit self, call: Call) {
+  match call {
+    :create(path) => @create(path, [])
+    :write(path, _) => @notify(:written, path)
+    :close(path) => @notify(:closed_after_write, path)
+    :remove(path) => {
       @notify(:removed, path)
       @files.swap_remove(path)
       @folders.swap_remove(path)
     }
-    ["rename", from, to] => {
-      @notify_move(from, to)
-      if @folders.swap_remove(to) is some(id) {
-        @recorder.record(unix.Change { id, kind: :watch_ended }, 0s)
-      }
-
-      if from.starts_with("../") { @files.add(from) }
-      @files = Set.of(@files.map(path => moved(path, from, to)))
-      @folders = Map.of_pairs(@folders.map((folder, id) => (moved(folder, from, to), id)))
+    :rename(from, to) => @rename(from, to)
+    :swap(first, second) => {
+      @begin_swap(first, second)
+      @notify_move(second, first)
     }
-    ["swap", first, second] => for half in ["begin", "end"] { @run("{half}-swap {first} {second}") }
-    ["end-swap", first, second] => @notify_move(second, first)
-    ["begin-swap", first, second] => {
-      @notify_move(first, second)
-      if first.starts_with("../") { @files.add(first) }
-      @files = Set.of(@files.map(path => swapped(path, first, second)))
-      @folders = Map.of_pairs(@folders.map((folder, id) => (swapped(folder, first, second), id)))
-    }
-    ["overflow"] => @recorder.record(unix.Change { id: -1, kind: :events_lost }, 0s)
-    ["new", path] => for part in ["create", "write", "close"] { @run("{part} {path}") }
-    ["rewrite", path] => for part in ["write", "close"] { @run("{part} {path}") }
-    ["publish", path] => {
-      @run("new .tmp")
-      @run("rename .tmp {path}")
-    }
-    else => panic("unknown step: {step}")
+    :link(_, _) | :open(_) => panic("no step makes this call")
   }
+}
+
+fn Kernel.create(edit self, path: Str, contents: List<Text>) {
+  @notify(:created, path)
+  if is_folder(path) { @watch(path, contents) } else { @files.add(path) }
+}
+
+fn Kernel.rename(edit self, from: Str, to: Str) {
+  @notify_move(from, to)
+  if @folders.swap_remove(to) is some(id) {
+    @recorder.record(unix.Change { id, kind: :watch_ended }, 0s)
+  }
+
+  if from.starts_with("../") { @files.add(from) }
+  @files = Set.of(@files.map(path => moved(path, from, to)))
+  @folders = Map.of_pairs(@folders.map((folder, id) => (moved(folder, from, to), id)))
+}
+
+fn Kernel.begin_swap(edit self, first: Str, second: Str) {
+  @notify_move(first, second)
+  if first.starts_with("../") { @files.add(first) }
+  @files = Set.of(@files.map(path => swapped(path, first, second)))
+  @folders = Map.of_pairs(@folders.map((folder, id) => (swapped(folder, first, second), id)))
 }
 
 fn moved(path: Str, from: Str, to: Str) -> Text {

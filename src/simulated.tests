@@ -5,26 +5,10 @@ import io
 import sim
 import system
 import tasks
+import ./calls { Call }
 import ./references { Description }
 import ./trace { Run, is_folder }
 import ./watcher { Watcher }
-
-// One system call. Paths are as in a trace, or begin with `../` if they're outside the watched
-// folder.
-pub type Call =
-  | create(Text)  // Makes a folder, or a file that stays open.
-  | write(Text, contents: Text)
-  | close(Text)
-  | remove(Text)
-  | rename(Text, Text)
-  | swap(Text, Text)
-  | link(Text, to: Text)  // Makes a hard link.
-  | open(Text)            // Opens a file that's there, for writing.
-
-// Returns the calls that create a file, write to it and close it.
-pub fn new_file(path: Str, contents: Str = "data") -> List<Call> {
-  [:create(path), :write(path, contents), :close(path)]
-}
 
 pub type Exporter { open_files: List<io.File> = [] }
 

@@ -3,12 +3,13 @@
 import random
 import system { Disks, FakeDisk }
 import unix { FakeWatch }
+import ./calls { Call, new_file }
 import ./findings
 import ./history
 import ./inspection { Inspection, inspect }
 import ./references { Description }
 import ./scripted { covers, follow, run_of }
-import ./simulated { Call, Exporter, new_file }
+import ./simulated { Exporter }
 import ./trace { Action, Move, Run, is_folder }
 
 with Fs, Disk, Disks, FileInfo, FileControl = FakeDisk.new(), Watch = FakeWatch.new()

@@ -1,16 +1,17 @@
 import system { Disks, FakeDisk }
 import unix { FakeWatch }
+import ./calls { Call, new_file, publish }
 import ./doubts { Doubt }
 import ./inspection { inspect }
 import ./references { Description }
-import ./simulated { Call, Exporter, new_file }
+import ./simulated { Exporter }
 
 with Fs, Disk, Disks, FileInfo, FileControl = FakeDisk.new(), Watch = FakeWatch.new()
 
 // Makes a safe export and then a new folder, and lets `trouble` happen before that's watched.
 fn doubts_after(trouble: fn(edit Watcher)) -> List<Doubt> {
   var exporter = Exporter(new_file("a.map")), watcher = Watcher.start("out")
-  for call in new_file(".tmp") + [Call.rename(".tmp", "index")] { exporter.make(call) }
+  for call in publish("index") { exporter.make(call) }
   watcher.catch_up()
   exporter.make(:create("logs/"))
   trouble(edit watcher)
@@ -87,7 +88,7 @@ test "a write in a staging folder doesn't get the name that the folder has later
 fn inspected_after(rules: Str, bursts: List<List<Call>>) -> inspection.Inspection {
   var exporter =
     Exporter([Call.create("south/"), :create("south/maps/")] + new_file("south/maps/a"))
-  safe = new_file(".tmp") + [Call.rename(".tmp", "south/index")]
+  safe = publish("south/index")
   inspect(Description.parse(rules), exporter.run([safe] + bursts))
 }
 
@@ -99,9 +100,7 @@ test "a job whose folder goes before it's watched isn't clean" {
 
 test "nor is a map in such a folder missing" {
   calls = [Call.create("north/maps/")]
-    + ["north/maps/a", "north/index"].flat_map(
-      path => new_file(".tmp") + [Call.rename(".tmp", path)]
-    )
+    + ["north/maps/a", "north/index"].flat_map(path => publish(path))
     + [Call.rename("north/", ".sent/")]
   bursts: List<List<Call>> = [[:create("north/")], calls]
   expect inspected_after(`{job}/index -> {job}/maps/a`, bursts).verdict() == :inconclusive
