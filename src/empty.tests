@@ -5,8 +5,8 @@ import unix { FakeWatch }
 import ./calls { Call, new_file, publish }
 import ./history
 import ./inspection { inspect }
+import ./outlines { covers }
 import ./references { Description }
-import ./scripted { covers }
 import ./simulated { Exporter }
 import ./watcher { Watcher }
 

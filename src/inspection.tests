@@ -1,5 +1,5 @@
-import ./findings { Problem }
-import ./scripted { covers, follow, run_of }
+import ./outlines { covers, outline }
+import ./scripted { follow, run_of }
 import ./trace { Ending }
 
 const job = "index -> *.map"
@@ -8,13 +8,8 @@ fn inspected(rules: Str, existing: Str, script: Str, ending: Ending = :exited(0)
   inspect(Description.parse(rules), Run { ..run_of(existing, script), ending })
 }
 
-// Returns each finding's problem, its interval and the numbers of its events.
-fn found(rules: Str, existing: Str, script: Str) -> List<(Problem, Text)> {
-  inspected(rules, existing, script).findings.map(finding => {
-    until = finding.until.map(number => "{number}") else ""
-    numbers = finding.evidence.citations.map(cited => "#{cited.number}")
-    (copy finding.problem, "{finding.from}..{until} {numbers.join(" ")}")
-  })
+fn found(rules: Str, existing: Str, script: Str) -> List<Text> {
+  outline(inspected(rules, existing, script).findings)
 }
 
 // Checks that there's no finding, and that the only doubt is about these temporary names.
@@ -24,16 +19,15 @@ fn expect_temporary(inspection: Inspection, names: Str) {
 }
 
 test "a write under a described name is a partial write until the close" {
-  expect found(job, "", "new a.map")
-    == [(:partial_write("a.map", :created_in_place), "1..3 #1 #2 #3")]
+  expect found(job, "", "new a.map") == ["partial_write a.map created_in_place 1..3 #1 #2 #3"]
   expect found(job, "index", "new log; rewrite index")
-    == [(:partial_write("index", :overwritten), "4..5 #4 #5")]
-  expect found(job, "index", "write index") == [(:partial_write("index", :overwritten), "1.. #1")]
+    == ["partial_write index overwritten 4..5 #4 #5"]
+  expect found(job, "index", "write index") == ["partial_write index overwritten 1.. #1"]
 }
 
 test "a file that's renamed before its last write is unsafe from the rename" {
   expect found(job, "", "create t; write t; rename t index; write index; close index")
-    == [(:partial_write("index", :renamed_early), "3..5 #1 #3 #4 #5")]
+    == ["partial_write index renamed_early 3..5 #1 #3 #4 #5"]
 }
 
 test "a finished file that's put in place is clean" {
@@ -106,17 +100,17 @@ test "nor is a temporary file whose rename was lost" {
 
 test "a file that's left under its temporary name is a partial write" {
   expect found("index -> *", "", "new t; rename t a; new t; publish index")
-    == [(:partial_write("t", :created_in_place), "5..7 #5 #6 #7")]
+    == ["partial_write t created_in_place 5..7 #5 #6 #7"]
 }
 
 test "a hidden name excuses nothing if the file goes no further, or only goes back" {
   ending = each("", "remove .x", "publish .x; rename .x b.map", "rename .x a.map", "overflow")
   expect found(job, "", "new a.map; rename a.map .x; {ending}")
-    == [(:partial_write("a.map", :created_in_place), "1..3 #1 #2 #3")]
+    == ["partial_write a.map created_in_place 1..3 #1 #2 #3"]
 }
 
 test "moving a file aside doesn't excuse writing it in place" {
-  partial = [(Problem.partial_write("index", :created_in_place), copy "1..3 #1 #2 #3")]
+  partial = [copy "partial_write index created_in_place 1..3 #1 #2 #3"]
   expect found("index -> *", "", "new index; rename index backup") == partial
   expect found("i* -> *.map", "", "new index; rename index {each("backup", "../backup")}")
     == partial
@@ -126,28 +120,26 @@ const jobs = `{job}/index -> {job}/*.map`
 const north = "north/ north/index north/a.map"
 
 test "renaming a job's folder afterward doesn't excuse what was done in it" {
-  (script, problem, interval) = each(
-    ("rewrite north/index", Problem.partial_write("north/index", :overwritten), "1..2 #1 #2"),
-    ("new north/b.map", :partial_write("north/b.map", :created_in_place), "1..3 #1 #2 #3"),
+  (script, expected) = each(
+    ("rewrite north/index", "partial_write north/index overwritten 1..2 #1 #2"),
+    ("new north/b.map", "partial_write north/b.map created_in_place 1..3 #1 #2 #3"),
     (
       "remove north/index; new north/index",
-      :partial_write("north/index", :created_in_place),
-      "2..4 #2 #3 #4",
+      "partial_write north/index created_in_place 2..4 #2 #3 #4",
     ),
     (
       "publish north/a.map; publish north/index",
-      :out_of_step(:mixed_versions, "north/index", ["north/a.map"]),
-      "4..8 #4 #8",
+      "mixed_versions north/index>north/a.map 4..8 #4 #8",
     ),
   )
-  expect found(jobs, north, "{script}; rename north/ north-done/") == [(problem, copy interval)]
+  expect found(jobs, north, "{script}; rename north/ north-done/") == [copy expected]
 }
 
 test "nor does renaming an old index, or a file that one refers to" {
   expect found("*.xml -> *.map", "a.xml", "rewrite a.xml; rename a.xml b.xml")
-    == [(:partial_write("a.xml", :overwritten), "1..2 #1 #2")]
+    == ["partial_write a.xml overwritten 1..2 #1 #2"]
   expect found(job, "index a.map", "rewrite a.map; remove index; rename a.map b.map")[0]
-    == (:partial_write("a.map", :overwritten), "1..2 #1 #2")
+    == "partial_write a.map overwritten 1..2 #1 #2"
 }
 
 test "a job that's in use can be renamed, and can hold a temporary file" {
@@ -187,11 +179,9 @@ test "an empty file is unsafe until it's replaced, filled or removed" {
     ("create t; close t; rename t index; publish index", "3..7 #3 #7"),
     ("create t; rename t index; close index; publish index", "2..7 #1 #2 #3 #7"),
   )
-  expect found(job, "", script) == [(:empty_file("index"), copy interval)]
-  expect found(job, "", "create index; close index; rewrite index") == [
-    (:empty_file("index"), "1..3 #1 #2 #3"),
-    (:partial_write("index", :overwritten), "3..4 #3 #4"),
-  ]
+  expect found(job, "", script) == ["empty_file index {interval}"]
+  expect found(job, "", "create index; close index; rewrite index")
+    == ["empty_file index 1..3 #1 #2 #3", "partial_write index overwritten 3..4 #3 #4"]
 }
 
 test "an empty file under a name that had content is unsafe until it goes" {
@@ -202,7 +192,7 @@ test "an empty file under a name that had content is unsafe until it goes" {
     ("index", "", "remove index; create index; close index", "2.. #2 #3"),
     ("", "publish index", "create t; close t; rename t index; remove index", "7..8 #7 #8"),
   )
-  expect found(job, existing, "{real}; {script}") == [(:empty_file("index"), copy interval)]
+  expect found(job, existing, "{real}; {script}") == ["empty_file index {interval}"]
 }
 
 test "a file that's empty on disk after an overflow may have been full until then" {
@@ -254,7 +244,7 @@ test "so it is if what replaces it only turns out to be empty at the end" {
 test "a swap excuses the folder that comes, and not the one that was in use" {
   swap = each("swap next/ north/", "swap north/ next/")
   expect found(jobs, "{north} next/", "new north/b.map; new next/index; {swap}")
-    == [(:partial_write("north/b.map", :created_in_place), "1..3 #1 #2 #3")]
+    == ["partial_write north/b.map created_in_place 1..3 #1 #2 #3"]
 }
 
 test "neither a temporary index nor what a swap leaves behind makes a finding" {
@@ -274,7 +264,7 @@ test "a required map that's later renamed is a doubt, and wasn't missing" {
   renaming = "remove a.xml; rename a.map b.map; publish b.xml"
   expect_temporary(inspected(rules, "", "publish a.map; publish a.xml; {renaming}"), "a.map")
   expect found(rules, "", "publish a.xml; publish a.map; {renaming}")
-    == [(:out_of_step(:early_index, "a.xml", ["a.map"]), "4..8 #4 #8")]
+    == ["early_index a.xml>a.map 4..8 #4 #8"]
   expect inspected(rules, "", "create a.map; publish a.xml; rewrite a.map; {renaming}").doubts
     == [:temporary(["a.map"])]
 }

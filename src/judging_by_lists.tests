@@ -5,9 +5,9 @@ import unix { FakeWatch }
 import ./calls { Call, calls_of, make, new_file, publish }
 import ./doubts { Doubt }
 import ./inspection { Inspection, inspect }
+import ./outlines { covers, outline }
 import ./plan { Step }
 import ./references { Description }
-import ./scripted { covers }
 import ./simulated { Exporter }
 import ./trace
 import ./watcher { Watcher }
@@ -38,47 +38,36 @@ fn inspected(rules: Str, existing: Str, script: Str) -> Inspection {
   inspect(Description.parse(rules), run_of(rules, existing, script))
 }
 
-fn outline(inspection: Inspection) -> List<Text> {
-  inspection.findings.map(finding => {
-    subject = match finding.problem {
-      :out_of_step(kind, index, targets) => "{kind.name} {index}>{targets.sorted().join(",")}"
-      :partial_write(path, _) => "partial_write {path}"
-      :empty_file(path) => "empty_file {path}"
-    }
-
-    "{subject} {finding.from}..{finding.until.map(number => "{number}") else ""}"
-  })
-}
-
 fn found(rules: Str, existing: Str, script: Str) -> List<Text> {
-  outline(inspected(rules, existing, script))
+  outline(inspected(rules, existing, script).findings)
 }
 
 test "a listed map can be missing, late or mixed" {
-  expect found(job, "", "put a.map; put index=[a][b]") == ["missing_target index>b.map 2.."]
+  expect found(job, "", "put a.map; put index=[a][b]") == ["missing_target index>b.map 2.. #2"]
   expect found(job, "", "put index=[a]; put a.map; put index=[a]")
-    == ["early_index index>a.map 1..2"]
+    == ["early_index index>a.map 1..2 #1 #2"]
   expect found(job, "index=[a] a.map", "put a.map; put index=[a]")
-    == ["mixed_versions index>a.map 1..2"]
+    == ["mixed_versions index>a.map 1..2 #1 #2"]
 }
 
 test "each version is judged by its own list" {
   expect found(job, "index=[a] a.map", "remove a.map; put b.map; put index=[b]")
-    == ["missing_target index>a.map 1..3"]
+    == ["missing_target index>a.map 1..3 #1 #3"]
   expect found(job, "a.map", "put index=[a][b]; put index=[a]; put index=[c]")
-    == ["missing_target index>b.map 1..2", "missing_target index>c.map 3.."]
+    == ["missing_target index>b.map 1..2 #1 #2", "missing_target index>c.map 3.. #3"]
   script = "remove stale.map; put b.map; put b.map; put index=[b]; remove a.map"
   expect inspected(job, "index=[a] a.map stale.map", script).verdict() == :clean
 }
 
 test "what was missing before the run is only a finding once a new version lists it" {
   expect found(job, "index=[a]", "").is_empty()
-  expect found(job, "index=[a]", "put index=[a]") == ["missing_target index>a.map 1.."]
+  expect found(job, "index=[a]", "put index=[a]") == ["missing_target index>a.map 1.. #1"]
 }
 
 test "an unlisted map has no finding about order, but can be a partial write" {
   expect found(job, "a.map", "put index=[a]; put b.map; put b.map; remove b.map").is_empty()
-  expect found(job, "a.map", "put index=[a]; new b.map") == ["partial_write b.map 2..4"]
+  expect found(job, "a.map", "put index=[a]; new b.map")
+    == ["partial_write b.map created_in_place 2..4 #2 #3 #4"]
 }
 
 test "an index that's moved in is one doubt, unless it's ignored or isn't read" {
@@ -95,23 +84,25 @@ test "a version that wasn't read lists nothing" {
   var run = run_of(job, "index=[a] a.map", "put index=[b]; remove a.map; put index=[c]; put index=")
   run.trace.snapshots.retain(snapshot => snapshot.earliest is not 1 | 2 | 3)
   inspection = inspect(Description.parse(job), run)
-  expect outline(inspection) == ["empty_file index 4.."] and inspection.doubts == [:unread("index")]
+  expect outline(inspection.findings) == ["empty_file index 4.. #4"]
+    and inspection.doubts == [:unread("index")]
 }
 
 test "an index's other rules apply too, and a listed file may be an index" {
   expect found("{job}\nindex -> border, *.shp", "a.map", "put index=[a]; put a.shp")
-    == ["early_index index>a.shp 1..2", "missing_target index>border 1.."]
+    == ["early_index index>a.shp 1..2 #1 #2", "missing_target index>border 1.. #1"]
   expect found(
     "{job}\n*.map -> \{grid}.bin listed as [\{grid}]",
     "",
     "put a.map=[g]; put index=[a]",
-  ) == ["missing_target a.map>g.bin 1.."]
+  ) == ["missing_target a.map>g.bin 1.. #1"]
 }
 
 test "a listed name is never temporary, and an unlisted one may be" {
   script = "new a.map; put index=[a]; put index=[]; rename a.map b.map; put index=[b]"
   inspection = inspected(job, "", script)
-  expect outline(inspection) == ["partial_write a.map 1..3"] and inspection.doubts.is_empty()
+  expect outline(inspection.findings) == ["partial_write a.map created_in_place 1..3 #1 #2 #3"]
+    and inspection.doubts.is_empty()
 
   unlisted = inspected(job, "index=[] t.map", "new t.map; rename t.map b.map; put index=[b]")
   expect unlisted.findings.is_empty() and unlisted.doubts == [:temporary(["t.map"])]
@@ -139,13 +130,14 @@ test "a temporary index doesn't make partial writes of what it lists" {
 test "but a listed index does" {
   script = "new a/m.map; put a/index=[m]; put list=[a]; remove list; rename a/ b/; put list=[b]"
   expect found("{jobs}\nlist -> \{job}/index listed as [\{job}]", "a/", script)
-    == ["partial_write a/m.map 1..3"]
+    == ["partial_write a/m.map created_in_place 1..3 #1 #2 #3"]
 }
 
 test "renaming a folder that held a listed file excuses nothing in it" {
   rules = `index -> {job}/a.map listed as [{job}]` + "\n" + `index -> {job}/b.map listed as ({job})`
   script = "new x/b.map; remove index; rename x/ y/"
-  expect found(rules, "index=[x] x/ x/a.map", script) == ["partial_write x/b.map 1..3"]
+  expect found(rules, "index=[x] x/ x/a.map", script)
+    == ["partial_write x/b.map created_in_place 1..3 #1 #2 #3"]
 }
 
 test "a run that changes nothing listed checks no order" {
@@ -354,7 +346,8 @@ test "moving the files in from outside only adds a doubt about each index" (
   export = draw_export(seed, length)
   inside = export.inspected()
   outside = export.inspected(stage: :outside)
-  expect outline(outside) == outline(inside) and outside.safer_order == inside.safer_order
+  expect outline(outside.findings) == outline(inside.findings)
+    and outside.safer_order == inside.safer_order
 
   indexes = names.filter(name => {
     name.ends_with(".xml") and export.script.any(step => step.starts_with("put {name}"))
@@ -405,7 +398,7 @@ test "the drawn exports include clean ones, each kind of mismatch, and orders wi
   inspections = List.filled_by(40, seed => draw_export(u32(seed), 4).inspected())
   expect inspections.any(inspection => inspection.verdict() is :clean)
   expect inspections.count(inspection => inspection.safer_order is :steps(_, _)) > 20
-  lines = inspections.flat_map(outline)
+  lines = inspections.flat_map(inspection => outline(inspection.findings))
   expect lines.any(line => line.starts_with("missing_target"))
     and lines.any(line => line.starts_with("early_index"))
     and lines.any(line => line.starts_with("mixed_versions"))
@@ -429,7 +422,8 @@ test "a list that never changes is judged as a rule that names its files outrigh
 
   run = run_of(job, existing, script.join(";"))
   outright = inspect(Description.parse("index -> a.map, b.map"), run)
-  expect outline(inspect(Description.parse(job), run)).sorted() == outline(outright).sorted()
+  expect outline(inspect(Description.parse(job), run).findings).sorted()
+    == outline(outright.findings).sorted()
 }
 
 // Unlike the simulated disk, Linux drops an event that has the kind and name of the one before it,

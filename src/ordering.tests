@@ -1,3 +1,4 @@
+import ./outlines { covers, outline }
 import ./references { Description }
 import ./scripted { run_of }
 
@@ -7,12 +8,7 @@ const named_maps = "index -> a.map, b.map"
 fn found(rules: Str, existing: Str, script: Str) -> List<Text> {
   run = run_of(existing, script)
   files = history.replay(run.trace)
-  mismatches(run, files, Description.parse(rules).references(files.keys())).map(finding => {
-    :out_of_step(kind, index, targets) = finding.problem else panic("it's about an index")
-    until = finding.until.map(number => "{number}") else ""
-    numbers = finding.evidence.citations.map(cited => "#{cited.number}")
-    "{kind.name} {index}>{targets.join(",")} {finding.from}..{until} {numbers.join(" ")}"
-  })
+  outline(mismatches(run, files, Description.parse(rules).references(files.keys())))
 }
 
 test "an index that comes after its maps is safe" {
@@ -135,7 +131,7 @@ test "under an unchanged index, there's a mix just while the maps' editions diff
   reported = mismatches(run, files, rules.references(files.keys()))
   for number in 0..=steps.size {
     editions = ["a", "b", "c"].map(map => steps[..number].count(step => step.contains(map)))
-    expect reported.any(finding => scripted.covers(finding, number)) == (Set.of(editions).size > 1)
+    expect reported.any(finding => covers(finding, number)) == (Set.of(editions).size > 1)
   }
 }
 

@@ -7,8 +7,9 @@ import unix { FakeWatch }
 import ./calls { Call, new_file, publish }
 import ./findings { Finding, Mismatch }
 import ./inspection { Inspection, inspect }
+import ./outlines { covers }
 import ./references { Description }
-import ./scripted { covers, interleave }
+import ./scripted { interleave }
 import ./simulated { Exporter }
 import ./watcher { Watcher }
 

@@ -2,7 +2,6 @@
 import random
 import unix
 import ./calls { Call, calls_of }
-import ./findings { Finding }
 import ./plan { Step }
 import ./recorder { Recorder }
 import ./trace { Run, Survey, Trace, is_folder }
@@ -43,11 +42,6 @@ pub fn trace_of(existing: Str, script: Str) -> Trace { run_of(existing, script).
 // Returns the lines of a script that takes this step.
 pub fn follow(step: Step) -> List<Text> {
   step.paths.map(path => if step.kind is :publish { "publish {path}" } else { "remove {path}" })
-}
-
-// Returns whether the moment just after this event is in the finding's interval.
-pub fn covers(finding: Finding, number: Int) -> Bool {
-  finding.from <= number and not (finding.until is some(until) and until <= number)
 }
 
 // Mixes the lists as threads would, and keeps the order within each.

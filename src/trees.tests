@@ -7,8 +7,9 @@ import ./calls { Call, new_file }
 import ./findings
 import ./history
 import ./inspection { Inspection, inspect }
+import ./outlines { covers }
 import ./references { Description }
-import ./scripted { covers, follow, run_of }
+import ./scripted { follow, run_of }
 import ./simulated { Exporter }
 import ./trace { Action, Move, Run, is_folder }
 
@@ -451,7 +452,7 @@ fn subjects(problem: findings.Problem) -> List<Text> {
   }
 }
 
-fn outline(inspection: Inspection) -> List<(Int, Int, List<Text>)> {
+fn sorted_subjects(inspection: Inspection) -> List<(Int, Int, List<Text>)> {
   inspection.findings
     .map(finding => (Int(finding.from), Int(finding.until else 0), subjects(finding.problem)))
     .sorted()
@@ -467,7 +468,7 @@ test "an ignored name is judged just as one that no rule matches" (
   ignored = inspect(Description.parse(job_rules("", "a b") + ignoring.line), run)
   narrowed = ignoring.jobs.words().map(job => job_rules(job, ignoring.maps)).join("")
   unmatched = inspect(Description.parse(narrowed), run)
-  expect outline(ignored) == outline(unmatched)
+  expect sorted_subjects(ignored) == sorted_subjects(unmatched)
   expect ignored.files == unmatched.files and ignored.safer_order == unmatched.safer_order
   expect ignored.doubts == unmatched.doubts
 }
