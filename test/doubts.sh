@@ -3,23 +3,12 @@
 set -eu
 . "$(dirname "$0")/helpers"
 
-safe_export='echo 1 > .tmp; mv .tmp maps/b; echo 2 > .tmp; mv .tmp index'
+safe_export='publish maps/b; publish index'
 
 # The inspector is suspended while the exporter fills the kernel's queue.
 fresh index maps/a
-mkfifo started go done
 limit=$(cat /proc/sys/fs/inotify/max_queued_events)
-"$PROGRAM" -r rules -f out sh -ec "
-  cd out; $safe_export; echo > ../started; read _ < ../go
-  for _ in \$(seq $limit); do : > .scratch; done; echo > ../done" > printed &
-read -r _ < started
-kill -STOP $!
-echo > go
-read -r _ < done
-kill -CONT $!
-code=0
-wait $! || code=$?
-[ $code = 3 ] || give_up "expected the exit code 3 after an overflow, but got $code"
+inspect_suspended 3 "$safe_export" "for _ in \$(seq $limit); do : > .scratch; done"
 expect_text 'The event queue overflowed'
 
 fresh index maps/a
@@ -35,7 +24,7 @@ inspect 3 "$safe_export; ln maps/a ../link; echo more >> ../link"
 expect_text 'maps/a changed with no event to show how'
 
 fresh index maps/a
-inspect 3 "echo 1 > maps/c; $safe_export; mv maps/c maps/d; echo 3 > .tmp; mv .tmp index"
+inspect 3 "echo 1 > maps/c; $safe_export; mv maps/c maps/d; publish index"
 expect_text 'add an ignore line: maps/c.'
 
 fresh maps/a
@@ -49,7 +38,7 @@ expect_text 'Watching failed, so the rest of the run'
 
 # Anything could be done to a folder between its arrival and its watch.
 fresh index
-inspect 3 'mkdir ../stage; echo 1 > ../stage/a; mv ../stage maps; echo 2 > .tmp; mv .tmp index'
+inspect 3 'mkdir ../stage; echo 1 > ../stage/a; mv ../stage maps; publish index'
 expect_text 'maps/a was saved before its folder could be watched'
 
 # A new job that's written in place and then renamed looks just like a staging folder.

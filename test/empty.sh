@@ -43,32 +43,31 @@ do
 done
 
 fresh maps/a.map
-inspect 1 'echo new > .t; mv .t index.xml; : > .t; mv .t index.xml; rm index.xml'
+inspect 1 'publish index.xml; : > .t; mv .t index.xml; rm index.xml'
 expect_text 'Unsafe from #7 until #8:'
 
 # A link that's touched has the events of an empty file.
-put='put() { echo new > .t; mv .t "$1"; }'
 link='ln ../cache/maps/a.map .m; touch .m; mv .m maps/a.map'
 mkdir -p cache/maps
 for relink in \
   "$link" \
   "$link; rm ../cache/maps/a.map" \
-  "$link; mv maps/a.map .kept; put maps/a.map" \
+  "$link; mv maps/a.map .kept; publish maps/a.map" \
   'cp -alf ../cache/maps .; touch maps/*'
 do
   echo full | tee cache/maps/a.map > cache/maps/b.map
   fresh index.xml maps/a.map
-  inspect 0 "$put; rm index.xml; $relink; put index.xml"
+  inspect 0 "rm index.xml; $relink; publish index.xml"
   if grep -q empty printed; then give_up "$relink: a full map was called empty"; fi
 done
 
 fresh index.xml maps/a.map
-inspect 1 "$put; rm index.xml; $link; echo more >> maps/a.map; put index.xml"
+inspect 1 "rm index.xml; $link; echo more >> maps/a.map; publish index.xml"
 expect_text 'Finding 1: partial write of maps/a.map'
 expect_text 'UNSAFE: 1 finding.'
 
 : > cache/maps/a.map
 fresh index.xml maps/a.map
-inspect 1 "$put; rm index.xml; $link; put index.xml"
+inspect 1 "rm index.xml; $link; publish index.xml"
 expect_text 'Finding 1: maps/a.map was empty'
 expect_text 'UNSAFE: 1 finding.'

@@ -7,7 +7,7 @@ options=--events
 echo 'index -> job/*' > rules
 
 fresh maps/a
-inspect 3 'echo 1 > .tmp; mv .tmp maps/b; rm maps/a; mv maps old; echo 2 >> old/b; mv old ../gone'
+inspect 3 'publish maps/b; rm maps/a; mv maps old; echo 2 >> old/b; mv old ../gone'
 expect_events <<'END'
 #1 create .tmp
 #2 write .tmp
@@ -32,12 +32,7 @@ END
 
 # A signal stops the exporter, and what was seen until then is still printed.
 fresh
-"$PROGRAM" -r rules -f out --events sh -c 'echo 1 > out/index; touch started; sleep 60' > printed &
-until [ -e started ]; do sleep 0.05; done
-kill -TERM $!
-code=0
-wait $! || code=$?
-[ $code = 143 ] || give_up "expected to end by SIGTERM, but got $code"
+inspect_terminated 'echo 1 > index; touch ../started; sleep 60'
 expect_events <<'END'
 #1 create index
 #2 write index

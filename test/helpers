@@ -1,5 +1,6 @@
 # Shared by the scripts in this folder, each of which starts in an empty folder of its own.
 
+export PYTHONPATH="$(cd "$(dirname "$0")"; pwd)" PYTHONDONTWRITEBYTECODE=1
 options=
 echo 'index -> maps/*' > rules
 
@@ -13,10 +14,56 @@ fresh() {
   done
 }
 
-# inspect CODE SCRIPT: runs a shell script in out/ as the exporter, and checks the exit code.
+# Each exporter is a shell script that starts in out/, and can call this:
+#
+# publish PATH [SOURCE]: writes .tmp, or copies SOURCE to it, and renames that into place.
+prelude='
+  publish() {
+    if [ $# = 2 ]; then cp "$2" .tmp; else echo new > .tmp; fi
+    mv .tmp "$1"
+  }
+  cd out'
+
+# inspect CODE SCRIPT: runs the exporter, and checks the exit code.
 inspect() {
   code=0
-  "$PROGRAM" --rules rules --folder out $options sh -ec "cd out; $2" > printed 2>&1 || code=$?
+  (become_inspector "$2") || code=$?
+  expect_code "$1" "$2"
+}
+
+# inspect_suspended CODE FIRST SECOND: suspends the inspector while the second script runs.
+inspect_suspended() {
+  mkfifo started go done
+  become_inspector "$2; echo > ../started; read _ < ../go; $3; echo > ../done" &
+  read -r _ < started
+  kill -STOP $!
+  echo > go
+  read -r _ < done
+  kill -CONT $!
+  code=0
+  wait $! || code=$?
+  expect_code "$1" "$3"
+  rm started go done
+}
+
+# inspect_terminated SCRIPT: sends the inspector SIGTERM soon after the script has made ../started,
+# and checks that it ends by that signal.
+inspect_terminated() {
+  become_inspector "$1" &
+  until [ -e started ]; do sleep 0.05; done
+  sleep 0.1
+  kill -TERM $!
+  code=0
+  wait $! || code=$?
+  expect_code 143 "$1"
+  rm started
+}
+
+become_inspector() {
+  exec "$PROGRAM" --rules rules --folder out $options sh -ec "$prelude; $1" > printed 2>&1
+}
+
+expect_code() {
   [ "$code" = "$1" ] || give_up "$2: expected the exit code $1, but got $code"
 }
 

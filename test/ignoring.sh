@@ -4,7 +4,7 @@ set -eu
 . "$(dirname "$0")/helpers"
 
 printf 'index.xml -> maps/*\nignore maps/*.tmp\n' > rules
-reuse='echo new > maps/c.tmp; mv maps/c.tmp maps/c.map; echo new > .t; mv .t index.xml'
+reuse='echo new > maps/c.tmp; mv maps/c.tmp maps/c.map; publish index.xml'
 fresh index.xml maps/a.map maps/c.tmp
 inspect 0 "$reuse"
 expect_report <<'END'

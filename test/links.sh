@@ -5,11 +5,10 @@ set -eu
 
 mkdir far
 echo old | tee far/index.xml > far/a.map
-publish='echo new > .t; mv .t'
 
 echo '{job}/index.xml -> {job}/*.map' > rules
 fresh north/index.xml north/a.map
-inspect 3 "ln -s ../far south; echo half > south/index.xml; $publish north/index.xml"
+inspect 3 'ln -s ../far south; echo half > south/index.xml; publish north/index.xml'
 expect_report <<'END'
 Saving methods
   north/index.xml: finished, and then renamed into place
@@ -23,7 +22,7 @@ END
 # It's a doubt if it's only there at the start, or stays in the tree, or has a name that isn't UTF-8.
 fresh north/index.xml north/a.map
 ln -s "$PWD/far" out/south
-inspect 3 "rm south; ln -s north latest; ln -s latest \"\$(printf 'west\\377')\"; $publish north/index.xml"
+inspect 3 "rm south; ln -s north latest; ln -s latest \"\$(printf 'west\\377')\"; publish north/index.xml"
 expect_text 'south is a symbolic link'
 expect_text 'latest is a symbolic link'
 expect_text '  west'
@@ -42,11 +41,11 @@ fresh north/index.xml north/a.map
   ln -s ../far latest
   ln -s ../far next
 )
-inspect 0 "$publish north/index.xml"
+inspect 0 'publish north/index.xml'
 
 echo 'index.xml -> maps/a.map' > rules
 fresh .keep
-inspect 3 "ln -s ../far maps; $publish index.xml"
+inspect 3 'ln -s ../far maps; publish index.xml'
 expect_report <<'END'
 Saving methods
   index.xml: finished, and then renamed into place

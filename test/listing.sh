@@ -4,10 +4,8 @@ set -eu
 . "$(dirname "$0")/helpers"
 
 maps_rule='index.xml -> maps/{map}.map listed as <map *src="{map}"'
-pub='pub() { cp ../new/$1 .t; mv .t "$2"; }'
 unread="index.xml couldn't be read, so what it listed wasn't checked."
 mkdir new
-echo new > new/map
 
 # index_of MAP...: prints an index that lists these maps.
 index_of() {
@@ -21,7 +19,7 @@ fresh maps/a.map maps/stale.map
 index_of a > out/index.xml
 printf '<job><map id="1"/><logo src="firm"/><map id="2"\n  src="b"/><map src=".hidden"/></job>\n' \
   > new/index
-inspect 0 "$pub; rm maps/stale.map; pub map maps/b.map; pub index index.xml; rm maps/a.map"
+inspect 0 'rm maps/stale.map; publish maps/b.map; publish index.xml ../new/index; rm maps/a.map'
 expect_report <<'END'
 Saving methods
   index.xml: finished, and then renamed into place
@@ -35,18 +33,18 @@ END
 fresh maps/.keep
 index_of a b > new/index
 options=--events
-inspect 1 "$pub; pub map maps/a.map; pub index index.xml"
+inspect 1 'publish maps/a.map; publish index.xml ../new/index'
 options=
 expect_report <<'END'
 Events
-  #1 create   .t
-  #2 write    .t
-  #3 close    .t
-  #4 rename   .t -> maps/a.map
-  #5 create   .t
-  #6 write    .t
-  #7 close    .t
-  #8 rename   .t -> index.xml
+  #1 create   .tmp
+  #2 write    .tmp
+  #3 close    .tmp
+  #4 rename   .tmp -> maps/a.map
+  #5 create   .tmp
+  #6 write    .tmp
+  #7 close    .tmp
+  #8 rename   .tmp -> index.xml
 
 Saving methods
   index.xml: finished, and then renamed into place
@@ -55,7 +53,7 @@ Saving methods
 Finding 1: index.xml referred to a missing file
   A reader could follow it and not find maps/b.map.
   Unsafe from #8 until the end of the recording:
-    #8 rename   .t -> index.xml
+    #8 rename   .tmp -> index.xml
 
 A safer order
   1. Write and close each file under a temporary name that readers pass over.
@@ -72,11 +70,11 @@ END
 
 fresh maps/.keep
 index_of a > new/index
-inspect 1 "$pub; pub index index.xml; sleep 1; pub map maps/a.map; pub index index.xml"
+inspect 1 'publish index.xml ../new/index; sleep 1; publish maps/a.map; publish index.xml ../new/index'
 expect_text 'index.xml was published too early'
 
 fresh maps/stale.map
-inspect 3 "$pub; pub map maps/c.map; pub map maps/a.map; pub index index.xml; pub map maps/b.map"
+inspect 3 'publish maps/c.map; publish maps/a.map; publish index.xml ../new/index; publish maps/b.map'
 expect_report <<'END'
 Saving methods
   index.xml: finished, and then renamed into place
@@ -91,7 +89,7 @@ INCONCLUSIVE: no findings, but see the doubts above.
 END
 
 fresh maps/.keep
-inspect 3 "$pub; for map in e d c b a; do pub map maps/\$map.map; done; pub map index.xml"
+inspect 3 "for map in e d c b a; do publish maps/\$map.map; done; publish index.xml"
 expect_text 'no index lists them: maps/a.map, maps/b.map, maps/c.map and 2 more.'
 
 # Neither a pipe nor a link is read, though the link leads to a good index.
@@ -117,7 +115,7 @@ if grep -q 'exit code 9' printed; then give_up "the pipe was opened"; fi
 
 # An index that comes to list a missing map with no event isn't clean.
 fresh maps/a.map
-inspect 3 "$pub; pub index index.xml; ln index.xml ../link; sleep 1; echo '<map src=\"b\"' >> ../link"
+inspect 3 "publish index.xml ../new/index; ln index.xml ../link; sleep 1; echo '<map src=\"b\"' >> ../link"
 expect_text "$unread"
 
 cat > rules <<'END'
@@ -146,7 +144,7 @@ fresh north/a.map south/a.map
 printf 'a.map\r\n' > out/north/list.txt
 printf 'a.map\n' > out/south/list.txt
 printf 'low field.map\r\nexport.log\r\n' > new/list
-inspect 0 "$pub; pub map 'north/low field.map'; pub list north/list.txt; rm north/a.map"
+inspect 0 "publish 'north/low field.map'; publish north/list.txt ../new/list; rm north/a.map"
 expect_report <<'END'
 Saving methods
   north/a.map: removed

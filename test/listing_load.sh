@@ -5,11 +5,7 @@ set -eu
 
 cat > export.py <<'END'
 import os, sys, time
-
-def publish(path, text):
-    with open(".tmp", "w") as file:
-        file.write(text)
-    os.rename(".tmp", path)
+from exporting import publish
 
 def publish_index(maps):
     publish("index", "".join(f'<map id="{name}" src="{name}"/>\n' for name in maps))
@@ -19,7 +15,7 @@ if sys.argv[1] == "large":
 elif sys.argv[1] == "quick":
     # Each version is safe, but would list a missing map if it got the contents of another.
     for number in range(1, 3000):
-        publish(f"maps/{number}.map", "data")
+        publish(f"maps/{number}.map")
         publish_index([number])
         os.remove(f"maps/{number - 1}.map")
         if number % 100 == 0:
@@ -53,11 +49,5 @@ esac
 
 # An exporter that never lets the inspector catch up can still be stopped.
 fresh maps/0.map
-"$PROGRAM" -r rules -f out sh -c 'cd out; exec python3 ../export.py endless' > printed &
-until [ -e started ]; do sleep 0.05; done
-sleep 0.1
-kill -TERM $!
-code=0
-wait $! || code=$?
-[ $code = 143 ] || give_up "expected to end by SIGTERM, but got $code"
+inspect_terminated 'exec python3 ../export.py endless'
 expect_text 'The run was interrupted.'

@@ -4,16 +4,9 @@ set -eu
 . "$(dirname "$0")/helpers"
 
 cat > export.py <<'END'
-import ctypes, os, shutil, sys, time
+import os, shutil, sys, time
 from concurrent.futures import ThreadPoolExecutor
-
-def write(path):
-    with open(path, "w") as file:
-        file.write("data")
-
-def publish(folder, name):
-    write(f"{folder}/.tmp")
-    os.rename(f"{folder}/.tmp", f"{folder}/{name}")
+from exporting import publish, swap, write
 
 def by_folder(job, stage):
     os.mkdir(stage)
@@ -24,15 +17,12 @@ def by_folder(job, stage):
 def by_file(job):
     os.makedirs(job, exist_ok=True)
     for name in ["a.map", "b.map", "index"]:
-        publish(job, name)
-
-renameat2 = ctypes.CDLL(None).renameat2
+        publish(f"{job}/{name}", temporary=f"{job}/.tmp")
 
 def by_swap(job):
     for name in ["index", "a.map"]:
         write(f".{job}/{name}")
-    here, exchange = -100, 2
-    assert renameat2(here, job.encode(), here, f".{job}".encode(), exchange) == 0
+    swap(job, f".{job}")
 
 def by_new_folders(job):
     os.mkdir(job)
@@ -55,9 +45,9 @@ elif sys.argv[1] == "new-folders":
     with ThreadPoolExecutor(8) as pool:
         list(pool.map(by_new_folders, jobs[:8]))
 elif sys.argv[1] == "index-first":
-    publish("job", "index")
+    publish("job/index", temporary="job/.tmp")
     for number in range(20000):
-        publish("job", f"{number}.map")
+        publish(f"job/{number}.map", temporary="job/.tmp")
         if number % 100 == 0:
             time.sleep(0.025)  # This keeps the queue from overflowing on a busy machine.
 END

@@ -4,27 +4,16 @@ set -eu
 . "$(dirname "$0")/helpers"
 
 echo 'index.xml -> maps/{m}.map listed as src="{m}"' > rules
-put='put() { echo new > .t; mv .t "$1"; }'
 
 # While the inspector is suspended, Linux merges the events of the two moves.
 fresh maps/a.map
 echo 'src="a" src="b"' > v1
 echo 'src="a"' > v2
-mkfifo started go done
-"$PROGRAM" -r rules -f out sh -ec '
-  echo > started; read _ < go; mv v1 out/index.xml; mv v2 out/index.xml; echo > done' > printed &
-read -r _ < started
-kill -STOP $!
-echo > go
-read -r _ < done
-kill -CONT $!
-code=0
-wait $! || code=$?
-[ $code = 3 ] || give_up "expected the exit code 3 after two moves, but got $code"
+inspect_suspended 3 true 'mv ../v1 index.xml; mv ../v2 index.xml'
 
 fresh maps/.keep
 echo 'src="a"' > v1
-inspect 3 "$put; put maps/a.map; mv ../v1 index.xml"
+inspect 3 'publish maps/a.map; mv ../v1 index.xml'
 expect_report <<'END'
 Saving methods
   index.xml: moved in from an unwatched folder

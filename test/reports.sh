@@ -4,7 +4,7 @@ set -eu
 . "$(dirname "$0")/helpers"
 
 fresh index maps/a
-inspect 1 'echo 1 > .tmp; mv .tmp maps/b; echo 2 > index'
+inspect 1 'publish maps/b; echo 2 > index'
 expect_report <<'END'
 Saving methods
   index: overwritten in place
@@ -29,7 +29,7 @@ UNSAFE: 1 finding.
 END
 
 fresh index maps/a
-inspect 0 'echo 1 > .tmp; mv .tmp maps/b; echo 2 > .tmp; mv .tmp index; rm maps/a'
+inspect 0 'publish maps/b; publish index; rm maps/a'
 expect_report <<'END'
 Saving methods
   index: finished, and then renamed into place
@@ -40,8 +40,8 @@ CLEAN: no unsafe interval in this run.
 END
 
 fresh index maps/a maps/b
-inspect 1 'echo 1 > .tmp; mv .tmp maps/a; rm maps/b; echo 2 > .tmp; mv .tmp index
-  echo 3 > .tmp; mv .tmp maps/c'
+inspect 1 'publish maps/a; rm maps/b; publish index
+  publish maps/c'
 expect_report <<'END'
 Saving methods
   index: finished, and then renamed into place
@@ -89,7 +89,7 @@ inspect 1 'exec 3> .tmp; mv .tmp index; echo 1 >&3'
 expect_text 'index: renamed into place before it was finished'
 
 fresh index maps/a
-inspect 3 'echo 1 > maps/b.tmp; mv maps/b.tmp maps/b; echo 2 > .tmp; mv .tmp index'
+inspect 3 'echo 1 > maps/b.tmp; mv maps/b.tmp maps/b; publish index'
 expect_text 'add an ignore line: maps/b.tmp.'
 
 fresh index maps/a
@@ -97,7 +97,7 @@ inspect 1 'rm maps/a index'
 expect_text '1. Remove:'
 
 fresh maps/.keep
-inspect 1 ': > index; echo 1 > .tmp; mv .tmp maps/a; echo 2 > .tmp; mv .tmp index'
+inspect 1 ': > index; publish maps/a; publish index'
 expect_report <<'END'
 Saving methods
   index: created empty; finished, and then renamed into place
@@ -123,15 +123,15 @@ UNSAFE: 1 finding.
 END
 
 # Over its own output, that order mixes old and new files unless the index goes first.
-export='echo 1 > .tmp; mv .tmp maps/a; echo 2 > .tmp; mv .tmp index'
+export='publish maps/a; publish index'
 inspect 1 "$export"
 inspect 0 "rm index; $export"
 
 # Swapping a whole folder replaces an export in one step.
 cat > swap.py <<'END'
-import ctypes, sys
-here, exchange = -100, 2
-sys.exit(ctypes.CDLL(None).renameat2(here, sys.argv[1].encode(), here, sys.argv[2].encode(), exchange))
+import sys
+from exporting import swap
+swap(sys.argv[1], sys.argv[2])
 END
 echo '{job}/index -> {job}/*.map' >> rules
 fresh job/index job/a.map next/stale
@@ -171,5 +171,5 @@ if grep -q '^CLEAN' printed; then give_up "a name broke its line"; fi
 # A map that's named outright is required, though a star matches it too.
 echo 'index.xml -> maps/edge.map, maps/*.map' > rules
 fresh maps/.keep
-inspect 1 'echo new > .t; mv .t maps/a.map; echo new > .t; mv .t index.xml'
+inspect 1 'publish maps/a.map; publish index.xml'
 expect_text 'A reader could follow it and not find maps/edge.map.'

@@ -20,7 +20,7 @@ yes 'An older report.' | head -40 > reports/job.txt
 options='--report reports/job.txt'
 
 fresh maps/.keep
-inspect 0 'echo exporting; pub() { echo new > .t; mv .t "$1"; }; pub maps/a.map; pub index.xml; echo done'
+inspect 0 'echo exporting; publish maps/a.map; publish index.xml; echo done'
 expect_report <<'END'
 exporting
 done
@@ -102,12 +102,8 @@ sed 's/  *[0-9.]* ms  / /' new.txt | expect_report
 printf '%s\n' '--report other' "$verdict" | expect_report
 
 # An interrupted run saves its report, and still ends by the signal.
-"$PROGRAM" -r rules -f out --report new.txt sh -c 'touch started; exec sleep 60' > printed &
-until [ -e started ]; do sleep 0.05; done
-kill -TERM $!
-code=0
-wait $! || code=$?
-[ $code = 143 ] || give_up "expected to end by SIGTERM, but got $code"
+options='--report new.txt'
+inspect_terminated 'touch ../started; exec sleep 60'
 echo "$verdict" | expect_report
 grep -q 'The run was interrupted.' new.txt || give_up "the report wasn't saved"
 

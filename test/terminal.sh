@@ -4,7 +4,7 @@ set -eu
 . "$(dirname "$0")/helpers"
 
 fresh index maps/a
-PYTHONPATH=$(dirname "$0") python3 -B - <<'END'
+python3 - <<'END'
 import os, shlex, signal
 from in_terminal import Terminal, inspect, inspector
 

@@ -3,14 +3,12 @@
 set -eu
 . "$(dirname "$0")/helpers"
 
-put='put() { echo new > .t; mv .t "$1"; }'
-
 # The safer order has steps for this export, and a list for the next.
 printf 'catalog.xml -> */index.xml\n{job}/index.xml -> {job}/*.map\n' > rules
 fresh catalog.xml north/index.xml north/a.map north/old.map south/.keep
 options='--report r.txt'
-inspect 1 "$put; put north/a.map; put north/index.xml; rm north/old.map
-  put south/b.map; put south/index.xml; put catalog.xml"
+inspect 1 'publish north/a.map; publish north/index.xml; rm north/old.map
+  publish south/b.map; publish south/index.xml; publish catalog.xml'
 echo 'UNSAFE: 2 findings.' | expect_report
 
 options='--report second.txt'
@@ -50,8 +48,8 @@ fresh maps/.keep
 echo 'src="a"' > v1
 mkdir far
 echo old > far/x.shp
-inspect 3 "$put; echo new > maps/t.map; mv maps/t.map maps/a.map; put maps/b.map
-  ln -s ../far extra; mv ../v1 index.xml; exit 7"
+inspect 3 'echo new > maps/t.map; mv maps/t.map maps/a.map; publish maps/b.map
+  ln -s ../far extra; mv ../v1 index.xml; exit 7'
 expect_report <<'END'
 Saving methods
   index.xml: moved in from an unwatched folder
@@ -76,7 +74,7 @@ printf 'ready -> index.xml\nindex.xml -> maps/*.map\n' > rules
 fresh maps/.keep
 mkdir cache
 echo full > cache/a.map
-inspect 0 "$put; ln ../cache/a.map maps/a.map; touch maps/a.map; put index.xml; touch ready"
+inspect 0 'ln ../cache/a.map maps/a.map; touch maps/a.map; publish index.xml; touch ready'
 expect_report <<'END'
 Saving methods
   index.xml: finished, and then renamed into place
@@ -88,7 +86,7 @@ END
 
 echo 'index.xml -> maps/*.map' > rules
 fresh index.xml maps/a.map
-inspect 3 "$put; ln maps/a.map ../link; echo more >> ../link; put index.xml"
+inspect 3 'ln maps/a.map ../link; echo more >> ../link; publish index.xml'
 expect_report <<'END'
 Saving methods
   index.xml: finished, and then renamed into place
@@ -100,7 +98,7 @@ INCONCLUSIVE: no findings, but see the doubts above.
 END
 
 fresh maps/.keep
-inspect 3 "$put; put maps/a.map; put index.xml; kill -KILL \$\$"
+inspect 3 "publish maps/a.map; publish index.xml; kill -KILL \$\$"
 expect_report <<'END'
 Saving methods
   index.xml: finished, and then renamed into place
@@ -115,7 +113,7 @@ END
 # The report isn't saved until a writer in the background has ended.
 fresh maps/.keep
 options='--report r.txt'
-inspect 1 "$put; put index.xml; (sleep 1; put maps/a.map) &"
+inspect 1 'publish index.xml; (sleep 1; publish maps/a.map) &'
 echo 'UNSAFE: 1 finding.' | expect_report
 
 fresh maps/.keep
