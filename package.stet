@@ -12,5 +12,5 @@ limits src/main.stet
   only src/aliases, src/watcher may use system.Path.any_links
   only src/report_file may use file_details.resolve_link
   only src/aliases may use system.Path.parent, system.any_path
-  only src/aliases, src/family, src/main, src/report_file, src/watcher may use files.read
+  only src/aliases, src/main, src/report_file, src/shared_group, src/watcher may use files.read
   only src/report_file may use files except files.read

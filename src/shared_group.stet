@@ -7,8 +7,9 @@ import io
 import sockets
 import tasks
 import unix
+import ./process_group { ProcessGroup }
 
-pub type Family {
+pub type SharedGroup {
   // SIGCHLD. Orphans become the inspector's children, so the last process to end always sends it.
   exits: read sockets.SignalQueue,
   // The children that a shell left to the inspector, as for `> >(tee log)`.
@@ -28,54 +29,56 @@ pub fn has_terminal() -> Bool {
 }
 
 // Call this before the exporter starts.
-pub fn Family.new(exits: sockets.SignalQueue) -> Family {
+pub fn SharedGroup.new(exits: sockets.SignalQueue) -> SharedGroup {
   if Exec.adopt_orphans() is :failed(reason) { fail reason }
   match Exec.adopted() {
-    :ok(children) => Family { exits, strangers: Set.of(children) }
+    :ok(children) => SharedGroup { exits, strangers: Set.of(children) }
     :failed(reason) => fail reason
   }
 }
 
-// Like `exec.wait_for_end`, but also waits for all that the exporter started.
-pub fn Family.wait_for_end(self, exporter: exec.Child) -> exec.StopResult {
-  while @exits.next() is not none {
-    while Exec.reap() is :exited(_, _) | :killed(_, _) {}
-    if Exec.has_ended(exporter) and @has_no_orphans() {
-      return tasks.uncanceled(5s, () => exec.wait_for_end(exporter))
+pub SharedGroup is ProcessGroup {
+  fn setting(self) -> exec.ProcessGroup { :inherit }
+
+  fn wait_for_end(self, exporter: exec.Child) -> exec.StopResult {
+    while @exits.next() is not none {
+      while Exec.reap() is :exited(_, _) | :killed(_, _) {}
+      if Exec.has_ended(exporter) and @has_no_orphans() {
+        return tasks.uncanceled(5s, () => exec.wait_for_end(exporter))
+      }
     }
+
+    :timed_out
   }
 
-  :timed_out
+  fn stop(self, exporter: exec.Child, signal: unix.SignalKind, grace: Duration) {
+    delay = if signal is :int { ctrl_c_delay } else { 0s }
+    if @ends_within(exporter, delay) { return }
+    @signal_all(signal)
+    if @ends_within(exporter, grace - delay) { return }
+
+    // A process may start another just before it's killed.
+    for _ in 0..kill_tries {
+      @signal_all(:kill)
+      if @ends_within(exporter, 20ms) { return }
+    }
+  }
 }
 
 // One that ends during the first look may leave another, which the second look shows.
-fn Family.has_no_orphans(self) -> Bool {
+fn SharedGroup.has_no_orphans(self) -> Bool {
   Exec.adopted() is :ok(running)
     and running.all(pid => @strangers.has(pid))
     and Exec.unreaped() is :ok(ended)
     and ended.is_empty()
 }
 
-// Passes the signal on, and kills what's left after `grace`.
-pub fn Family.stop(self, exporter: exec.Child, signal: unix.SignalKind, grace: Duration) {
-  delay = if signal is :int { ctrl_c_delay } else { 0s }
-  if @ends_within(exporter, delay) { return }
-  @signal_all(signal)
-  if @ends_within(exporter, grace - delay) { return }
-
-  // A process may start another just before it's killed.
-  for _ in 0..kill_tries {
-    @signal_all(:kill)
-    if @ends_within(exporter, 20ms) { return }
-  }
-}
-
-fn Family.ends_within(self, exporter: exec.Child, time: Duration) -> Bool {
+fn SharedGroup.ends_within(self, exporter: exec.Child, time: Duration) -> Bool {
   tasks.limit_waits(time, () => @wait_for_end(exporter)) is not :timed_out
 }
 
 // The group itself can't be signaled, since it may hold the script that runs the inspector.
-fn Family.signal_all(self, signal: unix.SignalKind) {
+fn SharedGroup.signal_all(self, signal: unix.SignalKind) {
   var children = Map<Int, List<(Int, Int)>>()
   for name in io.list_names("/proc") catch _ { return } {
     if name.to_int() is some(pid)
