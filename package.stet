@@ -9,8 +9,8 @@ limits src/main.stet
   may edit $--report
   may run $1 *
   only src/exporter may use exec.any_program
-  only src/aliases, src/watcher may use system.Path.any_links
+  only src/symlinks may use system.Path.any_links
   only src/report_file may use file_details.resolve_link
   only src/aliases may use system.Path.parent, system.any_path
-  only src/aliases, src/main, src/report_file, src/shared_group, src/watcher may use files.read
+  only src/aliases, src/main, src/report_file, src/shared_group, src/symlinks, src/watcher may use files.read
   only src/report_file may use files except files.read

@@ -3,6 +3,7 @@ import file_details
 import io
 import system
 import ./references { Description }
+import ./symlinks { below, look_at }
 
 // The file that a save would replace or make.
 pub type Target { pub readonly stat: io.Stat?, place: Place? }
@@ -85,15 +86,6 @@ fn Target.lead_of(self, link: Path) -> Lead? {
   }
 
   none
-}
-
-fn below(folder: Path, name: Str) -> Path {
-  (folder.inside(name) else panic("a listing has only valid names")).any_links()
-}
-
-// Links that form a loop lead to nothing.
-fn look_at(path: Path) -> io.Stat? {
-  io.stat(path) catch io.Error { reason: :invalid, .. } { none }
 }
 
 // Linux follows no more than this.

@@ -1,5 +1,5 @@
 // Generates exports whose indexes really list their maps, and has a reader look at the disk after
-// every call. The inspector opens no file, so this checks what it infers from the order alone.
+// every call. These rules have no `listed as`, so this checks what's inferred from the order alone.
 import io
 import random
 import system { Disks, FakeDisk }

@@ -3,6 +3,7 @@ import file_details
 import io
 import ./aliases { Target }
 import ./references { Description }
+import ./symlinks
 
 // What a save has to leave as it is.
 pub data Inputs {
@@ -69,9 +70,7 @@ fn refuse_if_in_use(file: Setting, inputs: Inputs) {
 // A link in the watched folder is one of its files, wherever it leads. And a save follows a link to
 // a file that isn't there yet, which `is_within` wouldn't.
 fn refuse_if_watched(file: Setting, watched: Path) {
-  // Links that form a loop lead to no folder. Any other failure leaves open what's there.
-  _ = io.stat(watched) catch io.Error { reason: :invalid, .. } { return }
-
+  if symlinks.follow(watched) is :endless { return }  // Nothing can be within it.
   if io.is_within("{file.parent_folder()}", watched)
       or io.is_within(file_details.resolve_link("{file}"), watched) {
     fail cannot_save(file, "that would change the watched folder")

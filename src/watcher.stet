@@ -9,6 +9,7 @@ import tasks
 import unix { FileInfo }
 import ./recorder { Recorder, WatchId }
 import ./references { Description }
+import ./symlinks
 import ./trace { Ending, Run, Snapshot, Survey, Trace }
 
 pub type Watcher {
@@ -141,12 +142,8 @@ fn symlinked_folders(top: Path, stats: Map<Text, io.Stat>) -> Set<Text> {
   }))
 }
 
-// This is the only look outside the watched folder, and it opens nothing.
 fn may_lead_to_folder(top: Path, link: Str) -> Bool {
-  path = top.inside(link) else panic("a listing has only valid names")
-
-  // Links that form a loop are invalid. Any other failure leaves open what's there.
-  stat = io.stat(path.any_links()) catch e { return e.reason is not :invalid }
+  stat = symlinks.look_at(symlinks.below(top, link)) catch _ { return true }
   stat?.kind == :folder
 }
 
