@@ -2,23 +2,20 @@
 //
 // This uses the `Watch` port and not `file_watch`, which makes up events for the files that it
 // finds in a new folder. Here those have to stay apart from what was observed.
-import file_details
 import io
-import system
 import tasks
 import unix { FileInfo }
 import ./recorder { Recorder, WatchId }
 import ./references { Description }
-import ./symlinks
-import ./trace { Ending, Run, Snapshot, Survey, Trace }
+import ./surveyor { Stats, Surveyor, file_stats }
+import ./trace { Ending, Run, Snapshot, Trace }
 
 pub type Watcher {
   top: Path,
   queue: unix.Watcher,
   recorder: Recorder,
   started: MonotonicTime,
-  stats_before: Map<Text, io.Stat>,
-  symlinked_folders: Set<Text>,
+  surveyor: Surveyor,
   description: Description?,
   // Each name of an index to read, and those of them that may have changed since they were.
   indexes: Set<Text> = Set(),
@@ -34,7 +31,7 @@ spec fn is_to_be_read(description: Description?, path: Str) -> Bool {
 // Returns once every folder that's now in `top` is being watched, and the indexes that
 // `description` asks for have been read.
 pub fn Watcher.start(top: Path, take description: Description? = none) -> Watcher {
-  stats_before = file_stats(top)
+  surveyor = Surveyor(top)
   queue = match Watch.open() {
     :ok(opened) => opened
     :failed(reason) => fail io.error(top, reason)
@@ -45,8 +42,7 @@ pub fn Watcher.start(top: Path, take description: Description? = none) -> Watche
     queue,
     recorder: Recorder.new(),
     started: Clock.monotonic(),
-    stats_before,
-    symlinked_folders: symlinked_folders(top, stats_before),
+    surveyor,
     description,
   }
 
@@ -80,71 +76,16 @@ pub fn Watcher.finish(take self, ending: Ending) -> Run {
   // A second look shows whether an index has changed with no event.
   @stale_indexes.add_all(@indexes)
   @catch_up()
-  stats = file_stats(@top) catch e {
+  after = file_stats(@top) catch e {
     @recorder.stop(:cannot_watch("{e}"))
-    Map<Text, io.Stat>()
+    Stats()
   }
 
-  survey = @survey(stats)
-  symlinked = @symlinked_folders.union(symlinked_folders(@top, stats))
-  empty_before = empty_files(@stats_before)
+  survey = @surveyor.survey(after, @recorder.trace)
+  symlinked_folders = @surveyor.symlinked_folders(after)
+  empty_before = @surveyor.empty_before()
   trace = Trace { ..@recorder.finish(survey.present), empty_before }
-  Run { trace, survey, ending, symlinked_folders: symlinked }
-}
-
-fn Watcher.survey(self, stats: Map<Text, io.Stat>) -> Survey {
-  var survey = Survey { empty: empty_files(stats) }
-  for path, stat in stats {
-    survey.present.add(path)
-    if @stats_before.get(path) != stat { survey.altered.add(path) }
-    if stat.kind is :file and stat.size > 0 { survey.filled.add(path) }
-  }
-
-  for path in new_names(@recorder.trace) {
-    if survey.filled.has(path) and has_other_names(@top, path) { survey.hard_linked.add(path) }
-  }
-
-  survey
-}
-
-// Returns the names that the run gave to a file.
-fn new_names(trace: Trace) -> Set<Text> {
-  var names = Set<Text>()
-  for event in trace.events {
-    if event.action is :created(path) { names.add(path) }
-    names.extend(event.moves.filter_map(moved => copy moved.to))
-  }
-
-  names
-}
-
-// A failure leaves that open, so the file is then judged by its events.
-fn has_other_names(top: Path, file: Str) -> Bool {
-  path = top.inside(file) else panic("a listing has only valid names")
-  metadata = file_details.metadata(path, follow: false) catch _ { return false }
-  metadata is some(found) and found.links > 1
-}
-
-fn file_stats(top: Path) -> Map<Text, io.Stat> {
-  files = io.walk(top, _ => true).filter(entry => entry.stat.kind is not :folder)
-  Map.of(files, entry => (copy entry.name, entry.stat))
-}
-
-fn empty_files(stats: Map<Text, io.Stat>) -> Set<Text> {
-  Set.of(stats.filter_map((path, stat) => {
-    if stat.kind is :file and stat.size == 0 { copy path } else { none }
-  }))
-}
-
-fn symlinked_folders(top: Path, stats: Map<Text, io.Stat>) -> Set<Text> {
-  Set.of(stats.filter_map((path, stat) => {
-    if stat.kind is :link and may_lead_to_folder(top, path) { "{path}/" } else { none }
-  }))
-}
-
-fn may_lead_to_folder(top: Path, link: Str) -> Bool {
-  stat = symlinks.look_at(symlinks.below(top, link)) catch _ { return true }
-  stat?.kind == :folder
+  Run { trace, survey, ending, symlinked_folders }
 }
 
 fn Watcher.read_and_add_watches(edit self) {
