@@ -12,5 +12,5 @@ limits src/main.stet
   only src/symlinks may use system.Path.any_links
   only src/report_file may use file_details.resolve_link
   only src/aliases may use system.Path.parent, system.any_path
-  only src/aliases, src/main, src/report_file, src/shared_group, src/surveyor, src/symlinks, src/watcher may use files.read
+  only src/aliases, src/follower, src/index_reader, src/main, src/report_file, src/shared_group, src/surveyor, src/symlinks may use files.read
   only src/report_file may use files except files.read

@@ -7,7 +7,7 @@ import ./history
 import ./inspection { inspect }
 import ./outlines { covers }
 import ./references { Description }
-import ./simulated { Exporter }
+import ./simulated { Exporter, start_watcher }
 import ./watcher { Watcher }
 
 with Fs, Disk, Disks, FileInfo, FileControl = FakeDisk.new(), Watch = FakeWatch.new()
@@ -65,7 +65,7 @@ test "a name that had content is reported while it's empty, and a marker that st
     setup += if is_real { new_file("index") } else { empty_file("index") }
   }
 
-  var exporter = Exporter(setup), watcher = Watcher.start("out"), sizes: Sizes = [index_size()]
+  var exporter = Exporter(setup), watcher = start_watcher(), sizes: Sizes = [index_size()]
   for at, save in saves {
     exporter.make_and_measure(calls_of(save, at), edit watcher, edit sizes)
   }

@@ -7,8 +7,7 @@ import ./calls { Call, new_file, publish }
 import ./inspection { inspect }
 import ./references { Description }
 import ./report
-import ./simulated { Exporter }
-import ./watcher { Watcher }
+import ./simulated { Exporter, start_watcher }
 
 with Fs, Disk, Disks, FileInfo, FileControl = FakeDisk.new(), Watch = FakeWatch.new()
 
@@ -54,7 +53,7 @@ test "a link to a folder that readers use is a doubt, and only it excuses a miss
     if job.is_ignored { rules += "ignore {name}/maps\n" }
   }
 
-  var watcher = Watcher.start("out")
+  var watcher = start_watcher()
   for (name, job) in jobs {
     if job.after != job.before {
       if job.before is :folder { exporter.make(:rename("{name}/maps/", ".{name}/")) }

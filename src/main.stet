@@ -6,11 +6,11 @@ import sockets
 import system
 import tasks
 import ./exporter
+import ./index_reader
 import ./inspection
 import ./references { Description, DescriptionError }
 import ./report
 import ./report_file { Inputs }
-import ./watcher
 
 // Runs an exporter, and reports the moments when a reader could find its files broken.
 data Options {
@@ -153,7 +153,7 @@ fn inspect_exporter(options: Options) -> u8 {
 
 fn main() -> u8 {
   claim never uses files except [files.read, exec.start, report_file.check, report_file.save]
-  claim never uses io.Folder.read except [watcher.Watcher.read_index]
+  claim never uses io.Folder.read except [index_reader.IndexReader.read_index]
 
   options = cli.read<Options>("unsafe-save") catch e { return cli.report(e) }
   inspect_exporter(options) catch e {

@@ -10,8 +10,7 @@ import ./inspection { Inspection, inspect }
 import ./outlines { covers }
 import ./references { Description }
 import ./scripted { interleave }
-import ./simulated { Exporter }
-import ./watcher { Watcher }
+import ./simulated { Exporter, start_watcher }
 
 with Fs, Disk, Disks, FileInfo, FileControl = FakeDisk.new(), Watch = FakeWatch.new()
 
@@ -147,7 +146,7 @@ fn export(seed: u32, methods: [Method], needs_a: Bool = false, ignores: Bool = f
   jobs = ["north", "south"].map(name => draw_job(edit rng, name, methods, needs_a))
   calls = interleave(edit rng, jobs.map(job => copy job.calls))
 
-  var exporter = Exporter(jobs.flat_map(job => copy job.setup)), watcher = Watcher.start("out")
+  var exporter = Exporter(jobs.flat_map(job => copy job.setup)), watcher = start_watcher()
   var broken: List<Set<Text>> = [Set()]
   for at, call in calls {
     exporter.make(call)

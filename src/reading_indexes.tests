@@ -86,7 +86,7 @@ test "however it's raced, no version gets another's contents, and an unread one 
 
       match turn {
         :nothing => {}
-        :read_queue => watcher.read_queue()
+        :read_queue => watcher.follower.read_queue()
         :read_indexes => watcher.read_indexes()
         :catch_up => watcher.catch_up()
       }
@@ -107,7 +107,7 @@ test "however it's raced, no version gets another's contents, and an unread one 
 test "a version that's replaced between its event and its read is unread" {
   var exporter = old_job(), watcher = Watcher.start("out", rules())
   for call in calls_of(:renamed, "first") { exporter.make(call) }
-  watcher.read_queue()
+  watcher.follower.read_queue()
   for call in calls_of(each(:renamed, :in_place, :swapped), "second") { exporter.make(call) }
   watcher.read_indexes()
   expect editions(watcher.finish(:exited(0))) == ["old", "?", "second"]
@@ -126,7 +126,7 @@ test "so is one that's written in place just after its read, unless that was bef
 test "so is one whose read is followed by an overflow" {
   var exporter = old_job(), watcher = Watcher.start("out", rules())
   for call in calls_of(:renamed, "first") { exporter.make(call) }
-  watcher.read_queue()
+  watcher.follower.read_queue()
   Watch.emit(-1, :events_lost, false, 0, [])
   watcher.read_indexes()
   expect editions(watcher.finish(:exited(0))) == ["old", "?"]
@@ -157,7 +157,7 @@ test "an index that's a link, or that may not be read, is a doubt" {
 test "nothing is read through a link that has taken the place of the index's folder" {
   var exporter = old_job(), watcher = Watcher.start("out", rules())
   for call in calls_of(:renamed, "first") { exporter.make(call) }
-  watcher.read_queue()
+  watcher.follower.read_queue()
   exporter.make(:rename("job/", ".moved/"))
   file_details.make_symlink(".moved", "out/job")
   watcher.read_indexes()

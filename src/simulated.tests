@@ -68,9 +68,12 @@ fn Exporter.find_open(self, path: Str) -> Int? {
   @open_files.find_where(file => file.stat().is_same_file(stat))
 }
 
+// Its rules have no `listed as`, so it reads no index, and its run can be judged by any such rules.
+pub fn start_watcher() -> Watcher { Watcher.start("out", Description.parse("index -> *")) }
+
 // The watcher only gets to run between one burst of calls and the next.
 pub fn Exporter.run(edit self, bursts: [List<Call>]) -> Run {
-  var watcher = Watcher.start("out")
+  var watcher = start_watcher()
   for burst in bursts {
     watcher.catch_up()
     for call in burst { @make(call) }
@@ -93,10 +96,10 @@ pub fn Exporter.run_slowly(edit self, description: Description, calls: [Call]) -
 
 // The watcher only gets to take one step after each burst.
 pub fn Exporter.race(edit self, bursts: [List<Call>]) -> Run {
-  var watcher = Watcher.start("out")
+  var watcher = start_watcher()
   for at, burst in bursts {
     for call in burst { @make(call) }
-    if at % 2 == 0 { watcher.read_queue() } else { watcher.add_watches() }
+    if at % 2 == 0 { watcher.follower.read_queue() } else { watcher.follower.add_watches() }
   }
 
   watcher.finish(:exited(0))

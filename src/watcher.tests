@@ -1,16 +1,17 @@
+import io
 import system { Disks, FakeDisk }
 import unix { FakeWatch }
 import ./calls { Call, new_file, publish }
 import ./doubts { Doubt }
 import ./inspection { inspect }
 import ./references { Description }
-import ./simulated { Exporter }
+import ./simulated { Exporter, start_watcher }
 
 with Fs, Disk, Disks, FileInfo, FileControl = FakeDisk.new(), Watch = FakeWatch.new()
 
 // Makes a safe export and then a new folder, and lets `trouble` happen before that's watched.
 fn doubts_after(trouble: fn(edit Watcher)) -> List<Doubt> {
-  var exporter = Exporter(new_file("a.map")), watcher = Watcher.start("out")
+  var exporter = Exporter(new_file("a.map")), watcher = start_watcher()
   for call in publish("index") { exporter.make(call) }
   watcher.catch_up()
   exporter.make(:create("logs/"))
@@ -64,13 +65,13 @@ test "an overflow that's still queued when the exporter ends is read" {
 test "a run doesn't start with a folder that can't be read" {
   io.make_folders("out/job/maps")
   Fs.denied = ["out/job/maps"]
-  expect Watcher.start("out") fails io.Error { reason: :denied, .. }
+  expect start_watcher() fails io.Error { reason: :denied, .. }
 }
 
 test "a run doesn't start with too few watches" {
   io.make_folders("out/job/maps")
   Fs.max_watches = each(0..3)
-  expect Watcher.start("out") fails io.Error { reason: :full, .. }
+  expect start_watcher() fails io.Error { reason: :full, .. }
 }
 
 test "a write in a staging folder doesn't get the name that the folder has later" {
