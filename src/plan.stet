@@ -17,14 +17,41 @@ pub type StepKind =
   | publish    // Rename a finished file into place.
   | clean_up   // Remove a file that nothing lists any more.
 
+pub fn safer_order(files: Histories, references: References) -> Plan {
+  transition = Transition(files, references)
+  (bottom_up, top_down) = (
+    layers(transition.involved, transition.after.indexes_of),
+    layers(transition.involved, transition.before.indexes_of).reversed(),
+  ) catch Cycle(cycle) {
+    return :cycle(cycle.paths)
+  }
+
+  this_export = transition.steps_of_this_export(bottom_up, top_down)
+  before_repeating = transition.removals_before_next_export(this_export, bottom_up)
+  :steps(this_export, before_repeating)
+}
+
+// What the order has to bring about.
+type Transition {
+  // The folder as it was before the run.
+  before: Folder,
+  // The folder as the run left it, with the files that it should have left too.
+  after: Folder,
+  // The files that the order deals with.
+  involved: Set<Text>,
+}
+
+// An index that's read may list other files at the end than it did before the run, so each folder
+// has its own references.
+type Folder { files: Set<Text>, indexes_of: Edges }
+
 type Edges = Map<Text, List<Text>>
 
-pub fn safer_order(files: Histories, references: References) -> Plan {
+fn Transition.new(files: Histories, references: References) -> Transition {
   existed = paths_where(files, history.existed_at_start)
-  remaining = paths_where(files, history.exists_at_end)
+  left = paths_where(files, history.exists_at_end)
 
-  // An index that's read may list other files at the end than it did before the run.
-  var old_indexes_of = Edges(), indexes_of = Edges(), required_by = Edges()
+  var old_indexes_of = Edges(), new_indexes_of = Edges(), required_by = Edges()
   for index, targets in references {
     last = history.versions_of(files, index).size - 1
     for reference in targets {
@@ -33,72 +60,75 @@ pub fn safer_order(files: Histories, references: References) -> Plan {
       }
 
       if not reference.holds_for(last) { continue }
-      indexes_of.get_or_insert(reference.target, []).push(index)
-      if reference.is_required and not reference.stand_ins.any(path => remaining.has(path)) {
+      new_indexes_of.get_or_insert(reference.target, []).push(index)
+      if reference.is_required and not reference.stand_ins.any(path => left.has(path)) {
         required_by.get_or_insert(index, []).push(reference.target)
       }
     }
   }
 
-  wanted = graph.reachable(remaining.keys(), path => neighbors(required_by, path))
+  before = Folder { files: existed, indexes_of: old_indexes_of }
+  after = Folder {
+    files: graph.reachable(left.keys(), path => neighbors(required_by, path)),
+    indexes_of: new_indexes_of,
+  }
 
   // A change calls for a new version of each index above it, and of any missing file that those
   // need.
   changed = paths_where(files, history.is_changed)
     .keys()
-    .filter(path => existed.has(path) or wanted.has(path))
-  involved = graph.reachable(changed, path => {
-    above = neighbors(indexes_of, path).filter(index => wanted.has(index))
-    if wanted.has(path) {
-      above + neighbors(required_by, path).filter(target => not remaining.has(target))
-    } else {
-      above
-    }
+    .filter(path => before.has(path) or after.has(path))
+  involved = graph.reachable(changed, path => if after.has(path) {
+    after.indexes(path) + neighbors(required_by, path).filter(target => not left.has(target))
+  } else {
+    after.indexes(path)
   })
 
-  old_indexes = involved.keys()
-    .filter(path => wanted.has(path) and existed.has(path))
-    .flat_map(path => neighbors(old_indexes_of, path))
-    .filter(index => existed.has(index))
-  taken_down = graph.reachable(
-    old_indexes,
-    path => neighbors(old_indexes_of, path).filter(index => existed.has(index)),
-  )
+  Transition { before, after, involved }
+}
 
-  (bottom_up, top_down) = (
-    layers(involved, indexes_of),
-    layers(involved, old_indexes_of).reversed(),
-  ) catch Cycle(cycle) {
-    return :cycle(cycle.paths)
-  }
+fn Folder.has(self, path: Str) -> Bool { @files.has(path) }
 
-  take_downs = steps(:take_down, top_down, path => taken_down.has(path))
+// Returns the indexes in this folder that refer to `path`.
+fn Folder.indexes(self, path: Str) -> List<Text> {
+  neighbors(@indexes_of, path).filter(index => @has(index))
+}
+
+fn Folder.with_indexes_above(self, paths: [Text]) -> Set<Text> {
+  graph.reachable(paths, path => @indexes(path))
+}
+
+// Every old index above a file that's replaced comes down first. Then the files are published from
+// the bottom, and those that are no longer needed are removed from the top.
+fn Transition.steps_of_this_export(self, bottom_up: Layers, top_down: Layers) -> List<Step> {
+  replaced = @involved.keys().filter(path => @before.has(path) and @after.has(path))
+  taken_down = @before.with_indexes_above(replaced.flat_map(path => @before.indexes(path)))
+  steps(:take_down, top_down, path => taken_down.has(path))
+    + steps(:publish, bottom_up, path => @after.has(path))
+    + steps(:clean_up, top_down, path => not @after.has(path) and not taken_down.has(path))
+}
+
+// Next time, each file that's published replaces an old one, so every index above it has to go. An
+// index that a step takes down has to go sooner if it refers to one of the others, or has come to
+// list one that the steps take down no later.
+fn Transition.removals_before_next_export(
+  self,
+  this_export: [Step],
+  bottom_up: Layers,
+) -> List<Text> {
   var taken_down_at = Map<Text, Size>()
-  for at, step in take_downs {
+  for at, step in this_export {
+    if step.kind is not :take_down { continue }
     for path in step.paths { taken_down_at[path] = at }
   }
 
-  // Next time, each file that's published replaces an old one, so every index above it has to go.
-  // An index that a step takes down has to go sooner if it refers to one of the others, or has come
-  // to list one that the steps take down no later.
-  new_indexes = involved.keys()
-    .filter(path => wanted.has(path))
-    .flat_map(path => neighbors(indexes_of, path).filter(index => {
-      wanted.has(index) and not goes_first(taken_down_at, index, path)
-    }))
+  published = @involved.keys().filter(path => @after.has(path))
+  removed_first = @after.with_indexes_above(published.flat_map(path => {
+    @after.indexes(path).filter(index => not goes_first(taken_down_at, index, path))
+  }))
 
-  in_the_way = graph.reachable(
-    new_indexes,
-    path => neighbors(indexes_of, path).filter(index => wanted.has(index)),
-  )
-
-  :steps(
-    take_downs
-      + steps(:publish, bottom_up, path => wanted.has(path))
-      + steps(:clean_up, top_down, path => not wanted.has(path) and not taken_down.has(path)),
-    steps(:take_down, bottom_up.reversed(), path => in_the_way.has(path))
-      .flat_map(step => copy step.paths),
-  )
+  steps(:take_down, bottom_up.reversed(), path => removed_first.has(path))
+    .flat_map(step => copy step.paths)
 }
 
 // Returns whether a step takes `index` down, and does so before any that takes `target` down.
@@ -107,10 +137,12 @@ fn goes_first(taken_down_at: Map<Text, Size>, index: Str, target: Str) -> Bool {
     and not (taken_down_at.get(target) is some(other) and other <= at)
 }
 
+type Layers = List<List<Text>>
+
 data Cycle { paths: List<Text> }
 
 // Sorts the paths into layers, so that each file is in a later layer than all that it refers to.
-fn layers(paths: Set<Text>, indexes_of: Edges) -> List<List<Text>> {
+fn layers(paths: Set<Text>, indexes_of: Edges) -> Layers {
   var edges = List<(Text, Text)>()
   for target in paths {
     for index in neighbors(indexes_of, target) {
@@ -123,7 +155,7 @@ fn layers(paths: Set<Text>, indexes_of: Edges) -> List<List<Text>> {
     :cycle(cycle) => fail Cycle { paths: cycle }
   }
 
-  var heights = Map<Text, Int>(), by_height = List<List<Text>>()
+  var heights = Map<Text, Int>(), by_height = Layers()
   for path in order {
     height = copy heights.get_or_insert(path, 0)
     by_height.grow_to(height + 1, [])
@@ -137,7 +169,7 @@ fn layers(paths: Set<Text>, indexes_of: Edges) -> List<List<Text>> {
   by_height
 }
 
-fn steps(kind: StepKind, in_order: [List<Text>], is_included: fn(Str) -> Bool) -> List<Step> {
+fn steps(kind: StepKind, in_order: Layers, is_included: fn(Str) -> Bool) -> List<Step> {
   in_order
     .map(layer => Step { kind, paths: layer.filter(path => is_included(path)).sorted() })
     .filter(step => not step.paths.is_empty())
