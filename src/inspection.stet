@@ -143,10 +143,14 @@ pub fn inspect(description: Description, run: Run) -> Inspection {
   }
 
   facts = Facts(description, run)
+  found = all_findings(facts)
+  doubted = doubts.all(facts)
+  drop(take facts.relations.certain)  // These can be millions, and the safer order needs the room.
+
   Inspection {
-    findings: all_findings(facts),
+    findings: found,
     safer_order: plan.safer_order(facts.files, facts.relations.possible),
-    doubts: doubts.all(facts),
+    doubts: doubted,
     unmatched_patterns: description.unmatched_patterns(facts.files.keys()),
     files: facts.files,
     temporary_names: facts.temporary_names,
